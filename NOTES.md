@@ -1,0 +1,22 @@
+# Notes
+
+## Open questions about the spec
+- **Must it talk to BFD routers?** The spec reads like BFD (RFC 5880), but names no wire format. This
+  package has its own. A BFD confirmation doesn't say which change it confirms, so a delayed one can
+  confirm a rate that the peer never saw. Here each packet is numbered, and names the last one heard.
+- **Whose "allowed misses"?** The sender's, as in BFD: each end says how many of its own heartbeats
+  the peer should wait for.
+- **May jitter send sooner than the peer's stated rate?** Yes, by up to a quarter, as in BFD. Sending
+  later would bring down a healthy link that allows one miss.
+- **Does "slows down only after the peer confirms" hold while the link is down?** Yes. A peer that we
+  can't hear may still be timing us, so nothing backs off, even if the peer is dead.
+- **Is "every change" only up and down?** No. Changes of rate are reported too.
+
+## Rules that must always hold
+1. My link is reported up only after the peer has shown that it hears me.
+2. My heartbeats slow down only after the peer confirms the new rate, or asks for it.
+3. Silence brings my link down at exactly the agreed interval times the allowed misses.
+4. Changing rates on a healthy link never sets off an alarm, at either end.
+5. I'm told of every change, with a diagnosis that's true.
+6. Garbage, duplicates and packets that were overtaken don't change my link or keep it alive.
+7. Apart from jitter and news of a change, I never send faster than either end said it can manage.

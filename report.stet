@@ -1,0 +1,28 @@
+// What a link tells its owner.
+import ./timing { Pace }
+import ./wire { State }
+
+pub data Status {
+  state: State,
+
+  // The pace of our heartbeats. Until a peer is heard, it's our own send interval.
+  outgoing: Pace,
+
+  // The pace that we expect of the peer's heartbeats, once a peer has been heard.
+  incoming: Pace?,
+}
+
+// Why a link changed.
+pub table Diagnosis   | description: Str {
+  peer_heard          | "we hear the peer, but it hasn't shown that it hears us"
+  both_ways_confirmed | "traffic flows both ways"
+  peer_cannot_hear_us | "we hear the peer, but it has stopped hearing us"
+  peer_went_down      | "the peer took the link down"
+  peer_changed_rates  | "the peer stated new rates"
+}
+
+Diagnosis is Shown {
+  fn text(self) -> Text { @description }
+}
+
+pub data Change { at: MonotonicTime, before: Status, after: Status, diagnosis: Diagnosis }

@@ -41,11 +41,15 @@ pub data Phase {
 
   // Our first packet since we last went down. An echo of an earlier one proves nothing now.
   attempt_serial: Size = 0,
+
+  // Whether silence is why we're down, which the peer needs for its diagnosis.
+  timed_out: Bool = false,
 }
 
 pub fn Phase.after(self, move: Move, next_serial: Size) -> Phase {
   Phase {
     state: move.to,
     attempt_serial: if move.to == :down { next_serial } else { @attempt_serial },
+    timed_out: move.diagnosis == :silence,
   }
 }

@@ -7,7 +7,7 @@ pub module
 
 must only panic explicitly
 
-import ./handshake { Evidence, Phase, next_move }
+import ./handshake { Evidence, Move, Phase, next_move }
 import ./report
 import ./timing { agree, jittered }
 import ./wire { Packet, Stamp }
@@ -28,7 +28,7 @@ pub const packet_size = wire.packet_size
 pub data Tick { changes: List<Change>, packet: [u8; packet_size]? }
 
 // The last packet that was accepted from the peer.
-type Heard { packet: Packet }
+type Heard { packet: Packet, at: MonotonicTime }
 
 // The last packet that was sent. Its random number is kept in place of a due time, so that the next
 // one moves if the interval changes.
@@ -45,6 +45,8 @@ pub type Link {
   heard: Heard? = none,
   sent: Sent? = none,
 }
+  claim if @phase.state == :connecting { @heard is not none }
+
   // The link is only up while the peer's last packet shows that it hears us.
   claim if @phase.state == :up {
     @heard is some(heard)
@@ -68,12 +70,35 @@ pub fn Link.status(self) -> Status {
   Status { state: @state(), outgoing: @outgoing(), incoming: @incoming() }
 }
 
+// When the link goes down if nothing more is heard, or none if it's down already.
+pub fn Link.deadline(self) -> MonotonicTime? {
+  claim (result is not none) == (@state() is :connecting | :up)
+
+  if @state() is not :connecting | :up { return none }
+  (try @heard).at + (try @incoming()).detection_time()
+}
+
 // When to call `tick` next. Any call that edits the link can move it, and it may be in the past.
-pub fn Link.next_tick(self) -> MonotonicTime { @next_send() }
+pub fn Link.next_tick(self) -> MonotonicTime {
+  claim if @deadline() is some(deadline) { result <= deadline }
+
+  deadline = @deadline() else return @next_send()
+  min(deadline, @next_send())
+}
 
 // Lets time pass, and returns a packet if one is due. It's harmless to call this early. `random` is
 // for jitter, and should have at least 16 random bits at its low end.
 pub fn Link.tick(edit self, now: MonotonicTime, random: u64) -> Tick {
+  // Silence, and nothing else, brings the link down here. It's reported as of the deadline.
+  claim if (old self).deadline() is some(deadline) and @clock >= deadline {
+    @state() == :down
+      and result.changes is [change]
+      and change.at == deadline
+      and change.diagnosis == :silence
+  } else {
+    @status() == (old self).status() and result.changes.is_empty()
+  }
+
   changes = @advance(now)
   if @clock < @next_send() { return Tick { changes, packet: none } }
 
@@ -117,16 +142,23 @@ fn Link.next_packet(self) -> Packet {
     stamp: Stamp { sender: @id, serial: u64(@next_serial) },
     echo: @heard?.packet.stamp,
     state: @state(),
-    timed_out: false,
+    timed_out: @phase.timed_out,
     rates: @rates,
   }
 }
 
+// Every call that edits the link starts here, so a late call can't hide a deadline that has passed.
+//
 // A packet may have been stamped just before the caller's last tick, so a time that's out of order
 // isn't a mistake. It counts as the latest one so far.
 fn Link.advance(edit self, now: MonotonicTime) -> List<Change> {
   @clock = max(@clock, now)
-  []
+  deadline = @deadline() else return []
+  if @clock < deadline { return [] }
+
+  before = @status()
+  @phase = @phase.after(Move { to: :down, diagnosis: :silence }, @next_serial)
+  [Change { at: deadline, before, after: @status(), diagnosis: :silence }]
 }
 
 // Whether a packet echoes the one that we numbered `serial`, or a later one of ours.
@@ -157,7 +189,7 @@ fn Link.evidence(self, packet: Packet) -> Evidence {
 // Acts on a packet, and returns the diagnosis for whatever that changed.
 fn Link.accept(edit self, packet: Packet) -> Diagnosis {
   move = next_move(@state(), @evidence(packet))
-  @heard = Heard { packet }
+  @heard = Heard { packet, at: @clock }
   if move is some(step) { @phase = @phase.after(step, @next_serial) }
   move?.diagnosis else :peer_changed_rates
 }

@@ -16,6 +16,7 @@ pub data Status {
 pub table Diagnosis   | description: Str {
   peer_heard          | "we hear the peer, but it hasn't shown that it hears us"
   both_ways_confirmed | "traffic flows both ways"
+  silence             | "nothing was heard in time, so the peer is dead or the path from it is broken"
   peer_cannot_hear_us | "we hear the peer, but it has stopped hearing us"
   peer_went_down      | "the peer took the link down"
   peer_changed_rates  | "the peer stated new rates"

@@ -10,6 +10,9 @@
   later would bring down a healthy link that allows one miss.
 - **Does "slows down only after the peer confirms" hold while the link is down?** Yes. A peer that we
   can't hear may still be timing us, so nothing backs off, even if the peer is dead.
+- **Which interval is "agreed" during a change?** The safer one. If we ask the peer to slow down, we
+  wait longer at once, since it obeys as soon as it hears us: our asking counts as our
+  confirmation. If we ask it to speed up, we keep the longer wait until it confirms.
 - **Is "every change" only up and down?** No. Changes of rate are reported too.
 
 ## Rules that must always hold

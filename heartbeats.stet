@@ -8,6 +8,7 @@ pub module
 must only panic explicitly
 
 import ./handshake { Evidence, Move, Phase, next_move }
+import ./negotiation { Negotiation }
 import ./report
 import ./timing { agree, jittered }
 import ./wire { Packet, Stamp }
@@ -37,7 +38,7 @@ type Sent { packet: Packet, at: MonotonicTime, random: u64 }
 pub type Link {
   id: u64,
   phase: Phase = Phase {},
-  pub readonly rates: Rates,
+  rates: Negotiation,
 
   // The latest time that any call has passed in.
   clock: MonotonicTime,
@@ -61,13 +62,18 @@ pub type Link {
 pub fn Link.new(id: u64, rates: Rates, now: MonotonicTime) -> Link {
   claim result.state() == :down
 
-  Link { id, rates, clock: now }
+  Link { id, rates: Negotiation.new(rates), clock: now }
 }
 
 pub fn Link.state(self) -> State { @phase.state }
 
 pub fn Link.status(self) -> Status {
-  Status { state: @state(), outgoing: @outgoing(), incoming: @incoming() }
+  Status {
+    state: @state(),
+    outgoing: @outgoing(),
+    incoming: @incoming(),
+    unconfirmed: if @rates.unconfirmed_serial is none { none } else { @rates.stated },
+  }
 }
 
 // When the link goes down if nothing more is heard, or none if it's down already.
@@ -123,17 +129,33 @@ pub fn Link.receive(edit self, bytes: [u8], now: MonotonicTime) -> List<Change> 
   changes
 }
 
-fn Link.outgoing(self) -> Pace {
-  heard = @heard else return Pace { interval: @rates.send_interval, misses: @rates.misses }
-  agree(@rates, heard.packet.rates)
+// States new rates, whether the link is up or not. Sending faster and waiting longer start now.
+// Sending slower and waiting less start when the peer has confirmed these rates.
+pub fn Link.set_rates(edit self, rates: Rates, now: MonotonicTime) -> List<Change> {
+  claim @status().outgoing.interval <= (old self).status().outgoing.interval
+  claim if @deadline() is some(after) { (old self).deadline() is some(before) and after >= before }
+
+  var changes = @advance(now)
+  before = @status()
+  @rates.propose(rates, @next_serial)
+  @report(edit changes, before, :rates_proposed)
+  changes
 }
 
-fn Link.incoming(self) -> Pace? { @heard.map(heard => agree(heard.packet.rates, @rates)) }
+fn Link.outgoing(self) -> Pace {
+  ours = @rates.in_force
+  heard = @heard else return Pace { interval: ours.send_interval, misses: ours.misses }
+  agree(ours, heard.packet.rates)
+}
+
+fn Link.incoming(self) -> Pace? {
+  @heard.map(heard => agree(heard.packet.rates, @rates.in_force))
+}
 
 // News goes out at once, without waiting for the next heartbeat.
 fn Link.next_send(self) -> MonotonicTime {
   sent = @sent else return @clock
-  if sent.packet.state != @state() { return @clock }
+  if sent.packet.state != @state() or sent.packet.rates != @rates.stated { return @clock }
   sent.at + jittered(@outgoing().interval, sent.random)
 }
 
@@ -143,7 +165,7 @@ fn Link.next_packet(self) -> Packet {
     echo: @heard?.packet.stamp,
     state: @state(),
     timed_out: @phase.timed_out,
-    rates: @rates,
+    rates: @rates.stated,
   }
 }
 
@@ -191,7 +213,10 @@ fn Link.accept(edit self, packet: Packet) -> Diagnosis {
   move = next_move(@state(), @evidence(packet))
   @heard = Heard { packet, at: @clock }
   if move is some(step) { @phase = @phase.after(step, @next_serial) }
-  move?.diagnosis else :peer_changed_rates
+
+  is_confirmation = @rates.unconfirmed_serial is some(serial) and @is_echoed(packet, serial)
+  if is_confirmation { @rates.confirm() }
+  move?.diagnosis else if is_confirmation { :rates_confirmed } else { :peer_stated_rates }
 }
 
 fn Link.report(self, edit changes: List<Change>, before: Status, diagnosis: Diagnosis) {

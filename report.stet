@@ -1,5 +1,5 @@
 // What a link tells its owner.
-import ./timing { Pace }
+import ./timing { Pace, Rates }
 import ./wire { State }
 
 pub data Status {
@@ -10,6 +10,9 @@ pub data Status {
 
   // The pace that we expect of the peer's heartbeats, once a peer has been heard.
   incoming: Pace?,
+
+  // Rates that we've stated, and that the peer has yet to confirm.
+  unconfirmed: Rates?,
 }
 
 // Why a link changed.
@@ -19,7 +22,9 @@ pub table Diagnosis   | description: Str {
   silence             | "nothing was heard in time, so the peer is dead or the path from it is broken"
   peer_cannot_hear_us | "we hear the peer, but it has stopped hearing us"
   peer_went_down      | "the peer took the link down"
-  peer_changed_rates  | "the peer stated new rates"
+  rates_proposed      | "we stated new rates"
+  rates_confirmed     | "the peer confirmed our new rates"
+  peer_stated_rates   | "the peer stated new rates"
 }
 
 Diagnosis is Shown {

@@ -23,3 +23,10 @@
 5. I'm told of every change, with a diagnosis that's true.
 6. Garbage, duplicates and packets that were overtaken don't change my link or keep it alive.
 7. Apart from jitter and news of a change, I never send faster than either end said it can manage.
+
+## Other rules
+- A restart is reported once the new peer echoes a packet that we sent after last hearing the old
+  one. If the old peer's deadline comes first, the diagnosis is `silence`.
+- An end that isn't connecting or up takes any other id for a new peer, even in a straggler from one
+  of the peer's earlier runs. Rule 6 is about the packets of the peer that it heard last.
+- After the peer falls silent, we keep to the last receive interval that it stated.

@@ -21,6 +21,9 @@ pub type Evidence =
   // It's connecting or up, but has no such echo.
   | unproven
 
+  // It has taken the place of the peer that we were connecting to, or up with.
+  | restarted
+
 pub data Move { to: State, diagnosis: Diagnosis }
 
 // Returns none if the state stays as it is. An end that's down ignores a peer that's still up, so
@@ -34,6 +37,7 @@ pub table next_move(state: State, peer: Evidence) -> Move? {
   :up         | :answering or :established           => none
   :up         | :timed_out or :unproven              => Move { to: :down, diagnosis: :peer_cannot_hear_us }
   :up         | :starting                            => Move { to: :down, diagnosis: :peer_went_down }
+  _           | :restarted                           => Move { to: :down, diagnosis: :peer_restarted }
 }
 
 pub data Phase {
@@ -45,6 +49,9 @@ pub data Phase {
   // Whether silence is why we're down, which the peer needs for its diagnosis.
   timed_out: Bool = false,
 }
+
+// Whether we're timing a peer.
+pub fn Phase.is_live(self) -> Bool { @state is :connecting | :up }
 
 pub fn Phase.after(self, move: Move, next_serial: Size) -> Phase {
   Phase {

@@ -28,8 +28,8 @@ pub const packet_size = wire.packet_size
 // What `tick` asks of its caller: act on the changes, and send the packet if there is one.
 pub data Tick { changes: List<Change>, packet: [u8; packet_size]? }
 
-// The last packet that was accepted from the peer.
-type Heard { packet: Packet, at: MonotonicTime }
+// The last packet that was accepted from the peer, and how far our own numbers had got by then.
+type Heard { packet: Packet, at: MonotonicTime, next_serial: Size }
 
 // The last packet that was sent. Its random number is kept in place of a due time, so that the next
 // one moves if the interval changes.
@@ -80,7 +80,7 @@ pub fn Link.status(self) -> Status {
 pub fn Link.deadline(self) -> MonotonicTime? {
   claim (result is not none) == (@state() is :connecting | :up)
 
-  if @state() is not :connecting | :up { return none }
+  if not @phase.is_live() { return none }
   (try @heard).at + (try @incoming()).detection_time()
 }
 
@@ -192,7 +192,15 @@ fn Link.is_echoed(self, packet: Packet, serial: Size) -> Bool {
 fn Link.is_news(self, packet: Packet) -> Bool {
   if packet.stamp.sender == @id { return false }
   heard = @heard else return true
-  follows(packet.stamp, heard.packet.stamp)
+  if follows(packet.stamp, heard.packet.stamp) { return true }
+
+  // Whoever has heard a packet that we sent after the peer's last one has outlived that peer. A
+  // straggler from one of the peer's earlier runs can't show this, so it can't upset a live link.
+  if @is_echoed(packet, heard.next_serial) { return true }
+
+  // With no link to protect, we listen to anyone. If not, two ends that each remembered a dead peer
+  // would ignore each other forever.
+  not @phase.is_live() and packet.stamp.sender != heard.packet.stamp.sender
 }
 
 fn follows(later: Stamp, earlier: Stamp) -> Bool {
@@ -200,6 +208,10 @@ fn follows(later: Stamp, earlier: Stamp) -> Bool {
 }
 
 fn Link.evidence(self, packet: Packet) -> Evidence {
+  if @phase.is_live() and @heard is some(heard) and not follows(packet.stamp, heard.packet.stamp) {
+    return :restarted
+  }
+
   hears_us = @is_echoed(packet, @phase.attempt_serial)
   match packet.state {
     :down => if packet.timed_out { :timed_out } else { :starting }
@@ -211,7 +223,7 @@ fn Link.evidence(self, packet: Packet) -> Evidence {
 // Acts on a packet, and returns the diagnosis for whatever that changed.
 fn Link.accept(edit self, packet: Packet) -> Diagnosis {
   move = next_move(@state(), @evidence(packet))
-  @heard = Heard { packet, at: @clock }
+  @heard = Heard { packet, at: @clock, next_serial: @next_serial }
   if move is some(step) { @phase = @phase.after(step, @next_serial) }
 
   is_confirmation = @rates.unconfirmed_serial is some(serial) and @is_echoed(packet, serial)

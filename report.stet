@@ -21,6 +21,7 @@ pub table Diagnosis   | description: Str {
   both_ways_confirmed | "traffic flows both ways"
   silence             | "nothing was heard in time, so the peer is dead or the path from it is broken"
   peer_cannot_hear_us | "we hear the peer, but it has stopped hearing us"
+  peer_restarted      | "the peer has started afresh"
   peer_went_down      | "the peer took the link down"
   rates_proposed      | "we stated new rates"
   rates_confirmed     | "the peer confirmed our new rates"

@@ -1,0 +1,37 @@
+import heartbeats { Link }
+import ./helpers { at, carry, deliver, diagnoses, new_ends, rates_of, send, up_ends }
+
+test "a restart is diagnosed, and the link comes back, even if the peer reuses its id" {
+  var ends = up_ends()
+  ends.b = Link.new(each(3, 2), rates_of(100ms), at(10ms))
+
+  // So far it could be a straggler, so it neither ends the link nor keeps it alive.
+  expect carry(edit ends.b, edit ends.a, 10ms) == []
+  expect ends.a.deadline() == at(300ms)
+
+  _ = carry(edit ends.a, edit ends.b, 75ms)
+  expect ends.b.state() == :down
+  expect carry(edit ends.b, edit ends.a, 85ms) == [:peer_restarted]
+  expect carry(edit ends.a, edit ends.b, 86ms) == [:peer_heard]
+  expect carry(edit ends.b, edit ends.a, 87ms) == [:both_ways_confirmed]
+  expect carry(edit ends.a, edit ends.b, 88ms) == [:both_ways_confirmed]
+}
+
+test "a straggler from the peer's earlier run doesn't upset the link" {
+  var ends = new_ends(), earlier_run = Link.new(3, rates_of(100ms), at(0s))
+  first = send(edit ends.a, 0s)
+  _ = deliver(edit earlier_run, first, 0s)
+  straggler = send(edit earlier_run, 0s)
+
+  _ = deliver(edit ends.b, first, 1ms)
+  expect carry(edit ends.b, edit ends.a, 2ms) == [:both_ways_confirmed]
+  expect deliver(edit ends.a, straggler, 3ms) == []
+  expect ends.a.deadline() == at(302ms)
+}
+
+test "an end that's down takes a new peer at once" {
+  var ends = up_ends()
+  expect diagnoses(ends.a.tick(at(1s), 0).changes) == [:silence]
+  ends.b = Link.new(3, rates_of(100ms), at(1s))
+  expect carry(edit ends.b, edit ends.a, 1s) == [:peer_heard]
+}

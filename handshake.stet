@@ -24,11 +24,17 @@ pub type Evidence =
   // It has taken the place of the peer that we were connecting to, or up with.
   | restarted
 
+  // Its owner has taken it down on purpose.
+  | disabled
+
 pub data Move { to: State, diagnosis: Diagnosis }
 
 // Returns none if the state stays as it is. An end that's down ignores a peer that's still up, so
 // that the peer always learns of the outage.
 pub table next_move(state: State, peer: Evidence) -> Move? {
+  :disabled   | _                                    => none
+  :down       | :disabled                            => none
+  _           | :disabled                            => Move { to: :down, diagnosis: :peer_disabled }
   :down       | :starting or :timed_out              => Move { to: :connecting, diagnosis: :peer_heard }
   :down       | :answering                           => Move { to: :up, diagnosis: :both_ways_confirmed }
   :down       | :established or :unproven            => none

@@ -76,7 +76,7 @@ pub fn Link.status(self) -> Status {
   }
 }
 
-// When the link goes down if nothing more is heard, or none if it's down already.
+// When the link goes down if nothing more is heard, or none if it's down or disabled.
 pub fn Link.deadline(self) -> MonotonicTime? {
   claim (result is not none) == (@state() is :connecting | :up)
 
@@ -139,6 +139,27 @@ pub fn Link.set_rates(edit self, rates: Rates, now: MonotonicTime) -> List<Chang
   before = @status()
   @rates.propose(rates, @next_serial)
   @report(edit changes, before, :rates_proposed)
+  changes
+}
+
+// Takes the link down on purpose. Heartbeats go on, and tell the peer that this isn't a fault.
+pub fn Link.disable(edit self, now: MonotonicTime) -> List<Change> {
+  claim @state() == :disabled
+
+  var changes = @advance(now)
+  @make_move(edit changes, Move { to: :disabled, diagnosis: :disabled })
+  changes
+}
+
+// Lets a disabled link come up again, by a new exchange.
+pub fn Link.enable(edit self, now: MonotonicTime) -> List<Change> {
+  claim @state() != :disabled
+
+  var changes = @advance(now)
+  if @state() == :disabled {
+    @make_move(edit changes, Move { to: :down, diagnosis: :enabled })
+  }
+
   changes
 }
 
@@ -217,6 +238,7 @@ fn Link.evidence(self, packet: Packet) -> Evidence {
     :down => if packet.timed_out { :timed_out } else { :starting }
     :connecting => if hears_us { :answering } else { :unproven }
     :up => if hears_us { :established } else { :unproven }
+    :disabled => :disabled
   }
 }
 
@@ -229,6 +251,14 @@ fn Link.accept(edit self, packet: Packet) -> Diagnosis {
   is_confirmation = @rates.unconfirmed_serial is some(serial) and @is_echoed(packet, serial)
   if is_confirmation { @rates.confirm() }
   move?.diagnosis else if is_confirmation { :rates_confirmed } else { :peer_stated_rates }
+}
+
+fn Link.make_move(edit self, edit changes: List<Change>, move: Move) {
+  proved require move.to is :down | :disabled
+
+  before = @status()
+  @phase = @phase.after(move, @next_serial)
+  @report(edit changes, before, move.diagnosis)
 }
 
 fn Link.report(self, edit changes: List<Change>, before: Status, diagnosis: Diagnosis) {

@@ -23,6 +23,9 @@ pub table Diagnosis   | description: Str {
   peer_cannot_hear_us | "we hear the peer, but it has stopped hearing us"
   peer_restarted      | "the peer has started afresh"
   peer_went_down      | "the peer took the link down"
+  peer_disabled       | "the peer was disabled on purpose"
+  disabled            | "we disabled the link"
+  enabled             | "we enabled the link"
   rates_proposed      | "we stated new rates"
   rates_confirmed     | "the peer confirmed our new rates"
   peer_stated_rates   | "the peer stated new rates"

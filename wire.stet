@@ -17,6 +17,7 @@ pub table State | code: u8 {
   down          | 0
   connecting    | 1
   up            | 2
+  disabled      | 3
 }
 
 // Names one packet. Each end numbers its packets from 0.

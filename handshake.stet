@@ -30,7 +30,7 @@ pub type Evidence =
 pub data Move { to: State, diagnosis: Diagnosis }
 
 // Returns none if the state stays as it is. An end that's down ignores a peer that's still up, so
-// that the peer always learns of the outage.
+// that the peer learns of the outage.
 pub table next_move(state: State, peer: Evidence) -> Move? {
   :disabled   | _                                    => none
   :down       | :disabled                            => none

@@ -1,0 +1,199 @@
+// A simulated network between two ends, which are numbered 0 and 1. It uses only the public calls.
+//
+// It keeps its own record of who was really sent what, and on every call checks the reports against
+// that. It reads a packet's rates from the documented layout, and not with the package's decoder.
+import heartbeats { Change, Link, Rates, Status }
+import random
+import ./helpers { at }
+
+pub data Weather {
+  // Every packet takes `latency`, and then up to `variation` more.
+  latency: Duration = 1ms,
+  variation: Duration = 0s,
+  loss: F64 = 0.0,
+
+  // Whether to spare a packet if losing it would use up the sender's last allowed miss.
+  keeps_within_misses: Bool = false,
+
+  // The chance that a second copy arrives, up to two seconds after the first.
+  duplication: F64 = 0.0,
+}
+
+// `order` counts all the packets that either end has sent, in any of its runs.
+type Flight {
+  to: Int,
+  arrives: MonotonicTime,
+  bytes: List<u8>,
+  order: Int,
+  run: Int,
+
+  // The highest `order` that had reached the sender.
+  sender_had: Int,
+}
+
+pub type End {
+  pub link: Link,
+  pub rates: Rates,
+
+  // Whether the path from this end is broken.
+  pub is_cut: Bool = false,
+  pub changes: List<Change> = [],
+
+  // What the reports so far add up to.
+  reported: Status,
+  run: Int,
+  had: Int = -1,
+
+  // How many packets had been sent when this end started, or last went down.
+  down_since: Int,
+  losses_left: Int = 0,
+
+  // The latest packet from the peer's current run, by order of sending, and when it arrived.
+  newest: Flight? = none,
+}
+
+pub type Network {
+  pub ends: List<End>,
+  pub weather: Weather,
+  pub readonly now: MonotonicTime,
+  rng: random.Rng,
+  flights: List<Flight> = [],
+  packet_count: Int = 0,
+  run_count: Int = 0,
+}
+
+pub fn Network.new(seed: u64, weather: Weather, first: Rates, second: Rates) -> Network {
+  var network = Network { ends: [], weather, now: at(0s), rng: random.new(seed) }
+  for rates in [first, second] { network.ends.push(network.start(rates)) }
+  network
+}
+
+fn Network.start(edit self, rates: Rates) -> End {
+  link = Link.new(@rng.next(), rates, @now)
+  @run_count += 1
+  End { reported: link.status(), link, rates, run: @run_count, down_since: @packet_count }
+}
+
+// What the old run sent stays in flight.
+pub fn Network.restart(edit self, end: Int, rates: Rates) {
+  @ends[end] = @start(rates)
+  @ends[1 - end].newest = none
+}
+
+pub fn Network.set_rates(edit self, end: Int, rates: Rates) {
+  @ends[end].rates = rates
+  changes = @ends[end].link.set_rates(rates, @now)
+  @record(end, changes)
+}
+
+pub fn Network.set_enabled(edit self, end: Int, is_enabled: Bool) {
+  edit link = @ends[end].link
+  changes = if is_enabled { link.enable(@now) } else { link.disable(@now) }
+  @record(end, changes)
+}
+
+// Ticks each end only when it asks, so an end that asks too late shows up as a late report.
+pub fn Network.run(edit self, duration: Duration) {
+  stop = @now + duration
+  loop {
+    end = if @ends[0].link.next_tick() <= @ends[1].link.next_tick() { 0 } else { 1 }
+    due = max(@ends[end].link.next_tick(), @now)
+    if @flights.find_min_by(flight => flight.arrives) is some(first)
+        and @flights[first].arrives <= min(due, stop) {
+      @deliver(@flights.swap_remove(first))
+    } else if due <= stop {
+      @now = due
+      @tick(end)
+    } else {
+      @now = stop
+      return
+    }
+  }
+}
+
+fn Network.tick(edit self, end: Int) {
+  tick = @ends[end].link.tick(@now, @rng.next())
+  expect tick.packet is not none or not tick.changes.is_empty()
+  @record(end, tick.changes)
+  packet = tick.packet else return
+
+  @packet_count += 1
+  if @is_lost(end) { return }
+  @ends[end].losses_left = Int(packet[3]) - 1
+  flight = Flight {
+    to: 1 - end,
+    arrives: @now + @weather.latency + 1us * @rng.between(0, @weather.variation.micros()),
+    bytes: copy packet[..],
+    order: @packet_count - 1,
+    run: @ends[end].run,
+    sender_had: @ends[end].had,
+  }
+
+  @flights.push(flight)
+  if @rng.chance(@weather.duplication) {
+    @flights.push(Flight { ..flight, arrives: flight.arrives + 1ms * @rng.below(2000) })
+  }
+}
+
+fn Network.is_lost(edit self, end: Int) -> Bool {
+  if @ends[end].is_cut { return true }
+  if @weather.keeps_within_misses and @ends[end].losses_left == 0 { return false }
+  if not @rng.chance(@weather.loss) { return false }
+  @ends[end].losses_left -= 1
+  true
+}
+
+fn Network.deliver(edit self, take flight: Flight) {
+  @now = flight.arrives
+  changes = @ends[flight.to].link.receive(flight.bytes, @now)
+  @record(flight.to, changes)
+
+  is_from_current_run = flight.run == @ends[1 - flight.to].run
+  edit end = @ends[flight.to]
+  if changes.any(change => change.before.state != :up and change.after.state == :up) {
+    expect flight.sender_had >= end.down_since
+  }
+
+  end.had = max(end.had, flight.order)
+  if is_from_current_run and flight.order > (end.newest?.order else -1) { end.newest = flight }
+}
+
+fn Network.record(edit self, index: Int, changes: [Change]) {
+  edit end = @ends[index]
+  for change in changes {
+    expect change.before == end.reported and change.after != change.before
+    expect change.at == @now
+    if change.before.state != :down and change.after.state == :down {
+      end.down_since = @packet_count
+    }
+
+    end.reported = change.after
+    end.changes.push(change)
+  }
+
+  expect end.link.status() == end.reported
+}
+
+// When an end should give up on its peer, if none of its own rates are waiting to be confirmed.
+pub fn Network.expected_deadline(self, end: Int) -> MonotonicTime? {
+  newest = try @ends[end].newest
+  peer_sends = 1us * Int(newest.bytes.load_be64(36))
+  newest.arrives + max(peer_sends, @ends[end].rates.receive_interval) * Int(newest.bytes[3])
+}
+
+// Whether both ends are up, at the rates that they last stated.
+pub fn Network.is_settled(self) -> Bool {
+  [0, 1].all(end => {
+    ours = @ends[end].rates
+    pace = heartbeats.Pace {
+      interval: max(ours.send_interval, @ends[1 - end].rates.receive_interval),
+      misses: ours.misses,
+    }
+
+    status = @ends[end].link.status()
+    status.state == :up
+      and status.unconfirmed is none
+      and status.outgoing == pace
+      and @ends[1 - end].link.status().incoming == pace
+  })
+}

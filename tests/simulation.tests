@@ -1,0 +1,117 @@
+import heartbeats { Diagnosis, Rates }
+import ./network { Network, Weather }
+
+// The intervals are far apart, so that going by the wrong one would set off an alarm.
+table Speed | interval: Duration {
+  fast      | 20ms
+  medium    | 130ms
+  slow      | 1s
+}
+
+type Side = Int where 0 <= it <= 1
+type FewMisses = Int where 1 <= it <= 4
+data Setting { send: Speed, receive: Speed, misses: FewMisses }
+
+fn Setting.rates(self) -> Rates {
+  Rates { send_interval: @send.interval, receive_interval: @receive.interval, misses: @misses }
+}
+
+fn state_changes(network: Network, end: Side) -> List<Diagnosis> {
+  network.ends[end].changes
+    .filter(change => change.before.state != change.after.state)
+    .map(change => change.diagnosis)
+}
+
+data RateChange { end: Side, setting: Setting, pause_ms: u8 }
+type RateChanges = List<RateChange> where it.size <= 30
+
+// The network is as bad as it can be without deserving an alarm. Its latency may be many intervals.
+test "changing rates sets off no alarm" (
+  seed: u64,
+  first: Setting,
+  second: Setting,
+  latency_ms: u8,
+  changes: RateChanges,
+) {
+  weather = Weather {
+    latency: 1ms * Int(latency_ms),
+    variation: 2ms - 1us,
+    loss: 0.6,
+    keeps_within_misses: true,
+    duplication: 0.2,
+  }
+
+  var network = Network.new(seed, weather, first.rates(), second.rates())
+  for change in changes {
+    network.set_rates(change.end, change.setting.rates())
+    network.run(1ms * Int(change.pause_ms))
+  }
+
+  network.run(15s)
+  expect network.is_settled()
+  for end in 0..2 {
+    expect state_changes(network, end) is [:both_ways_confirmed]
+      | [:peer_heard, :both_ways_confirmed]
+  }
+}
+
+test "a broken path is found on time, and each end says which way it's broken" (
+  seed: u64,
+  first: Setting,
+  second: Setting,
+  later: Setting,
+) {
+  var network = Network.new(seed, Weather { duplication: 0.3 }, first.rates(), second.rates())
+  network.run(1s)
+  network.set_rates(each(0, 1), later.rates())
+  network.run(3s)
+  expect network.is_settled()
+
+  for edit end in network.ends { end.changes.clear() }
+  network.ends[0].is_cut = true
+  network.run(10s)
+  expect network.ends[1].changes.map(change => change.at)
+    == [network.expected_deadline(1) else never]
+  expect state_changes(network, 1) == [:silence]
+  expect state_changes(network, 0) == [:peer_cannot_hear_us, :peer_heard]
+}
+
+type Trouble =
+  | set_rates(Side, Setting)
+  | restart(Side, Setting)
+  | set_enabled(Side, Bool)
+  | set_cut(Side, Bool)
+  | calm
+
+type Troubles = List<(Trouble, u8)> where it.size <= 30
+
+// The network itself checks each report, and that no end comes up unless it was really heard.
+test "the reports stay true through any trouble, and the link recovers afterward" (
+  seed: u64,
+  first: Setting,
+  second: Setting,
+  troubles: Troubles,
+) {
+  storm = Weather { variation: each(10ms, 400ms), loss: 0.2, duplication: 0.3 }
+  var network = Network.new(seed, storm, first.rates(), second.rates())
+  for (trouble, pause) in troubles {
+    match trouble {
+      :set_rates(end, setting) => network.set_rates(end, setting.rates())
+      :restart(end, setting) => network.restart(end, setting.rates())
+      :set_enabled(end, is_enabled) => network.set_enabled(end, is_enabled)
+      :set_cut(end, is_cut) => network.ends[end].is_cut = is_cut
+      :calm => {}
+    }
+
+    network.run(5ms * Int(pause))
+  }
+
+  network.weather = Weather {}
+  for end in 0..2 {
+    network.ends[end].is_cut = false
+    network.set_enabled(end, true)
+  }
+
+  network.run(12s)
+  expect network.is_settled()
+}

@@ -7,6 +7,8 @@ pub module
 
 must only panic explicitly
 
+part rules
+
 import ./handshake { Evidence, Move, Phase, next_move }
 import ./negotiation { Negotiation }
 import ./report
@@ -57,6 +59,9 @@ pub type Link {
       and @phase.attempt_serial <= echo.serial < @next_serial
   }
 
+  claim every pub method { slows_only_by_consent(old self, self) }
+  claim every pub method except [receive] { @heard == old @heard }
+
 // Makes an end that's down. `id` should be a fresh random number, so that packets meant for another
 // link, or for an earlier run of this one, aren't taken for answers.
 pub fn Link.new(id: u64, rates: Rates, now: MonotonicTime) -> Link {
@@ -80,6 +85,14 @@ pub fn Link.status(self) -> Status {
 pub fn Link.deadline(self) -> MonotonicTime? {
   claim (result is not none) == (@state() is :connecting | :up)
 
+  // A time can't go past the distant future, which is some 18,000 years away.
+  claim if result is some(deadline) and deadline < MonotonicTime.distant_future() {
+    @heard is some(heard)
+      and (deadline - heard.at).micros()
+        == max(heard.packet.rates.send_interval, @rates.in_force.receive_interval).micros()
+          * heard.packet.rates.misses
+  }
+
   if not @phase.is_live() { return none }
   (try @heard).at + (try @incoming()).detection_time()
 }
@@ -87,6 +100,11 @@ pub fn Link.deadline(self) -> MonotonicTime? {
 // When to call `tick` next. Any call that edits the link can move it, and it may be in the past.
 pub fn Link.next_tick(self) -> MonotonicTime {
   claim if @deadline() is some(deadline) { result <= deadline }
+  claim if @sent is some(sent) and not @has_news() {
+    (result - sent.at).micros() <= @outgoing().interval.micros() * 9 / 10
+  } else {
+    result <= @clock
+  }
 
   deadline = @deadline() else return @next_send()
   min(deadline, @next_send())
@@ -95,15 +113,9 @@ pub fn Link.next_tick(self) -> MonotonicTime {
 // Lets time pass, and returns a packet if one is due. It's harmless to call this early. `random` is
 // for jitter, and should have at least 16 random bits at its low end.
 pub fn Link.tick(edit self, now: MonotonicTime, random: u64) -> Tick {
-  // Silence, and nothing else, brings the link down here. It's reported as of the deadline.
-  claim if (old self).deadline() is some(deadline) and @clock >= deadline {
-    @state() == :down
-      and result.changes is [change]
-      and change.at == deadline
-      and change.diagnosis == :silence
-  } else {
-    @status() == (old self).status() and result.changes.is_empty()
-  }
+  claim is_reported(old self, self, now, result.changes)
+  claim result.changes.all(change => change.diagnosis == :silence)
+  claim keeps_pace(old self, self, result.packet is not none)
 
   changes = @advance(now)
   if @clock < @next_send() { return Tick { changes, packet: none } }
@@ -118,6 +130,8 @@ pub fn Link.tick(edit self, now: MonotonicTime, random: u64) -> Tick {
 // one of our own that came back are all ignored.
 pub fn Link.receive(edit self, bytes: [u8], now: MonotonicTime) -> List<Change> fails BadPacket {
   claim if fails { identical(self, old self) }
+  claim if succeeds { is_reported(old self, self, now, result) }
+  claim if succeeds { @heard == old @heard or @has_just_heard(wire.decode(bytes)) }
 
   packet = wire.decode(bytes)
   var changes = @advance(now)
@@ -132,6 +146,7 @@ pub fn Link.receive(edit self, bytes: [u8], now: MonotonicTime) -> List<Change> 
 // States new rates, whether the link is up or not. Sending faster and waiting longer start now.
 // Sending slower and waiting less start when the peer has confirmed these rates.
 pub fn Link.set_rates(edit self, rates: Rates, now: MonotonicTime) -> List<Change> {
+  claim is_reported(old self, self, now, result)
   claim @status().outgoing.interval <= (old self).status().outgoing.interval
   claim if @deadline() is some(after) { (old self).deadline() is some(before) and after >= before }
 
@@ -144,6 +159,7 @@ pub fn Link.set_rates(edit self, rates: Rates, now: MonotonicTime) -> List<Chang
 
 // Takes the link down on purpose. Heartbeats go on, and tell the peer that this isn't a fault.
 pub fn Link.disable(edit self, now: MonotonicTime) -> List<Change> {
+  claim is_reported(old self, self, now, result)
   claim @state() == :disabled
 
   var changes = @advance(now)
@@ -153,6 +169,7 @@ pub fn Link.disable(edit self, now: MonotonicTime) -> List<Change> {
 
 // Lets a disabled link come up again, by a new exchange.
 pub fn Link.enable(edit self, now: MonotonicTime) -> List<Change> {
+  claim is_reported(old self, self, now, result)
   claim @state() != :disabled
 
   var changes = @advance(now)

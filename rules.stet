@@ -1,0 +1,104 @@
+// The terms that Link's claims use. Each that takes two Links compares one before and after a call.
+part of heartbeats
+
+// A link that goes down starts a new attempt, so the echo that holds it up is always of a packet
+// that was sent since.
+spec fn restarts_attempt(before: Link, after: Link, changes: [Change]) -> Bool {
+  falls = changes.any(change => change.before.state != :down and change.after.state == :down)
+  after.phase.attempt_serial == if falls { before.next_serial } else { before.phase.attempt_serial }
+}
+
+// What every call that edits a link promises about the changes that it returns.
+spec fn is_reported(before: Link, after: Link, now: MonotonicTime, changes: [Change]) -> Bool {
+  reports_all(before, after, changes)
+    and keeps_time(before, after, now, changes)
+    and restarts_attempt(before, after, changes)
+}
+
+// Sending slows down only to an interval that the peer has just asked for, or has just confirmed.
+spec fn slows_only_by_consent(before: Link, after: Link) -> Bool {
+  interval = after.status().outgoing.interval
+  if interval <= before.status().outgoing.interval { return true }
+
+  heard = after.heard else return false
+  is_confirmed = before.rates.unconfirmed_serial is some(serial)
+    and heard.packet.echo is some(echo)
+    and echo.sender == before.id
+    and serial <= echo.serial < before.next_serial
+
+  after.heard != before.heard
+    and (interval == heard.packet.rates.receive_interval
+      or (is_confirmed and interval == before.rates.stated.send_interval))
+}
+
+// Silence is reported by the first call at or after the deadline, as of the deadline, and never at
+// any other time.
+spec fn keeps_time(before: Link, after: Link, now: MonotonicTime, changes: [Change]) -> Bool {
+  if after.clock != max(before.clock, now) { return false }
+  if before.deadline() is some(deadline) and after.clock >= deadline {
+    changes is [first, ..]
+      and first.diagnosis == :silence
+      and first.at == deadline
+      and first.after.state == :down
+      and changes[1..].all(change => change.diagnosis != :silence)
+  } else {
+    changes.all(change => change.diagnosis != :silence)
+  }
+}
+
+// The changes lead from the old status to the new one, with no gaps and no empty steps.
+spec fn reports_all(before: Link, after: Link, changes: [Change]) -> Bool {
+  if changes.size == 0 { return after.status() == before.status() }
+
+  changes[0].before == before.status()
+    and changes[changes.size - 1].after == after.status()
+    and (every i in 1..changes.size { changes[i].before == changes[i - 1].after })
+    and every change in changes { change.before != change.after and fits_its_diagnosis(change) }
+}
+
+spec fn fits_its_diagnosis(change: Change) -> Bool {
+  states = (change.before.state, change.after.state)
+  match change.diagnosis {
+    :peer_heard => states == (:down, :connecting)
+    :both_ways_confirmed => states is (:down | :connecting, :up)
+    :silence | :peer_restarted | :peer_disabled => states is (:connecting | :up, :down)
+    :peer_cannot_hear_us | :peer_went_down => states == (:up, :down)
+    :disabled => states.0 != :disabled and states.1 == :disabled
+    :enabled => states == (:disabled, :down)
+    :rates_proposed => states.0 == states.1 and change.after.unconfirmed is not none
+    :rates_confirmed => states.0 == states.1
+      and change.before.unconfirmed is not none
+      and change.after.unconfirmed is none
+    :peer_stated_rates =>
+      states.0 == states.1 and change.before.unconfirmed == change.after.unconfirmed
+  }
+}
+
+// A tick sends news at once. Otherwise it sends nothing in the first three quarters of an interval,
+// and always sends in the last tenth.
+spec fn keeps_pace(before: Link, after: Link, is_sending: Bool) -> Bool {
+  if after.has_news() { return false }
+  if is_sending and after.sent?.at != after.clock { return false }
+  if not is_sending and after.sent != before.sent { return false }
+
+  last = before.sent else return is_sending
+  if last.packet.state != after.state() or last.packet.rates != after.rates.stated {
+    return is_sending
+  }
+
+  if after.clock == MonotonicTime.distant_future() { return true }
+
+  waited = (after.clock - last.at).micros()
+  interval = after.status().outgoing.interval.micros()
+  if is_sending { waited >= interval * 3 / 4 } else { waited < interval * 9 / 10 }
+}
+
+// Whether our state or our rates differ from what we last told the peer.
+spec fn Link.has_news(self) -> Bool {
+  sent = @sent else return true
+  sent.packet.state != @state() or sent.packet.rates != @rates.stated
+}
+
+spec fn Link.has_just_heard(self, packet: Packet) -> Bool {
+  @heard is some(heard) and heard.packet == packet and heard.at == @clock
+}

@@ -31,22 +31,23 @@ pub const packet_size = wire.packet_size
 pub data Tick { changes: List<Change>, packet: [u8; packet_size]? }
 
 // The last packet that was accepted from the peer, and how far our own numbers had got by then.
-type Heard { packet: Packet, at: MonotonicTime, next_serial: Size }
+internal data Heard { packet: Packet, at: MonotonicTime, next_serial: Size }
 
 // The last packet that was sent. Its random number is kept in place of a due time, so that the next
 // one moves if the interval changes.
-type Sent { packet: Packet, at: MonotonicTime, random: u64 }
+internal data Sent { packet: Packet, at: MonotonicTime, random: u64 }
 
+// The fields are only visible so that proved.stet can compare two ends.
 pub type Link {
-  id: u64,
-  phase: Phase = Phase {},
-  rates: Negotiation,
+  internal readonly id: u64,
+  internal readonly phase: Phase = Phase {},
+  internal readonly rates: Negotiation,
 
   // The latest time that any call has passed in.
   clock: MonotonicTime,
-  next_serial: Size = 0,
-  heard: Heard? = none,
-  sent: Sent? = none,
+  internal readonly next_serial: Size = 0,
+  internal readonly heard: Heard? = none,
+  internal readonly sent: Sent? = none,
 }
   claim if @phase.state == :connecting { @heard is not none }
 
@@ -131,7 +132,9 @@ pub fn Link.tick(edit self, now: MonotonicTime, random: u64) -> Tick {
 pub fn Link.receive(edit self, bytes: [u8], now: MonotonicTime) -> List<Change> fails BadPacket {
   claim if fails { identical(self, old self) }
   claim if succeeds { is_reported(old self, self, now, result) }
-  claim if succeeds { @heard == old @heard or @has_just_heard(wire.decode(bytes)) }
+  claim if succeeds { takes_only_news(old self, self, wire.decode(bytes)) }
+  claim if succeeds { confirms_only_by_echo(old self, self) }
+  claim @id == old @id and @next_serial == old @next_serial
 
   packet = wire.decode(bytes)
   var changes = @advance(now)

@@ -99,6 +99,26 @@ spec fn Link.has_news(self) -> Bool {
   sent.packet.state != @state() or sent.packet.rates != @rates.stated
 }
 
-spec fn Link.has_just_heard(self, packet: Packet) -> Bool {
-  @heard is some(heard) and heard.packet == packet and heard.at == @clock
+// The peer's later packets are accepted. Its earlier ones aren't, unless their echo shows that it
+// has restarted under the same id.
+spec fn takes_only_news(before: Link, after: Link, packet: Packet) -> Bool {
+  is_accepted = after.heard == Heard { packet, at: after.clock, next_serial: before.next_serial }
+  is_ignored = after.heard == before.heard
+  if packet.stamp.sender == before.id { return is_ignored }
+
+  last = before.heard else return is_accepted
+  if packet.stamp.sender != last.packet.stamp.sender { return is_accepted or is_ignored }
+  if packet.stamp.serial > last.packet.stamp.serial { return is_accepted }
+  is_ignored or (is_accepted and packet.echo is some(echo) and echo.serial >= last.next_serial)
+}
+
+spec fn confirms_only_by_echo(before: Link, after: Link) -> Bool {
+  if after.rates == before.rates { return true }
+
+  after.rates.stated == before.rates.stated
+    and after.rates.unconfirmed_serial is none
+    and before.rates.unconfirmed_serial is some(serial)
+    and after.heard != before.heard
+    and after.heard?.packet.echo is some(echo)
+    and echo.serial >= serial
 }

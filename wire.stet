@@ -56,6 +56,8 @@ BadPacket is Shown {
 }
 
 pub fn encode(packet: Packet) -> [u8; packet_size] {
+  claim decode(result) == packet
+
   var bytes = [u8(0); packet_size]
   bytes[0] = version
   bytes[1] = packet.state.code

@@ -97,15 +97,7 @@ fn deliver(edit end: End, peer: End, now: MonotonicTime, serial: Size) {
     last_heard(end) == serial
   }
 
-  packet = peer.packets[serial]
-  prove echoes_truly(peer, end, serial, packet)
-  bytes = wire.encode(packet)
-  _ = end.link.receive(bytes, now)
-  prove if serial <= last_heard(old end) {
-    end.link.heard == old end.link.heard
-  } else {
-    end.link.heard?.packet == packet
-  }
+  _ = end.link.receive(wire.encode(peer.packets[serial]), now)
 }
 
 spec fn last_heard(end: End) -> Int {

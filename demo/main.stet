@@ -1,0 +1,76 @@
+// One end of a link over UDP, on this machine. Start two, each with the other's port.
+import cli
+import heartbeats { Change, Interval, Link, Rates }
+import net
+import tasks
+
+// Runs one end of a link, and prints each change.
+data Options {
+  port: net.Port,              // the port to listen on
+  peer: net.Port,              // the other end's port
+  interval: Interval = 100ms,  // how fast to send and receive
+  then: Interval?,             // change to this interval once the link is up
+  duration: Duration = 60s,    // how long to run
+}
+
+Options is cli.Cli { duration as "--for" }
+
+const host: Host = "127.0.0.1"
+
+fn random_number() -> u64 { Random.bytes(8).load_be64(0) }
+
+fn rates_of(interval: Interval) -> Rates {
+  Rates { send_interval: interval, receive_interval: interval, misses: 3 }
+}
+
+fn print(changes: [Change]) {
+  for change in changes {
+    status = change.after
+    wait = status.incoming.map(pace => ", waiting {pace.detection_time()}") else ""
+    Console.print(
+      "{status.state} (sending every {status.outgoing.interval}{wait}): {change.diagnosis}"
+    )
+  }
+}
+
+// Returns the next datagram, or none if the time comes first.
+fn receive_until(socket: net.Socket, time: MonotonicTime) -> List<u8>? {
+  var bytes = List<u8>()
+  outcome = tasks.limit_waits(time - Clock.monotonic(), () => {
+    Udp.receive(socket, edit bytes, heartbeats.packet_size)
+  })
+
+  if outcome is :ok(_, _) { bytes } else { none }
+}
+
+fn run(options: Options) {
+  socket = net.listen_udp(host, options.port)
+  stop = Clock.monotonic() + options.duration
+  var link = Link.new(random_number(), rates_of(options.interval), Clock.monotonic())
+
+  while Clock.monotonic() < stop and not tasks.is_canceled() {
+    if options.then is some(interval) and link.state() == :up {
+      print(link.set_rates(rates_of(interval), Clock.monotonic()))
+    }
+
+    tick = link.tick(Clock.monotonic(), random_number())
+    print(tick.changes)
+
+    // A packet that can't be sent is just one more that's lost.
+    if tick.packet is some(packet) { _ = Udp.send(socket, host, options.peer, packet) }
+
+    bytes = receive_until(socket, min(link.next_tick(), stop)) else continue
+    changes = link.receive(bytes, Clock.monotonic()) catch problem {
+      Log.line("ignored a datagram: {problem}")
+      continue
+    }
+
+    print(changes)
+  }
+}
+
+fn main() -> u8 {
+  options = cli.read<Options>("demo") catch e { return cli.report(e) }
+  run(options)
+  0
+}

@@ -1,0 +1,29 @@
+import fake_net
+import system { FakeStdout }
+
+fn printed_by(options: Options) -> List<Text> {
+  var stdout = FakeStdout.new()
+  with Console = edit stdout { run(options) }
+  stdout.out.utf8_lossy().lines().map(line => "{line}")
+}
+
+test "two ends come up and slow down, and one notices when the other stops" with fake_net {
+  first = Options { port: 4001, peer: 4002, then: none, duration: 10s }
+  second = Options { port: 4002, peer: 4001, then: 500ms, duration: 3s }
+  printed = tasks.map([first, second], options => {
+    if options.port == second.port { _ = tasks.sleep(10ms) }
+    printed_by(options)
+  })
+
+  expect printed[0] == [
+    "connecting (sending every 100ms, waiting 300ms): we hear the peer, but it hasn't shown that it hears us",
+    "up (sending every 500ms, waiting 1.5s): traffic flows both ways",
+    "down (sending every 500ms, waiting 1.5s): nothing was heard in time, so the peer is dead or the path from it is broken",
+  ]
+
+  expect printed[1] == [
+    "up (sending every 100ms, waiting 300ms): traffic flows both ways",
+    "up (sending every 100ms, waiting 1.5s): we stated new rates",
+    "up (sending every 500ms, waiting 1.5s): the peer confirmed our new rates",
+  ]
+}

@@ -62,6 +62,7 @@ pub type Link {
 
   claim every pub method { slows_only_by_consent(old self, self) }
   claim every pub method except [receive] { @heard == old @heard }
+  claim every pub method except [tick] { @sent == old @sent }
 
 // Makes an end that's down. `id` should be a fresh random number, so that packets meant for another
 // link, or for an earlier run of this one, aren't taken for answers.
@@ -74,6 +75,12 @@ pub fn Link.new(id: u64, rates: Rates, now: MonotonicTime) -> Link {
 pub fn Link.state(self) -> State { @phase.state }
 
 pub fn Link.status(self) -> Status {
+  claim if @deadline() is some(deadline) {
+    result.incoming is some(pace)
+      and @heard is some(heard)
+      and deadline == heard.at + pace.detection_time()
+  }
+
   Status {
     state: @state(),
     outgoing: @outgoing(),
@@ -117,6 +124,9 @@ pub fn Link.tick(edit self, now: MonotonicTime, random: u64) -> Tick {
   claim is_reported(old self, self, now, result.changes)
   claim result.changes.all(change => change.diagnosis == :silence)
   claim keeps_pace(old self, self, result.packet is not none)
+  claim if result.packet is some(bytes) {
+    @sent is some(sent) and wire.decode(bytes) == sent.packet
+  }
 
   changes = @advance(now)
   if @clock < @next_send() { return Tick { changes, packet: none } }

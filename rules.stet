@@ -112,6 +112,7 @@ spec fn takes_only_news(before: Link, after: Link, packet: Packet) -> Bool {
   is_ignored or (is_accepted and packet.echo is some(echo) and echo.serial >= last.next_serial)
 }
 
+// Our new rates come into force only when an accepted packet echoes one that carried them.
 spec fn confirms_only_by_echo(before: Link, after: Link) -> Bool {
   if after.rates == before.rates { return true }
 

@@ -40,3 +40,5 @@ test "an interval that's out of range is refused" {
   micros: u64 = each(0, 1, (1 << 52) + 1, 1 << 62, 0xffff_ffff_ffff_ffff)
   expect decode(sample_with(each(36, 44), micros.be_bytes())) fails :bad_rates
 }
+
+expect "{BadPacket.wrong_size(5)}" == "a heartbeat has 52 bytes, and this has 5"

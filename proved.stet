@@ -2,6 +2,8 @@
 //
 // Two real Links run any list of actions, on a network that may deliver any packet that was ever
 // sent, at any time and any number of times, or never. Their clocks needn't agree.
+must only panic explicitly
+
 import ./heartbeats { Link, Rates }
 import ./negotiation { is_safe }
 import ./wire { Packet, Stamp }

@@ -23,6 +23,9 @@
 5. I'm told of every change, with a diagnosis that's true.
 6. Garbage, duplicates and packets that were overtaken don't change my link or keep it alive.
 7. Apart from jitter and news of a change, I never send faster than either end said it can manage.
+   What the peer says counts once I accept its packet. If I state a slower rate, I keep my old one
+   until the peer confirms (rule 2). So until then I go by the fastest that I've stated, from the
+   last confirmed rates on, and never by a faster one.
 
 ## Other rules
 - A restart is reported once the new peer echoes a packet that we sent after last hearing the old

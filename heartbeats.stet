@@ -10,7 +10,7 @@ must only panic explicitly
 part rules
 
 import ./handshake { Evidence, Move, Phase, next_move }
-import ./negotiation { Negotiation }
+import ./negotiation { Negotiation, is_proposal }
 import ./report
 import ./timing { agree, jittered }
 import ./wire { Packet, Stamp }
@@ -63,11 +63,13 @@ pub type Link {
   claim every pub method { slows_only_by_consent(old self, self) }
   claim every pub method except [receive] { @heard == old @heard }
   claim every pub method except [tick] { @sent == old @sent }
+  claim every pub method except [receive, set_rates] { @rates == old @rates }
 
 // Makes an end that's down. `id` should be a fresh random number, so that packets meant for another
 // link, or for an earlier run of this one, aren't taken for answers.
 pub fn Link.new(id: u64, rates: Rates, now: MonotonicTime) -> Link {
   claim result.state() == :down
+  claim result.rates.stated == rates and result.rates.unconfirmed_serial is none
 
   Link { id, rates: Negotiation.new(rates), clock: now }
 }
@@ -80,6 +82,13 @@ pub fn Link.status(self) -> Status {
       and @heard is some(heard)
       and deadline == heard.at + pace.detection_time()
   }
+
+  claim result.outgoing.interval
+    == if @heard is some(heard) {
+      max(@rates.in_force.send_interval, heard.packet.rates.receive_interval)
+    } else {
+      @rates.in_force.send_interval
+    }
 
   Status {
     state: @state(),
@@ -143,7 +152,7 @@ pub fn Link.receive(edit self, bytes: [u8], now: MonotonicTime) -> List<Change> 
   claim if fails { identical(self, old self) }
   claim if succeeds { is_reported(old self, self, now, result) }
   claim if succeeds { takes_only_news(old self, self, wire.decode(bytes)) }
-  claim if succeeds { confirms_only_by_echo(old self, self) }
+  claim if succeeds { confirms_by_echo(old self, self) }
   claim @id == old @id and @next_serial == old @next_serial
 
   packet = wire.decode(bytes)
@@ -160,6 +169,7 @@ pub fn Link.receive(edit self, bytes: [u8], now: MonotonicTime) -> List<Change> 
 // Sending slower and waiting less start when the peer has confirmed these rates.
 pub fn Link.set_rates(edit self, rates: Rates, now: MonotonicTime) -> List<Change> {
   claim is_reported(old self, self, now, result)
+  claim is_proposal(old @rates, @rates, rates, old @next_serial)
   claim @status().outgoing.interval <= (old self).status().outgoing.interval
   claim if @deadline() is some(after) { (old self).deadline() is some(before) and after >= before }
 

@@ -26,6 +26,29 @@ pub spec fn is_safe(in_force: Rates, stated: Rates) -> Bool {
     and in_force.misses <= stated.misses
 }
 
+// Stating new rates keeps every promise, old and new, and gives away no more than that takes: each
+// rate in force is either the one that was, or the new one.
+pub spec fn is_proposal(
+  before: Negotiation,
+  after: Negotiation,
+  rates: Rates,
+  serial: Int,
+) -> Bool {
+  if rates == before.stated { return after == before }
+
+  was = before.in_force
+  now = after.in_force
+  after.stated == rates
+    and after.unconfirmed_serial is some(first)
+    and first == serial
+    and is_safe(now, was)
+    and is_safe(now, rates)
+    and (now.send_interval == was.send_interval or now.send_interval == rates.send_interval)
+    and (now.receive_interval == was.receive_interval
+      or now.receive_interval == rates.receive_interval)
+    and (now.misses == was.misses or now.misses == rates.misses)
+}
+
 // The first rates need no confirmation, since the peer can't have heard any others.
 pub fn Negotiation.new(rates: Rates) -> Negotiation {
   Negotiation { stated: rates, in_force: rates, unconfirmed_serial: none }
@@ -34,6 +57,7 @@ pub fn Negotiation.new(rates: Rates) -> Negotiation {
 pub fn Negotiation.propose(edit self, rates: Rates, next_serial: Size) {
   claim @stated == rates
   claim is_safe(@in_force, old @in_force)
+  claim is_proposal(old self, self, rates, next_serial)
 
   if rates == @stated { return }
   @stated = rates

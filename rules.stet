@@ -112,14 +112,15 @@ spec fn takes_only_news(before: Link, after: Link, packet: Packet) -> Bool {
   is_ignored or (is_accepted and packet.echo is some(echo) and echo.serial >= last.next_serial)
 }
 
-// Our new rates come into force only when an accepted packet echoes one that carried them.
-spec fn confirms_only_by_echo(before: Link, after: Link) -> Bool {
-  if after.rates == before.rates { return true }
-
-  after.rates.stated == before.rates.stated
-    and after.rates.unconfirmed_serial is none
-    and before.rates.unconfirmed_serial is some(serial)
+// Our new rates come into force as soon as an accepted packet echoes one that carried them, and
+// never otherwise.
+spec fn confirms_by_echo(before: Link, after: Link) -> Bool {
+  is_confirmed = before.rates.unconfirmed_serial is some(serial)
     and after.heard != before.heard
     and after.heard?.packet.echo is some(echo)
-    and echo.serial >= serial
+    and echo.sender == before.id
+    and serial <= echo.serial < before.next_serial
+
+  if not is_confirmed { return after.rates == before.rates }
+  after.rates.stated == before.rates.stated and after.rates.unconfirmed_serial is none
 }

@@ -50,6 +50,20 @@ test "asking the peer to speed up shortens our wait only after it confirms" {
   expect ends.a.deadline() == at(500ms)
 }
 
+test "stating a slower send interval doesn't lengthen our wait" {
+  var ends = up_ends()
+  _ = ends.a.set_rates(slow_sender, at(10ms))
+  expect ends.a.deadline() == at(300ms)
+  expect diagnoses(ends.a.tick(at(300ms), 0).changes) == [:silence]
+}
+
+test "stating a faster receive interval doesn't speed up our sending" {
+  var ends = up_ends(usual, Rates { ..usual, receive_interval: 1ms })
+  _ = ends.a.set_rates(Rates { ..usual, receive_interval: 10ms }, at(10ms))
+  _ = send(edit ends.a, 10ms)
+  expect ends.a.next_tick() == at(85ms)
+}
+
 test "a late confirmation of one change doesn't confirm the next" {
   var ends = up_ends()
   _ = ends.a.set_rates(slow_sender, at(10ms))

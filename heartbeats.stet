@@ -151,7 +151,7 @@ pub fn Link.tick(edit self, now: MonotonicTime, random: u64) -> Tick {
 pub fn Link.receive(edit self, bytes: [u8], now: MonotonicTime) -> List<Change> fails BadPacket {
   claim if fails { identical(self, old self) }
   claim if succeeds { is_reported(old self, self, now, result) }
-  claim if succeeds { takes_only_news(old self, self, wire.decode(bytes)) }
+  claim if succeeds { takes_only_news(old self, self, wire.decode(bytes), result) }
   claim if succeeds { confirms_by_echo(old self, self) }
   claim @id == old @id and @next_serial == old @next_serial
 

@@ -99,17 +99,37 @@ spec fn Link.has_news(self) -> Bool {
   sent.packet.state != @state() or sent.packet.rates != @rates.stated
 }
 
-// The peer's later packets are accepted. Its earlier ones aren't, unless their echo shows that it
-// has restarted under the same id.
-spec fn takes_only_news(before: Link, after: Link, packet: Packet) -> Bool {
-  is_accepted = after.heard == Heard { packet, at: after.clock, next_serial: before.next_serial }
-  is_ignored = after.heard == before.heard
-  if packet.stamp.sender == before.id { return is_ignored }
+// A packet is either accepted, or does nothing at all but let time pass.
+spec fn takes_only_news(before: Link, after: Link, packet: Packet, changes: [Change]) -> Bool {
+  if deserves_hearing(before, after.clock, packet) {
+    after.heard == Heard { packet, at: after.clock, next_serial: before.next_serial }
+  } else {
+    after.heard == before.heard
+      and after.rates == before.rates
+      and changes.all(change => change.diagnosis == :silence)
+  }
+}
 
-  last = before.heard else return is_accepted
-  if packet.stamp.sender != last.packet.stamp.sender { return is_accepted or is_ignored }
-  if packet.stamp.serial > last.packet.stamp.serial { return is_accepted }
-  is_ignored or (is_accepted and packet.echo is some(echo) and echo.serial >= last.next_serial)
+// The peer's later packets are accepted. So is any that echoes one which we sent after last hearing
+// the peer, since that shows a restart. Without that echo, another id only gets a hearing while
+// we're timing nobody.
+spec fn deserves_hearing(link: Link, now: MonotonicTime, packet: Packet) -> Bool {
+  if packet.stamp.sender == link.id { return false }
+  last = link.heard else return true
+  shows_restart = packet.echo is some(echo)
+    and echo.sender == link.id
+    and last.next_serial <= echo.serial < link.next_serial
+
+  if packet.stamp.sender == last.packet.stamp.sender {
+    shows_restart or packet.stamp.serial > last.packet.stamp.serial
+  } else {
+    shows_restart or not link.is_timing(now)
+  }
+}
+
+// Whether we'd still be connecting or up at this time, if nothing more were heard.
+spec fn Link.is_timing(self, now: MonotonicTime) -> Bool {
+  @deadline() is some(deadline) and now < deadline
 }
 
 // Our new rates come into force as soon as an accepted packet echoes one that carried them, and

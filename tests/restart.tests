@@ -29,6 +29,34 @@ test "a straggler from the peer's earlier run doesn't upset the link" {
   expect ends.a.deadline() == at(302ms)
 }
 
+test "another id doesn't upset a link that's connecting or up, or keep it alive" {
+  var ends = new_ends(), stranger = Link.new(3, rates_of(1s), at(0s))
+  _ = carry(edit ends.b, edit ends.a, 0s)
+  if each(false, true) {
+    _ = carry(edit ends.a, edit ends.b, 0s)
+    expect carry(edit ends.b, edit ends.a, 0s) == [:both_ways_confirmed]
+  }
+
+  if each(false, true) { _ = stranger.disable(at(0s)) }
+  before = ends.a.status()
+  expect carry(edit stranger, edit ends.a, 300ms - 1us) == []
+  expect ends.a.status() == before and ends.a.deadline() == at(300ms)
+}
+
+test "an echo of another end's packet doesn't pass for a restart" {
+  var ends = up_ends(), stranger = Link.new(3, rates_of(100ms), at(0s))
+  var its_peer = Link.new(4, rates_of(10ms), at(0s))
+  for beat in 0..3 { _ = carry(edit its_peer, edit stranger, beat * 10ms) }
+  _ = send(edit ends.a, 75ms)
+  expect carry(edit stranger, edit ends.a, 80ms) == []
+}
+
+test "a new peer that arrives at the old one's deadline is heard" {
+  var ends = up_ends()
+  ends.b = Link.new(3, rates_of(100ms), at(300ms))
+  expect carry(edit ends.b, edit ends.a, 300ms) == [:silence, :peer_heard]
+}
+
 test "an end that's down takes a new peer at once" {
   var ends = up_ends()
   expect diagnoses(ends.a.tick(at(1s), 0).changes) == [:silence]

@@ -2,9 +2,11 @@
 //
 // It keeps its own record of who was really sent what, and on every call checks the reports against
 // that. It reads a packet's rates from the documented layout, and not with the package's decoder.
+// A Witness at each end checks every deadline, and the gap before every packet.
 import heartbeats { Change, Link, Rates, Status }
 import random
 import ./helpers { at }
+import ./witness { Sending, Witness }
 
 pub data Weather {
   // Every packet takes `latency`, and then up to `variation` more.
@@ -19,13 +21,11 @@ pub data Weather {
   duplication: F64 = 0.0,
 }
 
-// `order` counts all the packets that either end has sent, in any of its runs.
 type Flight {
   to: Int,
   arrives: MonotonicTime,
   bytes: List<u8>,
-  order: Int,
-  run: Int,
+  sending: Sending,
 
   // The highest `order` that had reached the sender.
   sender_had: Int,
@@ -41,6 +41,7 @@ pub type End {
 
   // What the reports so far add up to.
   reported: Status,
+  witness: Witness,
   run: Int,
   had: Int = -1,
 
@@ -71,7 +72,8 @@ pub fn Network.new(seed: u64, weather: Weather, first: Rates, second: Rates) -> 
 fn Network.start(edit self, rates: Rates) -> End {
   link = Link.new(@rng.next(), rates, @now)
   @run_count += 1
-  End { reported: link.status(), link, rates, run: @run_count, down_since: @packet_count }
+  witness = Witness.new(@run_count, rates, @now)
+  End { reported: link.status(), witness, link, rates, run: @run_count, down_since: @packet_count }
 }
 
 // What the old run sent stays in flight.
@@ -83,12 +85,14 @@ pub fn Network.restart(edit self, end: Int, rates: Rates) {
 pub fn Network.set_rates(edit self, end: Int, rates: Rates) {
   @ends[end].rates = rates
   changes = @ends[end].link.set_rates(rates, @now)
+  @ends[end].witness.set_rates(rates, @now, @packet_count, changes)
   @record(end, changes)
 }
 
 pub fn Network.set_enabled(edit self, end: Int, is_enabled: Bool) {
   edit link = @ends[end].link
   changes = if is_enabled { link.enable(@now) } else { link.disable(@now) }
+  @ends[end].witness.set_enabled(@now, changes)
   @record(end, changes)
 }
 
@@ -114,9 +118,11 @@ pub fn Network.run(edit self, duration: Duration) {
 fn Network.tick(edit self, end: Int) {
   tick = @ends[end].link.tick(@now, @rng.next())
   expect tick.packet is not none or not tick.changes.is_empty()
+  @ends[end].witness.tick(@now, tick.changes)
   @record(end, tick.changes)
   packet = tick.packet else return
 
+  sending = @ends[end].witness.send(@packet_count)
   @packet_count += 1
   if @is_lost(end) { return }
   @ends[end].losses_left = Int(packet[3]) - 1
@@ -124,8 +130,7 @@ fn Network.tick(edit self, end: Int) {
     to: 1 - end,
     arrives: @now + @weather.latency + 1us * @rng.between(0, @weather.variation.micros()),
     bytes: copy packet[..],
-    order: @packet_count - 1,
-    run: @ends[end].run,
+    sending,
     sender_had: @ends[end].had,
   }
 
@@ -146,16 +151,18 @@ fn Network.is_lost(edit self, end: Int) -> Bool {
 fn Network.deliver(edit self, take flight: Flight) {
   @now = flight.arrives
   changes = @ends[flight.to].link.receive(flight.bytes, @now)
+  @ends[flight.to].witness.receive(flight.sending, @now, @packet_count, changes)
   @record(flight.to, changes)
 
-  is_from_current_run = flight.run == @ends[1 - flight.to].run
+  is_from_current_run = flight.sending.run == @ends[1 - flight.to].run
   edit end = @ends[flight.to]
   if changes.any(change => change.before.state != :up and change.after.state == :up) {
     expect flight.sender_had >= end.down_since
   }
 
-  end.had = max(end.had, flight.order)
-  if is_from_current_run and flight.order > (end.newest?.order else -1) { end.newest = flight }
+  order = flight.sending.order
+  end.had = max(end.had, order)
+  if is_from_current_run and order > (end.newest?.sending.order else -1) { end.newest = flight }
 }
 
 fn Network.record(edit self, index: Int, changes: [Change]) {
@@ -172,6 +179,7 @@ fn Network.record(edit self, index: Int, changes: [Change]) {
   }
 
   expect end.link.status() == end.reported
+  end.witness.check(end.link)
 }
 
 // When an end should give up on its peer, if none of its own rates are waiting to be confirmed.

@@ -31,5 +31,8 @@
 - A restart is reported once the new peer echoes a packet that we sent after last hearing the old
   one. If the old peer's deadline comes first, the diagnosis is `silence`.
 - An end that isn't connecting or up takes any other id for a new peer, even in a straggler from one
-  of the peer's earlier runs. Rule 6 is about the packets of the peer that it heard last.
+  of the peer's earlier runs. Rule 6 is about the packets of the peer that it heard last. If such a
+  straggler makes it connecting or up, the peer's current run is then reported as a restart.
+- A diagnosis says how things stood when the peer sent its packet. `peer_cannot_hear_us` means that
+  the peer timed out, or that it has turned to a straggler of ours.
 - After the peer falls silent, we keep to the last receive interval that it stated.

@@ -2,7 +2,7 @@
 //
 // It keeps its own record of who was really sent what, and on every call checks the reports against
 // that. It reads a packet's rates from the documented layout, and not with the package's decoder.
-// A Witness at each end checks every deadline, and the gap before every packet.
+// A Witness at each end checks every deadline, every diagnosis and the gap before every packet.
 import heartbeats { Change, Link, Rates, Status }
 import random
 import ./helpers { at }
@@ -92,7 +92,7 @@ pub fn Network.set_rates(edit self, end: Int, rates: Rates) {
 pub fn Network.set_enabled(edit self, end: Int, is_enabled: Bool) {
   edit link = @ends[end].link
   changes = if is_enabled { link.enable(@now) } else { link.disable(@now) }
-  @ends[end].witness.set_enabled(@now, changes)
+  @ends[end].witness.set_enabled(is_enabled, @now, changes)
   @record(end, changes)
 }
 

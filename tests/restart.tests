@@ -63,3 +63,25 @@ test "an end that's down takes a new peer at once" {
   ends.b = Link.new(3, rates_of(100ms), at(1s))
   expect carry(edit ends.b, edit ends.a, 1s) == [:peer_heard]
 }
+
+test "a restart is diagnosed on a link that's only connecting" {
+  var ends = new_ends()
+  _ = carry(edit ends.b, edit ends.a, 0s)
+  ends.b = Link.new(3, rates_of(100ms), at(10ms))
+  _ = carry(edit ends.a, edit ends.b, 10ms)
+  expect carry(edit ends.b, edit ends.a, 11ms) == [:peer_restarted]
+}
+
+test "a peer that has turned to a straggler of ours is said to have stopped hearing us" {
+  var ends = up_ends(), earlier_run = Link.new(3, rates_of(100ms), at(0s))
+  _ = ends.b.disable(at(10ms))
+  _ = ends.b.enable(at(10ms))
+  expect carry(edit earlier_run, edit ends.b, 10ms) == [:peer_heard]
+  expect carry(edit ends.b, edit ends.a, 11ms) == [:peer_cannot_hear_us]
+
+  // The peer only now learns that the run which it heard is over.
+  expect carry(edit ends.a, edit ends.b, 12ms) == [:peer_restarted]
+  expect carry(edit ends.b, edit ends.a, 13ms) == [:peer_heard]
+  expect carry(edit ends.a, edit ends.b, 14ms) == [:both_ways_confirmed]
+  expect carry(edit ends.b, edit ends.a, 15ms) == [:both_ways_confirmed]
+}

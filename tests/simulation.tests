@@ -85,7 +85,8 @@ type Trouble =
 
 type Troubles = List<(Trouble, u8)> where it.size <= 30
 
-// The network itself checks each report, and that no end comes up unless it was really heard.
+// The network itself checks each report against its real cause, and that no end comes up unless it
+// was really heard.
 test "the reports stay true through any trouble, and the link recovers afterward" (
   seed: u64,
   first: Setting,

@@ -1,7 +1,8 @@
-// Watches one run of one end, and works out from what really happened when it should send and when
-// it should give up. It knows the rates that the owner stated and who sent each packet when. It
-// never reads a packet, and uses none of the package's arithmetic.
-import heartbeats { Change, Link, Rates, State }
+// Watches one run of one end, and works out from what really happened when it should send, when it
+// should give up, and what it should report. It knows what the owners did and who sent each packet
+// when. It never reads a packet, and uses none of the package's arithmetic.
+import heartbeats { Change, Diagnosis, Link, Pace, Rates, State }
+import ./helpers { diagnoses }
 
 // The truth about a packet. `order` counts all that either end has sent, in any of its runs.
 pub data Sending {
@@ -13,6 +14,9 @@ pub data Sending {
 
   // The `order` of the last packet that the sender went by.
   heard: Int,
+
+  // Whether the sender's deadline had passed, and its state hadn't moved since.
+  has_timed_out: Bool,
 }
 
 // The packet that an end goes by, when it arrived, and how many had been sent by then.
@@ -22,6 +26,10 @@ pub type Witness {
   run: Int,
   now: MonotonicTime,
   state: State = :down,
+  has_timed_out: Bool = false,
+
+  // The `order` of the first packet that this run sent since it last went down.
+  attempt: Int? = none,
 
   // The last confirmed rates, and all that were stated since.
   open_rates: List<Rates>,
@@ -67,18 +75,19 @@ fn Witness.pass_time(edit self, now: MonotonicTime, changes: [Change]) -> List<C
   @now = now
   if @deadline() is some(deadline) and now >= deadline {
     expect now == deadline and changes.first()?.diagnosis == :silence
-    @state = :down
+    @move_to(:down)
+    @has_timed_out = true
     return copy changes[1..]
   }
 
   copy changes
 }
 
-fn Witness.follow(edit self, changes: [Change]) {
-  for change in changes {
-    expect change.diagnosis != :silence
-    @state = change.after.state
-  }
+fn Witness.move_to(edit self, state: State) {
+  if state == @state { return }
+  @state = state
+  @has_timed_out = false
+  if state == :down { @attempt = none }
 }
 
 pub fn Witness.tick(edit self, now: MonotonicTime, changes: [Change]) {
@@ -90,9 +99,18 @@ pub fn Witness.send(edit self, order: Int) -> Sending {
     expect (@now - (@sent?.at else never)) * 4 >= @interval() * 3
   }
 
-  heard = @heard?.packet.order else -1
-  packet = Sending { order, run: @run, at: @now, state: @state, rates: @stated(), heard }
+  packet = Sending {
+    order,
+    run: @run,
+    at: @now,
+    state: @state,
+    rates: @stated(),
+    heard: @heard?.packet.order else -1,
+    has_timed_out: @has_timed_out,
+  }
+
   @sent = packet
+  @attempt = @attempt else order
   packet
 }
 
@@ -103,14 +121,22 @@ pub fn Witness.set_rates(
   packet_count: Int,
   changes: [Change],
 ) {
-  @follow(@pass_time(now, changes))
+  reported = diagnoses(@pass_time(now, changes))
+  expect reported == if rates == @stated() { [] } else { [:rates_proposed] }
   if rates == @stated() { return }
   @open_rates.push(rates)
   @stated_since = packet_count
 }
 
-pub fn Witness.set_enabled(edit self, now: MonotonicTime, changes: [Change]) {
-  @follow(@pass_time(now, changes))
+pub fn Witness.set_enabled(edit self, is_enabled: Bool, now: MonotonicTime, changes: [Change]) {
+  reported = diagnoses(@pass_time(now, changes))
+  if is_enabled == (@state != :disabled) {
+    expect reported == []
+    return
+  }
+
+  expect reported == if is_enabled { [:enabled] } else { [:disabled] }
+  @move_to(if is_enabled { :down } else { :disabled })
 }
 
 pub fn Witness.receive(
@@ -126,9 +152,42 @@ pub fn Witness.receive(
     return
   }
 
+  fault = @fault(packet)
+  is_confirmation = @open_rates.size > 1 and packet.heard >= @stated_since
+  if fault is not none { expect rest.first()?.diagnosis == fault }
+  expect rest.size <= 1
+  for change in rest {
+    expect match change.diagnosis {
+      :peer_heard => packet.state == :down
+      :both_ways_confirmed => @is_heard_by(packet)
+      :rates_confirmed => is_confirmation
+      :peer_stated_rates => not is_confirmation and packet.rates != @heard?.packet.rates
+      else => change.diagnosis == fault
+    }
+
+    @move_to(change.after.state)
+  }
+
   @heard = Hearing { packet, at: now, packet_count }
-  if packet.heard >= @stated_since { @open_rates = [@stated()] }
-  @follow(rest)
+  if is_confirmation { @open_rates = [@stated()] }
+}
+
+fn Witness.is_heard_by(self, packet: Sending) -> Bool {
+  @attempt is some(first) and packet.heard >= first
+}
+
+// What had really gone wrong when the peer sent this packet, if it should bring the link down.
+fn Witness.fault(self, packet: Sending) -> Diagnosis? {
+  if @state is :down | :disabled { return none }
+  if packet.run != @heard?.packet.run { return :peer_restarted }
+  if packet.state == :disabled { return :peer_disabled }
+  if @state == :connecting { return none }
+  if packet.has_timed_out { return :peer_cannot_hear_us }
+  if packet.state == :down { return :peer_went_down }
+
+  // It has gone back to a straggler of ours, and isn't listening to what we send now.
+  if not @is_heard_by(packet) { return :peer_cannot_hear_us }
+  none
 }
 
 fn Witness.is_news(self, packet: Sending) -> Bool {
@@ -141,6 +200,8 @@ fn Witness.is_news(self, packet: Sending) -> Bool {
 // Compares what the link says, between calls, with what it should.
 pub fn Witness.check(self, link: Link) {
   expect link.deadline() == @deadline()
-  expect link.status().outgoing.interval == @interval()
+  expect link.state() == @state
+  misses = @open_rates.map(rates => rates.misses).min() else never
+  expect link.status().outgoing == Pace { interval: @interval(), misses }
   expect link.status().unconfirmed == if @open_rates.size > 1 { @stated() } else { none }
 }

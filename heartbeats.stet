@@ -50,6 +50,8 @@ pub type Link {
   internal readonly sent: Sent? = none,
 }
   claim if @phase.state == :connecting { @heard is not none }
+  claim if @phase.timed_out { @phase.state == :down }
+  claim @phase.attempt_serial <= @next_serial
 
   // The link is only up while the peer's last packet shows that it hears us.
   claim if @phase.state == :up {
@@ -68,7 +70,7 @@ pub type Link {
 // Makes an end that's down. `id` should be a fresh random number, so that packets meant for another
 // link, or for an earlier run of this one, aren't taken for answers.
 pub fn Link.new(id: u64, rates: Rates, now: MonotonicTime) -> Link {
-  claim result.state() == :down
+  claim result.state() == :down and not result.phase.timed_out
   claim result.rates.stated == rates and result.rates.unconfirmed_serial is none
 
   Link { id, rates: Negotiation.new(rates), clock: now }
@@ -134,7 +136,7 @@ pub fn Link.tick(edit self, now: MonotonicTime, random: u64) -> Tick {
   claim result.changes.all(change => change.diagnosis == :silence)
   claim keeps_pace(old self, self, result.packet is not none)
   claim if result.packet is some(bytes) {
-    @sent is some(sent) and wire.decode(bytes) == sent.packet
+    @sent is some(sent) and wire.decode(bytes) == sent.packet and tells_truth(self, sent.packet)
   }
 
   changes = @advance(now)
@@ -152,6 +154,7 @@ pub fn Link.receive(edit self, bytes: [u8], now: MonotonicTime) -> List<Change> 
   claim if fails { identical(self, old self) }
   claim if succeeds { is_reported(old self, self, now, result) }
   claim if succeeds { takes_only_news(old self, self, wire.decode(bytes), result) }
+  claim if succeeds { names_cause(old self, self, wire.decode(bytes), result) }
   claim if succeeds { confirms_by_echo(old self, self) }
   claim @id == old @id and @next_serial == old @next_serial
 
@@ -169,6 +172,7 @@ pub fn Link.receive(edit self, bytes: [u8], now: MonotonicTime) -> List<Change> 
 // Sending slower and waiting less start when the peer has confirmed these rates.
 pub fn Link.set_rates(edit self, rates: Rates, now: MonotonicTime) -> List<Change> {
   claim is_reported(old self, self, now, result)
+  claim result.all(change => change.diagnosis is :silence | :rates_proposed)
   claim is_proposal(old @rates, @rates, rates, old @next_serial)
   claim @status().outgoing.interval <= (old self).status().outgoing.interval
   claim if @deadline() is some(after) { (old self).deadline() is some(before) and after >= before }
@@ -183,6 +187,7 @@ pub fn Link.set_rates(edit self, rates: Rates, now: MonotonicTime) -> List<Chang
 // Takes the link down on purpose. Heartbeats go on, and tell the peer that this isn't a fault.
 pub fn Link.disable(edit self, now: MonotonicTime) -> List<Change> {
   claim is_reported(old self, self, now, result)
+  claim result.all(change => change.diagnosis is :silence | :disabled)
   claim @state() == :disabled
 
   var changes = @advance(now)
@@ -193,6 +198,7 @@ pub fn Link.disable(edit self, now: MonotonicTime) -> List<Change> {
 // Lets a disabled link come up again, by a new exchange.
 pub fn Link.enable(edit self, now: MonotonicTime) -> List<Change> {
   claim is_reported(old self, self, now, result)
+  claim result.all(change => change.diagnosis is :silence | :enabled)
   claim @state() != :disabled
 
   var changes = @advance(now)
@@ -295,6 +301,7 @@ fn Link.accept(edit self, packet: Packet) -> Diagnosis {
 
 fn Link.make_move(edit self, edit changes: List<Change>, move: Move) {
   proved require move.to is :down | :disabled
+  proved require move.diagnosis != :silence
 
   before = @status()
   @phase = @phase.after(move, @next_serial)

@@ -13,7 +13,17 @@ spec fn is_reported(before: Link, after: Link, now: MonotonicTime, changes: [Cha
   reports_all(before, after, changes)
     and keeps_time(before, after, now, changes)
     and restarts_attempt(before, after, changes)
+    and remembers_silence(before, after, changes)
 }
+
+// We say that we've timed out from when silence brings us down until our state next moves.
+spec fn remembers_silence(before: Link, after: Link, changes: [Change]) -> Bool {
+  after.phase.timed_out
+    == ((before.phase.timed_out or changes.any(change => change.diagnosis == :silence))
+      and changes.all(change => change.diagnosis == :silence or not moves_state(change)))
+}
+
+spec fn moves_state(change: Change) -> Bool { change.before.state != change.after.state }
 
 // Sending slows down only to an interval that the peer has just asked for, or has just confirmed.
 spec fn slows_only_by_consent(before: Link, after: Link) -> Bool {
@@ -93,6 +103,16 @@ spec fn keeps_pace(before: Link, after: Link, is_sending: Bool) -> Bool {
   if is_sending { waited >= interval * 3 / 4 } else { waited < interval * 9 / 10 }
 }
 
+// A packet has the next number, echoes the last one that we accepted, and says how things stand.
+spec fn tells_truth(link: Link, packet: Packet) -> Bool {
+  packet.stamp.sender == link.id
+    and packet.stamp.serial == link.next_serial - 1
+    and packet.echo == link.heard?.packet.stamp
+    and packet.state == link.state()
+    and packet.timed_out == link.phase.timed_out
+    and packet.rates == link.rates.stated
+}
+
 // Whether our state or our rates differ from what we last told the peer.
 spec fn Link.has_news(self) -> Bool {
   sent = @sent else return true
@@ -130,6 +150,55 @@ spec fn deserves_hearing(link: Link, now: MonotonicTime, packet: Packet) -> Bool
 // Whether we'd still be connecting or up at this time, if nothing more were heard.
 spec fn Link.is_timing(self, now: MonotonicTime) -> Bool {
   @deadline() is some(deadline) and now < deadline
+}
+
+// An accepted packet moves the state just when it shows a cause, and the diagnosis names that
+// cause.
+spec fn names_cause(before: Link, after: Link, packet: Packet, changes: [Change]) -> Bool {
+  if not deserves_hearing(before, after.clock, packet) { return true }
+  if cause_shown(before, after.clock, packet) is some(cause) {
+    return changes.last()?.diagnosis == cause
+      and changes.all(change => change.diagnosis == :silence or change.diagnosis == cause)
+  }
+
+  changes.all(change => match change.diagnosis {
+    :silence | :rates_confirmed => true
+    :peer_stated_rates => packet.rates != before.heard?.packet.rates and after.rates == before.rates
+    else => false
+  })
+}
+
+// Why an accepted packet should move the state, if it should.
+spec fn cause_shown(link: Link, now: MonotonicTime, packet: Packet) -> Diagnosis? {
+  if link.state() == :disabled { return none }
+  hears_us = packet.echo is some(echo)
+    and echo.sender == link.id
+    and link.phase.attempt_serial <= echo.serial < link.next_serial
+
+  if not link.is_timing(now) {
+    if packet.state == :down { return :peer_heard }
+
+    // If we've only just timed out, the peer can't have heard anything that we sent since.
+    is_answer = link.state() == :down and packet.state == :connecting and hears_us
+    return if is_answer { :both_ways_confirmed } else { none }
+  }
+
+  is_same_run = link.heard is some(last)
+    and packet.stamp.sender == last.packet.stamp.sender
+    and packet.stamp.serial > last.packet.stamp.serial
+
+  if not is_same_run { return :peer_restarted }
+  if packet.state == :disabled { return :peer_disabled }
+  if packet.state != :down and hears_us {
+    return if link.state() == :up { none } else { :both_ways_confirmed }
+  }
+
+  if link.state() == :connecting { return none }
+  if packet.state == :down and not packet.timed_out {
+    :peer_went_down
+  } else {
+    :peer_cannot_hear_us
+  }
 }
 
 // Our new rates come into force as soon as an accepted packet echoes one that carried them, and

@@ -37,14 +37,14 @@ internal data Heard { packet: Packet, at: MonotonicTime, next_serial: Size }
 // one moves if the interval changes.
 internal data Sent { packet: Packet, at: MonotonicTime, random: u64 }
 
-// The fields are only visible so that proved.stet can compare two ends.
+// The fields are only visible so that the proved*.stet files can compare two ends.
 pub type Link {
   internal readonly id: u64,
   internal readonly phase: Phase = Phase {},
   internal readonly rates: Negotiation,
 
   // The latest time that any call has passed in.
-  clock: MonotonicTime,
+  internal readonly clock: MonotonicTime,
   internal readonly next_serial: Size = 0,
   internal readonly heard: Heard? = none,
   internal readonly sent: Sent? = none,

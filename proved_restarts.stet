@@ -1,0 +1,160 @@
+// The rules that hold when ends restart. This file is only here for its proofs.
+//
+// As in proved.stet, the network may deliver any packet that was ever sent, at any time. Here that
+// includes the packets of an end's earlier runs, each of which had an id of its own.
+must only panic explicitly
+
+import ./heartbeats { Change, Link, Rates }
+import ./proved { Start }
+import ./wire { Packet }
+
+pub type Action =
+  | tick(u64)
+  | receive(Size)
+  | set_rates(Rates)
+  | disable
+  | enable
+  | restart(u64, Rates)
+
+pub data Step { is_first_end: Bool, now: MonotonicTime, action: Action }
+
+// A packet, and the position in the peer's history of the last one that its sender had accepted.
+pub data Sending { packet: Packet, heard: Size? }
+
+pub data End {
+  link: Link,
+
+  // All that this end has sent, in any of its runs, and where the current run begins.
+  history: List<Sending> = [],
+  run_start: Size = 0,
+
+  // The position in the peer's history of the last packet that the current run accepted.
+  heard: Size? = none,
+}
+
+pub fn run(first: Start, second: Start, steps: [Step]) -> (End, End) {
+  claim succeeds
+  claim if succeeds {
+    is_heard_if_up(result.0, result.1) and is_heard_if_up(result.1, result.0)
+  }
+
+  var a = End { link: Link.new(first.id, first.rates, first.now) }
+  var b = End { link: Link.new(second.id, second.rates, second.now) }
+  for step in steps {
+    invariant is_in_step(a, b) and is_in_step(b, a)
+
+    if step.is_first_end { act(edit a, b, step) } else { act(edit b, a, step) }
+  }
+
+  (a, b)
+}
+
+// If an end is up, a run of its peer really has accepted a packet that the end's current run sent
+// since it last went down.
+spec fn is_heard_if_up(end: End, peer: End) -> Bool {
+  if end.link.state() != :up { return true }
+  answer = end.heard else return false
+  peer.history.get(answer)?.heard is some(position)
+    and end.run_start + end.link.phase.attempt_serial <= position < end.history.size
+}
+
+fn act(edit end: End, peer: End, step: Step) {
+  proved require is_in_step(end, peer) and is_in_step(peer, end)
+
+  claim succeeds
+  claim is_in_step(end, peer)
+  claim is_in_step(peer, end)
+
+  match step.action {
+    :tick(random) => send(edit end, peer, step.now, random)
+    :receive(position) => if position < peer.history.size {
+      _ = deliver(edit end, peer, step.now, position)
+    }
+    :set_rates(rates) => _ = end.link.set_rates(rates, step.now)
+    :disable => _ = end.link.disable(step.now)
+    :enable => _ = end.link.enable(step.now)
+    :restart(id, rates) => if end.history.all(sending => sending.packet.stamp.sender != id) {
+      end.link = Link.new(id, rates, step.now)
+      end.run_start = end.history.size
+      end.heard = none
+    }
+  }
+}
+
+fn send(edit end: End, peer: End, now: MonotonicTime, random: u64) {
+  proved require is_in_step(end, peer) and is_in_step(peer, end)
+
+  claim succeeds
+  claim is_in_step(end, peer)
+  claim is_in_step(peer, end)
+
+  bytes = end.link.tick(now, random).packet else return
+  end.history.push(Sending { packet: wire.decode(bytes), heard: end.heard })
+}
+
+fn deliver(edit end: End, peer: End, now: MonotonicTime, position: Size) -> List<Change> {
+  proved require position < peer.history.size
+  proved require is_in_step(end, peer) and is_in_step(peer, end)
+
+  claim succeeds
+  claim is_in_step(end, peer)
+  claim is_in_step(peer, end)
+
+  // Nothing that was sent before the last accepted packet, by whichever run, upsets a link that's
+  // connecting or up, or keeps it alive.
+  claim if succeeds and old end.heard is some(last) and position <= last {
+    if (old end).link.deadline() is some(deadline) and max(old end.link.clock, now) < deadline {
+      result.is_empty() and end.link.deadline() == deadline
+    }
+  }
+
+  // A restart is only reported for a later packet of another run.
+  claim if succeeds and result.any(change => change.diagnosis == :peer_restarted) {
+    old end.heard is some(last)
+      and last < position
+      and peer.history[last].packet.stamp.sender != peer.history[position].packet.stamp.sender
+  }
+
+  before = end.link.heard
+  changes = end.link.receive(wire.encode(peer.history[position].packet), now)
+  if end.link.heard != before { end.heard = position }
+  changes
+}
+
+// The invariant, for the packets that go in one direction.
+spec fn is_in_step(sender: End, receiver: End) -> Bool {
+  history = sender.history
+  history.size == sender.run_start + sender.link.next_serial
+    and receiver.link.heard?.packet == packet_at(sender, receiver.heard)
+    and (if receiver.heard is some(last) { last < history.size })
+    and every position, sending in history {
+      is_numbered(sender, position, sending.packet) and echoes_truly(receiver, position, sending)
+    }
+}
+
+spec fn packet_at(end: End, position: Size?) -> Packet? { end.history.get(try position)?.packet }
+
+// Only the current run uses its id, and each run's numbers go up.
+spec fn is_numbered(sender: End, position: Int, packet: Packet) -> Bool {
+  stamp = packet.stamp
+  (stamp.sender == sender.link.id) == (position >= sender.run_start)
+    and (if position >= sender.run_start { stamp.serial == position - sender.run_start })
+    and every earlier, other in sender.history {
+      if earlier < position and other.packet.stamp.sender == stamp.sender {
+        other.packet.stamp.serial < stamp.serial
+      }
+    }
+}
+
+// An echo is of a packet that the sender had accepted. In an old packet, it's too old to be taken
+// for a restart.
+spec fn echoes_truly(receiver: End, position: Int, sending: Sending) -> Bool {
+  echoed = sending.heard else return sending.packet.echo is none
+  echoed < receiver.history.size
+    and sending.packet.echo == receiver.history[echoed].packet.stamp
+    and if receiver.heard is some(last)
+        and position <= last
+        and receiver.link.heard is some(heard) {
+          echoed < receiver.run_start + heard.next_serial
+        }
+}

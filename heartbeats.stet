@@ -151,6 +151,7 @@ pub fn Link.tick(edit self, now: MonotonicTime, random: u64) -> Tick {
 // Takes in a packet that arrived at `now`. A duplicate, a packet that a later one has overtaken and
 // one of our own that came back are all ignored.
 pub fn Link.receive(edit self, bytes: [u8], now: MonotonicTime) -> List<Change> fails BadPacket {
+  claim succeeds == wire.is_well_formed(bytes)
   claim if fails { identical(self, old self) }
   claim if succeeds { is_reported(old self, self, now, result) }
   claim if succeeds { takes_only_news(old self, self, wire.decode(bytes), result) }

@@ -76,8 +76,20 @@ pub fn encode(packet: Packet) -> [u8; packet_size] {
   bytes
 }
 
+// Whether bytes follow the layout above, with each number in its range.
+pub spec fn is_well_formed(bytes: [u8]) -> Bool {
+  bytes.size == 52
+    and bytes[0] == 1
+    and bytes[1] <= 3
+    and bytes[2] <= 3
+    and bytes[3] >= 1
+    and 2 <= bytes.load_be64(36) <= 1 << 52
+    and 2 <= bytes.load_be64(44) <= 1 << 52
+}
+
 pub fn decode(bytes: [u8]) -> Packet fails BadPacket {
   claim never panics
+  claim succeeds == is_well_formed(bytes)
 
   if bytes.size != packet_size { fail :wrong_size(bytes.size) }
   if bytes[0] != version { fail :unknown_version(bytes[0]) }

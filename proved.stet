@@ -41,6 +41,19 @@ pub fn run(first: Start, second: Start, steps: [Step]) -> (End, End) {
   (a, b)
 }
 
+// Two new ends do come up, whatever their rates, if three packets get through with no delay.
+pub fn comes_up(ids: (u64, u64), rates: (Rates, Rates), now: MonotonicTime, random: u64) -> Bool {
+  require ids.0 != ids.1 and now < MonotonicTime.distant_future()
+
+  claim succeeds and result
+
+  var a = Link.new(ids.0, rates.0, now), b = Link.new(ids.1, rates.1, now)
+  _ = b.receive(a.tick(now, random).packet else return false, now)
+  _ = a.receive(b.tick(now, random).packet else return false, now)
+  _ = b.receive(a.tick(now, random).packet else return false, now)
+  a.state() == :up and b.state() == :up
+}
+
 // No change of rates, however far it has got, leaves an end sending more slowly than its peer
 // expects, or counting on more misses than its peer allows.
 spec fn sends_as_expected(sender: End, receiver: End) -> Bool {

@@ -85,27 +85,58 @@ state and the rates, there's one change, with the diagnosis for the state.
   has to keep out damaged and forged ones. wire.stet has the layout.
 
 ## What's proved
-For one end, whatever packets it's given:
+For one end, whatever packets it's given (heartbeats.stet, rules.stet and proved_rates.stet):
 - It's up only while the peer's last accepted packet echoes one that it sent since it last went down.
 - Its sending slows down only to an interval that the peer has just confirmed, or just asked for.
+- New rates are confirmed by the first accepted packet that echoes one which carried them.
+- Of the rates that its owner has stated, from the last confirmed ones on, it goes by exactly the
+  shortest send interval and the longest receive interval. Each direction's agreed interval is the
+  longer of that and what the last accepted packet said.
 - Its deadline is exactly the agreed interval times the misses after the last accepted packet. The
   first call at or after the deadline reports silence, as of the deadline, and no other call does.
-- The changes that a call returns lead from the old status to the new one with no gaps, and each
-  diagnosis fits the states that it's between.
 - A tick sends news at once. Otherwise it sends nothing in the first 75% of an interval, and always
   sends after 90%. `next_tick` is never later than that, or than the deadline.
-- Every packet reads back as it was written. A call of `receive` that fails changes nothing.
+- The changes that a call returns lead from the old status to the new one with no gaps. Each
+  diagnosis fits the states that it's between, and names what the call or the packet showed.
+- Each packet that it sends has its real state and stated rates, and says whether it has timed out.
+- It accepts the peer's later packets, and any whose echo shows a restart. It accepts another id
+  without that echo only while it's down or disabled. Any other packet just lets time pass.
+- Every packet reads back as it was written. `receive` fails for just those bytes that have a wrong
+  size, version, state or flag, or rates out of range, and then changes nothing.
 
 For two ends with different ids that don't restart, with any changes of rate, on a network that loses,
 repeats, delays and reorders packets in any way (proved.stet):
 - Neither ever goes by a longer sending interval than the other expects.
 - If one is up, the other really has accepted a packet that it sent since it last went down.
 - A duplicate or an overtaken packet is never accepted, and every other packet is.
+- If their first three packets get through with no delay, both are up.
+
+On that network, for two ends that may restart, with a new id each time (proved_restarts.stet):
+- If one is up, a run of the other really has accepted a packet that it sent since it last went down.
+- A link that's connecting or up is neither changed nor kept alive by a packet that was sent before
+  the last one it accepted, whichever of the peer's runs sent it.
+- `peer_restarted` is only reported for a later packet, from another of the peer's runs.
+
+Where the proofs stop:
+- Those for two ends assume that no packet is forged or damaged, and that no id is used again.
+- An end that's down or disabled can take a straggler from an earlier run for its peer, and go by
+  that run's rates until it accepts a packet of the current one (see NOTES.md).
+- They don't make the caller tick on time or send the packets.
+- Times stop at `MonotonicTime.distant_future()`, and the exact timing stops with them.
 
 ## What's only tested
-- That a link does come up, settles on new rates and recovers from trouble.
+- That a link comes up despite delay and loss, settles on new rates, and recovers from trouble and
+  from restarts.
 - That changing rates sets off no alarm in real time, while delays vary by under a tenth of the
   interval and fewer packets in a row are lost than the allowed misses.
-- Restarts, which bytes are refused, and that a diagnosis names the real cause.
+- That what one end's packet says and what the other concludes add up to the real cause, for the
+  diagnoses other than `peer_restarted`.
+- A restart that uses the same id again, where each field is in a packet, how `random` sets the
+  jitter, and the demo.
 
-These run on a simulated network with generated faults (tests/), or as plain examples.
+These run as plain examples, or on a simulated network with generated faults (tests/). There, every
+deadline, every gap between packets and every diagnosis is compared with what the owners really
+stated and did, through restarts too.
+
+Two things are checked at run time, and panic: a `Rates` with a number out of range, and an end's
+count of packets passing 2^56.

@@ -19,6 +19,7 @@ pub fn run(id: u64, rates: Rates, start: MonotonicTime, calls: [(MonotonicTime, 
 
   var owner = Owner { link: Link.new(id, rates, start), open_rates: [rates] }
   for (now, call) in calls {
+    // Both claims follow from this, which every call keeps true.
     invariant goes_by_open_rates(owner)
 
     make_call(edit owner, now, call)

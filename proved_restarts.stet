@@ -41,6 +41,7 @@ pub fn run(first: Start, second: Start, steps: [Step]) -> (End, End) {
   var a = End { link: Link.new(first.id, first.rates, first.now) }
   var b = End { link: Link.new(second.id, second.rates, second.now) }
   for step in steps {
+    // The claims here and in `deliver` follow from this, which every step keeps true.
     invariant is_in_step(a, b) and is_in_step(b, a)
 
     if step.is_first_end { act(edit a, b, step) } else { act(edit b, a, step) }

@@ -1,4 +1,4 @@
-import heartbeats { Link }
+import heartbeats { Link, Rates }
 import ./helpers { at, carry, deliver, diagnoses, new_ends, rates_of, send, up_ends }
 
 test "a restart is diagnosed, and the link comes back, even if the peer reuses its id" {
@@ -84,4 +84,16 @@ test "a peer that has turned to a straggler of ours is said to have stopped hear
   expect carry(edit ends.b, edit ends.a, 13ms) == [:peer_heard]
   expect carry(edit ends.a, edit ends.b, 14ms) == [:both_ways_confirmed]
   expect carry(edit ends.b, edit ends.a, 15ms) == [:both_ways_confirmed]
+}
+
+test "an end that falls and is connecting again before it ticks answers at once" {
+  var ends = new_ends(Rates { send_interval: 1h, receive_interval: 100ms })
+  expect carry(edit ends.b, edit ends.a, 0s) == [:peer_heard]
+  _ = send(edit ends.a, 0s)
+
+  if each(false, true) { ends.b = Link.new(3, rates_of(100ms), at(300ms)) }
+  expect carry(edit ends.b, edit ends.a, 300ms) == [:silence, :peer_heard]
+  expect ends.a.next_tick() - at(300ms) == 0s
+  expect carry(edit ends.a, edit ends.b, 300ms) == [:both_ways_confirmed]
+  expect carry(edit ends.b, edit ends.a, 300ms) == [:both_ways_confirmed]
 }

@@ -52,6 +52,12 @@ pub type Link {
   claim if @phase.state == :connecting { @heard is not none }
   claim if @phase.timed_out { @phase.state == :down }
   claim @phase.attempt_serial <= @next_serial
+  claim if @sent is some(sent) { sent.packet.stamp.serial == @next_serial - 1 }
+
+  // Within one attempt, the state only moves forward.
+  claim if @sent is some(sent) and @phase.attempt_serial < @next_serial {
+    Int(sent.packet.state) <= Int(@phase.state)
+  }
 
   // The link is only up while the peer's last packet shows that it hears us.
   claim if @phase.state == :up {

@@ -14,6 +14,13 @@ spec fn is_reported(before: Link, after: Link, now: MonotonicTime, changes: [Cha
     and keeps_time(before, after, now, changes)
     and restarts_attempt(before, after, changes)
     and remembers_silence(before, after, changes)
+    and tells_peer(before, after, changes)
+}
+
+// The peer never has to wait for a heartbeat to learn that our state has moved.
+spec fn tells_peer(before: Link, after: Link, changes: [Change]) -> Bool {
+  has_sent = after.next_serial > before.next_serial
+  has_sent or after.has_news() or not changes.any(change => moves_state(change))
 }
 
 // We say that we've timed out from when silence brings us down until our state next moves.
@@ -92,10 +99,7 @@ spec fn keeps_pace(before: Link, after: Link, is_sending: Bool) -> Bool {
   if not is_sending and after.sent != before.sent { return false }
 
   last = before.sent else return is_sending
-  if last.packet.state != after.state() or last.packet.rates != after.rates.stated {
-    return is_sending
-  }
-
+  if after.has_news_since(last) { return is_sending }
   if after.clock == MonotonicTime.distant_future() { return true }
 
   waited = (after.clock - last.at).micros()
@@ -113,10 +117,14 @@ spec fn tells_truth(link: Link, packet: Packet) -> Bool {
     and packet.rates == link.rates.stated
 }
 
-// Whether our state or our rates differ from what we last told the peer.
-spec fn Link.has_news(self) -> Bool {
-  sent = @sent else return true
-  sent.packet.state != @state() or sent.packet.rates != @rates.stated
+// Whether our state or our rates differ from what we last told the peer, or we've gone down since.
+spec fn Link.has_news(self) -> Bool { @has_news_since(@sent) }
+
+spec fn Link.has_news_since(self, last: Sent?) -> Bool {
+  packet = last?.packet else return true
+  packet.state != @state()
+    or packet.rates != @rates.stated
+    or packet.stamp.serial < @phase.attempt_serial
 }
 
 // A packet is either accepted, or does nothing at all but let time pass.

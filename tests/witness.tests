@@ -38,6 +38,9 @@ pub type Witness {
   stated_since: Int = 0,
   heard: Hearing? = none,
   sent: Sending? = none,
+
+  // Whether the state has moved since the last packet was sent, even if it has moved back.
+  has_changed: Bool = false,
 }
 
 pub fn Witness.new(run: Int, rates: Rates, now: MonotonicTime) -> Witness {
@@ -61,7 +64,7 @@ fn Witness.deadline(self) -> MonotonicTime? {
 
 fn Witness.has_news(self) -> Bool {
   sent = @sent else return true
-  sent.state != @state or sent.rates != @stated()
+  @has_changed or sent.rates != @stated()
 }
 
 // Starts each call. Checks that nothing is overdue and that silence is reported just when it should
@@ -86,6 +89,7 @@ fn Witness.pass_time(edit self, now: MonotonicTime, changes: [Change]) -> List<C
 fn Witness.move_to(edit self, state: State) {
   if state == @state { return }
   @state = state
+  @has_changed = true
   @has_timed_out = false
   if state == :down { @attempt = none }
 }
@@ -110,6 +114,7 @@ pub fn Witness.send(edit self, order: Int) -> Sending {
   }
 
   @sent = packet
+  @has_changed = false
   @attempt = @attempt else order
   packet
 }

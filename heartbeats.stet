@@ -230,6 +230,9 @@ fn Link.incoming(self) -> Pace? {
 fn Link.next_send(self) -> MonotonicTime {
   sent = @sent else return @clock
   if sent.packet.state != @state() or sent.packet.rates != @rates.stated { return @clock }
+
+  // Even if it says the same as the last one, we need a new packet for the peer to echo.
+  if @phase.attempt_serial == @next_serial { return @clock }
   sent.at + jittered(@outgoing().interval, sent.random)
 }
 

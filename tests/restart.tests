@@ -97,3 +97,14 @@ test "an end that falls and is connecting again before it ticks answers at once"
   expect carry(edit ends.a, edit ends.b, 300ms) == [:both_ways_confirmed]
   expect carry(edit ends.b, edit ends.a, 300ms) == [:both_ways_confirmed]
 }
+
+test "a new peer doesn't give up on an end that still sends at the old one's slow pace" {
+  var ends = up_ends(rates_of(20ms), rates_of(1s))
+  ends.b = Link.new(3, rates_of(20ms), at(10s))
+
+  // Each packet takes 50ms, so a round trip is longer than three of the new intervals.
+  expect deliver(edit ends.b, send(edit ends.a, 10s), 10_050ms) == [:peer_heard]
+  expect deliver(edit ends.a, send(edit ends.b, 10_050ms), 10_100ms) == [:both_ways_confirmed]
+  expect deliver(edit ends.b, send(edit ends.a, 10_100ms), 10_150ms) == [:both_ways_confirmed]
+  expect ends.b.deadline() == at(10_210ms)
+}

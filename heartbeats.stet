@@ -131,6 +131,11 @@ pub fn Link.next_tick(self) -> MonotonicTime {
     result <= @clock
   }
 
+  // Whoever times us by our last packet gets the next in time, even if we've never heard of them.
+  claim if @sent is some(sent) and result > @clock {
+    (result - sent.at).micros() <= sent.packet.rates.send_interval.micros() * 9 / 10
+  }
+
   deadline = @deadline() else return @next_send()
   min(deadline, @next_send())
 }

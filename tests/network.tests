@@ -57,6 +57,9 @@ pub type Network {
   pub ends: List<End>,
   pub weather: Weather,
   pub readonly now: MonotonicTime,
+
+  // How often an end has reported the silence of a peer that was still running.
+  pub readonly live_peers_given_up: Int = 0,
   rng: random.Rng,
   flights: List<Flight> = [],
   packet_count: Int = 0,
@@ -166,6 +169,11 @@ fn Network.deliver(edit self, take flight: Flight) {
 }
 
 fn Network.record(edit self, index: Int, changes: [Change]) {
+  if changes.first()?.diagnosis == :silence
+      and @ends[index].witness.silent_run == @ends[1 - index].run {
+    @live_peers_given_up += 1
+  }
+
   edit end = @ends[index]
   for change in changes {
     expect change.before == end.reported and change.after != change.before

@@ -85,6 +85,38 @@ type Trouble =
 
 type Troubles = List<(Trouble, u8)> where it.size <= 30
 
+fn cause(edit network: Network, trouble: Trouble) {
+  match trouble {
+    :set_rates(end, setting) => network.set_rates(end, setting.rates())
+    :restart(end, setting) => network.restart(end, setting.rates())
+    :set_enabled(end, is_enabled) => network.set_enabled(end, is_enabled)
+    :set_cut(end, is_cut) => network.ends[end].is_cut = is_cut
+    :calm => {}
+  }
+}
+
+// There are no late copies here. A new run can't tell one from a fresh packet, and the packets that
+// followed it went to the old run.
+test "if nothing is lost, no end gives up on a peer that's running, whatever the owners do" (
+  seed: u64,
+  first: Setting,
+  second: Setting,
+  latency_ms: u8,
+  troubles: Troubles,
+) {
+  weather = Weather { latency: 1ms * Int(latency_ms), variation: 2ms - 1us }
+  var network = Network.new(seed, weather, first.rates(), second.rates())
+  for (trouble, pause) in troubles {
+    if trouble is not :set_cut(_, _) { cause(edit network, trouble) }
+    network.run(5ms * Int(pause))
+  }
+
+  for end in 0..2 { network.set_enabled(end, true) }
+  network.run(12s)
+  expect network.live_peers_given_up == 0
+  expect network.is_settled()
+}
+
 // The network itself checks each report against its real cause, and that no end comes up unless it
 // was really heard.
 test "the reports stay true through any trouble, and the link recovers afterward" (
@@ -96,14 +128,7 @@ test "the reports stay true through any trouble, and the link recovers afterward
   storm = Weather { variation: each(10ms, 400ms), loss: 0.2, duplication: 0.3 }
   var network = Network.new(seed, storm, first.rates(), second.rates())
   for (trouble, pause) in troubles {
-    match trouble {
-      :set_rates(end, setting) => network.set_rates(end, setting.rates())
-      :restart(end, setting) => network.restart(end, setting.rates())
-      :set_enabled(end, is_enabled) => network.set_enabled(end, is_enabled)
-      :set_cut(end, is_cut) => network.ends[end].is_cut = is_cut
-      :calm => {}
-    }
-
+    cause(edit network, trouble)
     network.run(5ms * Int(pause))
   }
 

@@ -28,6 +28,9 @@ pub type Witness {
   state: State = :down,
   has_timed_out: Bool = false,
 
+  // The run that this end was timing when its deadline last passed.
+  pub readonly silent_run: Int? = none,
+
   // The `order` of the first packet that this run sent since it last went down.
   attempt: Int? = none,
 
@@ -80,6 +83,7 @@ fn Witness.pass_time(edit self, now: MonotonicTime, changes: [Change]) -> List<C
     expect now == deadline and changes.first()?.diagnosis == :silence
     @move_to(:down)
     @has_timed_out = true
+    @silent_run = @heard?.packet.run
     return copy changes[1..]
   }
 

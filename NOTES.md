@@ -35,4 +35,5 @@
   straggler makes it connecting or up, the peer's current run is then reported as a restart.
 - A diagnosis says how things stood when the peer sent its packet. `peer_cannot_hear_us` means that
   the peer timed out, or that it has turned to a straggler of ours.
-- After the peer falls silent, we keep to the last receive interval that it stated.
+- After the peer falls silent, we keep to the last receive interval that it stated. Our packets give
+  that pace, so a new run of the peer waits that long until we've heard its own rates.

@@ -75,7 +75,8 @@ state and the rates, there's one change, with the diagnosis for the state.
 - Each direction's interval is the longer of the sender's `send_interval` and the receiver's
   `receive_interval`. Its detection time is that interval times the sender's `misses`. A packet that
   arrives exactly at the deadline is too late.
-- Heartbeats leave after 75% to 90% of the interval. A new state or new rates go out at once.
+- Heartbeats leave after 75% to 90% of the interval. A new state, new rates or a new pace that the
+  peer asked for go out at once.
 - An interval is from 2us to about 142 years, and misses from 1 to 255. `Rates` panics on any other,
   so check settings with `Interval.of` and `Misses.of`.
 - Times are monotonic. One that's earlier than a time already passed in counts as that later time.
@@ -98,7 +99,8 @@ For one end, whatever packets it's given (heartbeats.stet, rules.stet and proved
   sends after 90%. `next_tick` is never later than that, or than the deadline.
 - The changes that a call returns lead from the old status to the new one with no gaps. Each
   diagnosis fits the states that it's between, and names what the call or the packet showed.
-- Each packet that it sends has its real state and stated rates, and says whether it has timed out.
+- Each packet that it sends has its real state and stated rates, with the send interval raised to
+  what the peer can receive, and says whether it has timed out. The next is due within that interval.
 - It accepts the peer's later packets, and any whose echo shows a restart. It accepts another id
   without that echo only while it's down or disabled. Any other packet just lets time pass.
 - Every packet reads back as it was written. `receive` fails for just those bytes that have a wrong
@@ -107,6 +109,7 @@ For one end, whatever packets it's given (heartbeats.stet, rules.stet and proved
 For two ends with different ids that don't restart, with any changes of rate, on a network that loses,
 repeats, delays and reorders packets in any way (proved.stet):
 - Neither ever goes by a longer sending interval than the other expects.
+- The interval that each expects comes from the two owners' stated rates, and nothing else.
 - If one is up, the other really has accepted a packet that it sent since it last went down.
 - A duplicate or an overtaken packet is never accepted, and every other packet is.
 - If their first three packets get through with no delay, both are up.
@@ -129,6 +132,7 @@ Where the proofs stop:
   from restarts.
 - That changing rates sets off no alarm in real time, while delays vary by under a tenth of the
   interval and fewer packets in a row are lost than the allowed misses.
+- That no end gives up on a running peer after a restart, while no packet is lost or repeated.
 - That what one end's packet says and what the other concludes add up to the real cause, for the
   diagnoses other than `peer_restarted`.
 - A restart that uses the same id again, where each field is in a packet, how `random` sets the

@@ -52,6 +52,7 @@ pub type Link {
   claim if @phase.state == :connecting { @heard is not none }
   claim if @phase.timed_out { @phase.state == :down }
   claim @phase.attempt_serial <= @next_serial
+  claim if @rates.unconfirmed_serial is some(serial) { serial <= @next_serial }
   claim if @sent is some(sent) { sent.packet.stamp.serial == @next_serial - 1 }
 
   // Within one attempt, the state only moves forward.
@@ -234,10 +235,13 @@ fn Link.incoming(self) -> Pace? {
 // News goes out at once, without waiting for the next heartbeat.
 fn Link.next_send(self) -> MonotonicTime {
   sent = @sent else return @clock
-  if sent.packet.state != @state() or sent.packet.rates != @rates.stated { return @clock }
+  if sent.packet.state != @state() or sent.packet.rates != @promise() { return @clock }
 
   // Even if it says the same as the last one, we need a new packet for the peer to echo.
-  if @phase.attempt_serial == @next_serial { return @clock }
+  if @phase.attempt_serial == @next_serial or @rates.unconfirmed_serial == @next_serial {
+    return @clock
+  }
+
   sent.at + jittered(@outgoing().interval, sent.random)
 }
 
@@ -247,8 +251,14 @@ fn Link.next_packet(self) -> Packet {
     echo: @heard?.packet.stamp,
     state: @state(),
     timed_out: @phase.timed_out,
-    rates: @rates.stated,
+    rates: @promise(),
   }
+}
+
+// The rates that our packets carry. If the peer has slowed us down, they say so, since a new run of
+// the peer knows nothing of what the old one asked for, and will time us by these.
+fn Link.promise(self) -> Rates {
+  Rates { ..@rates.stated, send_interval: max(@rates.stated.send_interval, @outgoing().interval) }
 }
 
 // Every call that edits the link starts here, so a late call can't hide a deadline that has passed.

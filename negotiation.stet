@@ -6,7 +6,7 @@
 import ./timing { Rates }
 
 pub type Negotiation {
-  // What our packets say.
+  // What our owner last said.
   pub readonly stated: Rates,
 
   // What we go by.

@@ -12,8 +12,13 @@ pub type Action = tick(u64) | receive(Size) | set_rates(Rates) | disable | enabl
 
 pub data Step { is_first_end: Bool, now: MonotonicTime, action: Action }
 
-// A link, and every packet that it has sent, by serial number.
-pub data End { link: Link, packets: List<Packet> = [] }
+pub data End {
+  link: Link,
+
+  // By serial number, every packet that it has sent, and what its owner had stated at the time.
+  packets: List<Packet> = [],
+  stated: List<Rates> = [],
+}
 
 pub data Start { id: u64, rates: Rates, now: MonotonicTime }
 
@@ -24,6 +29,10 @@ pub fn run(first: Start, second: Start, steps: [Step]) -> (End, End) {
   claim succeeds
   claim if succeeds {
     sends_as_expected(result.0, result.1) and sends_as_expected(result.1, result.0)
+  }
+
+  claim if succeeds {
+    waits_as_agreed(result.0, result.1) and waits_as_agreed(result.1, result.0)
   }
 
   claim if succeeds {
@@ -62,6 +71,14 @@ spec fn sends_as_expected(sender: End, receiver: End) -> Bool {
   actual.interval <= expected.interval and actual.misses <= expected.misses
 }
 
+// The interval that an end expects is its own, or the one that the peer's owner stated.
+spec fn waits_as_agreed(sender: End, receiver: End) -> Bool {
+  expected = receiver.link.status().incoming else return true
+  sender.stated.get(last_heard(receiver)) is some(stated)
+    and expected.interval
+      == max(stated.send_interval, receiver.link.rates.in_force.receive_interval)
+}
+
 // If an end is up, its peer really has accepted a packet that it sent since it last went down.
 spec fn is_heard_if_up(end: End, peer: End) -> Bool {
   if end.link.state() != :up { return true }
@@ -95,6 +112,7 @@ fn send(edit end: End, peer: End, now: MonotonicTime, random: u64) {
 
   bytes = end.link.tick(now, random).packet else return
   end.packets.push(wire.decode(bytes))
+  end.stated.push(end.link.rates.stated)
 }
 
 fn deliver(edit end: End, peer: End, now: MonotonicTime, serial: Size) {
@@ -124,8 +142,8 @@ spec fn is_in_step(sender: End, receiver: End) -> Bool {
   link = sender.link
   link.id != receiver.link.id
     and sender.packets.size == link.next_serial
+    and sender.stated.size == link.next_serial
     and last_heard(receiver) < link.next_serial
-    and (if link.rates.unconfirmed_serial is some(serial) { serial <= link.next_serial })
     and (if receiver.link.heard is some(heard) {
       heard.packet == sender.packets[last_heard(receiver)]
     })
@@ -134,6 +152,7 @@ spec fn is_in_step(sender: End, receiver: End) -> Bool {
         and packet.stamp.serial == serial
         and is_backed(sender, receiver, serial, packet)
         and echoes_truly(sender, receiver, serial, packet)
+        and is_slowed_as_asked(sender, receiver, serial, packet)
     }
 }
 
@@ -142,7 +161,7 @@ spec fn is_backed(sender: End, receiver: End, serial: Int, packet: Packet) -> Bo
   rates = sender.link.rates
   (if serial >= last_heard(receiver) { is_safe(rates.in_force, packet.rates) })
     and if rates.unconfirmed_serial is some(first) and serial >= first {
-      packet.rates == rates.stated
+      is_safe(rates.stated, packet.rates)
     }
 }
 
@@ -154,4 +173,23 @@ spec fn echoes_truly(sender: End, receiver: End, serial: Int, packet: Packet) ->
     and if receiver.link.heard is some(heard) and serial <= last_heard(receiver) {
       echo.serial < heard.next_serial
     }
+}
+
+// If a packet gives a slower pace than its owner stated, the packet that it echoes asked for that,
+// and the receiver is still willing to wait that long.
+spec fn is_slowed_as_asked(sender: End, receiver: End, serial: Int, packet: Packet) -> Bool {
+  interval = packet.rates.send_interval
+  stated = sender.stated.get(serial) else return false
+  if interval <= stated.send_interval { return interval == stated.send_interval }
+  if serial < last_heard(receiver) { return true }
+
+  interval == receiver.packets.get(echoed(packet))?.rates.receive_interval
+    and interval <= receiver.link.rates.in_force.receive_interval
+    and every earlier, other in sender.packets {
+      if earlier < serial { echoed(other) <= echoed(packet) }
+    }
+}
+
+spec fn echoed(packet: Packet) -> Int {
+  if packet.echo is some(echo) { Int(echo.serial) } else { -1 }
 }

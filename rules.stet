@@ -114,17 +114,28 @@ spec fn tells_truth(link: Link, packet: Packet) -> Bool {
     and packet.echo == link.heard?.packet.stamp
     and packet.state == link.state()
     and packet.timed_out == link.phase.timed_out
-    and packet.rates == link.rates.stated
+    and gives_rates(link, packet)
 }
 
-// Whether our state or our rates differ from what we last told the peer, or we've gone down since.
+// A packet has the stated rates, but doesn't promise to send faster than the peer can receive.
+spec fn gives_rates(link: Link, packet: Packet) -> Bool {
+  stated = link.rates.stated
+  asked = link.heard?.packet.rates.receive_interval else 0s
+  packet.rates.send_interval == max(stated.send_interval, asked)
+    and packet.rates.receive_interval == stated.receive_interval
+    and packet.rates.misses == stated.misses
+}
+
+// Whether our state or our rates differ from what we last told the peer, or we've gone down or
+// stated new rates since.
 spec fn Link.has_news(self) -> Bool { @has_news_since(@sent) }
 
 spec fn Link.has_news_since(self, last: Sent?) -> Bool {
   packet = last?.packet else return true
   packet.state != @state()
-    or packet.rates != @rates.stated
+    or not gives_rates(self, packet)
     or packet.stamp.serial < @phase.attempt_serial
+    or (@rates.unconfirmed_serial is some(first) and packet.stamp.serial < first)
 }
 
 // A packet is either accepted, or does nothing at all but let time pass.

@@ -32,6 +32,8 @@ pub data Packet {
 
   // Whether the sender is down because it stopped hearing its peer.
   timed_out: Bool,
+
+  // The send interval is the longer of the sender's own and the one that its peer last asked for.
   rates: Rates,
 }
 

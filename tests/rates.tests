@@ -38,7 +38,8 @@ test "asking the peer to slow down lengthens our wait at once" {
   _ = ends.a.set_rates(Rates { ..many_misses, receive_interval: 1s }, at(10ms))
   expect ends.a.deadline() == at(3s)
   _ = carry(edit ends.a, edit ends.b, 10ms)
-  expect ends.b.next_tick() == at(750ms)
+  expect carry(edit ends.b, edit ends.a, 10ms) == [:rates_confirmed]
+  expect ends.b.next_tick() == at(10ms + 750ms)
 }
 
 test "asking the peer to speed up shortens our wait only after it confirms" {

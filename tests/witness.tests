@@ -15,6 +15,9 @@ pub data Sending {
   // The `order` of the last packet that the sender went by.
   heard: Int,
 
+  // The longer of the sender's stated send interval and the one that that packet asked for.
+  pace: Duration,
+
   // Whether the sender's deadline had passed, and its state hadn't moved since.
   has_timed_out: Bool,
 }
@@ -42,7 +45,7 @@ pub type Witness {
   heard: Hearing? = none,
   sent: Sending? = none,
 
-  // Whether the state has moved since the last packet was sent, even if it has moved back.
+  // Whether the state or the stated rates have changed since the last packet, even if changed back.
   has_changed: Bool = false,
 }
 
@@ -58,16 +61,20 @@ fn Witness.interval(self) -> Duration {
   max(ours, heard.packet.rates.receive_interval)
 }
 
+fn Witness.pace(self) -> Duration {
+  max(@stated().send_interval, @heard?.packet.rates.receive_interval else 0s)
+}
+
 fn Witness.deadline(self) -> MonotonicTime? {
   if @state is :down | :disabled { return none }
   heard = try @heard
   ours = @open_rates.map(rates => rates.receive_interval).max() else never
-  heard.at + max(ours, heard.packet.rates.send_interval) * heard.packet.rates.misses
+  heard.at + max(ours, heard.packet.pace) * heard.packet.rates.misses
 }
 
 fn Witness.has_news(self) -> Bool {
   sent = @sent else return true
-  @has_changed or sent.rates != @stated()
+  @has_changed or sent.pace != @pace()
 }
 
 // Starts each call. Checks that nothing is overdue and that silence is reported just when it should
@@ -114,6 +121,7 @@ pub fn Witness.send(edit self, order: Int) -> Sending {
     state: @state,
     rates: @stated(),
     heard: @heard?.packet.order else -1,
+    pace: @pace(),
     has_timed_out: @has_timed_out,
   }
 
@@ -134,6 +142,7 @@ pub fn Witness.set_rates(
   expect reported == if rates == @stated() { [] } else { [:rates_proposed] }
   if rates == @stated() { return }
   @open_rates.push(rates)
+  @has_changed = true
   @stated_since = packet_count
 }
 
@@ -170,7 +179,8 @@ pub fn Witness.receive(
       :peer_heard => packet.state == :down
       :both_ways_confirmed => @is_heard_by(packet)
       :rates_confirmed => is_confirmation
-      :peer_stated_rates => not is_confirmation and packet.rates != @heard?.packet.rates
+      :peer_stated_rates => not is_confirmation
+        and (packet.rates != @heard?.packet.rates or packet.pace != @heard?.packet.pace)
       else => change.diagnosis == fault
     }
 

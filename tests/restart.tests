@@ -108,3 +108,38 @@ test "a new peer doesn't give up on an end that still sends at the old one's slo
   expect deliver(edit ends.b, send(edit ends.a, 10_100ms), 10_150ms) == [:both_ways_confirmed]
   expect ends.b.deadline() == at(10_210ms)
 }
+
+test "a run that was replaced doesn't come back while the link is down" {
+  var ends = new_ends(rates_of(100ms), rates_of(1h))
+  first = send(edit ends.b, 0s)
+  _ = ends.b.set_rates(rates_of(2h), at(0s))
+  delayed = send(edit ends.b, 0s)
+  expect deliver(edit ends.a, first, 0s) == [:peer_heard]
+
+  ends.b = Link.new(3, rates_of(100ms), at(1ms))
+  _ = carry(edit ends.a, edit ends.b, 1ms)
+  expect carry(edit ends.b, edit ends.a, 2ms) == [:peer_restarted]
+  expect deliver(edit ends.a, each(first, delayed), 3ms) == []
+  expect ends.a.status().outgoing.interval == 100ms
+}
+
+test "an overtaken answer from a run that's over doesn't bring the link up" {
+  var ends = new_ends()
+  _ = carry(edit ends.a, edit ends.b, 0s)
+  overtaken = send(edit ends.b, 0s)
+  _ = ends.b.disable(at(1ms))
+  _ = carry(edit ends.b, edit ends.a, 1ms)
+
+  ends.b = Link.new(3, rates_of(100ms), at(2ms))
+  _ = ends.b.disable(at(2ms))
+  _ = carry(edit ends.b, edit ends.a, 2ms)
+  expect deliver(edit ends.a, overtaken, 3ms) == []
+}
+
+test "an end that turned to a straggler goes back to its real peer" {
+  var ends = up_ends(), earlier_run = Link.new(3, rates_of(1h), at(0s))
+  _ = ends.a.disable(at(10ms))
+  expect carry(edit earlier_run, edit ends.a, 10ms) == [:peer_stated_rates]
+  expect carry(edit ends.b, edit ends.a, 75ms) == [:peer_stated_rates]
+  expect ends.a.status().outgoing.interval == 100ms
+}

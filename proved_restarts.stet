@@ -30,6 +30,11 @@ pub data End {
 
   // The position in the peer's history of the last packet that the current run accepted.
   heard: Size? = none,
+
+  // The same for the run of the peer that it heard before that one, and whether it reported a
+  // restart when it left that run.
+  left: Size? = none,
+  saw_restart: Bool = false,
 }
 
 pub fn run(first: Start, second: Start, steps: [Step]) -> (End, End) {
@@ -78,6 +83,7 @@ fn act(edit end: End, peer: End, step: Step) {
       end.link = Link.new(id, rates, step.now)
       end.run_start = end.history.size
       end.heard = none
+      end.left = none
     }
   }
 }
@@ -116,10 +122,43 @@ fn deliver(edit end: End, peer: End, now: MonotonicTime, position: Size) -> List
       and peer.history[last].packet.stamp.sender != peer.history[position].packet.stamp.sender
   }
 
+  // In any state, a straggler from a run that it knows is ignored.
+  claim if is_known_straggler(old end, peer, position) { end.link.heard == old end.link.heard }
+
+  // But an end that's down or disabled never shuts out the peer's current run.
+  claim if (old end).link.deadline() is none and is_fresh(old end, peer, position) {
+    end.heard == position
+  }
+
   before = end.link.heard
   changes = end.link.receive(wire.encode(peer.history[position].packet), now)
+  if end.link.heard?.packet.stamp.sender != before?.packet.stamp.sender {
+    end.left = end.heard
+    end.saw_restart = changes.any(change => change.diagnosis == :peer_restarted)
+  }
+
   if end.link.heard != before { end.heard = position }
   changes
+}
+
+// It's a duplicate or an overtaken packet from one of the last two runs that the end has heard, or
+// any packet at all from the run whose restart it reported.
+spec fn is_known_straggler(end: End, peer: End, position: Size) -> Bool {
+  sender = packet_at(peer, position)?.stamp.sender
+  if end.heard is some(last) and sender == packet_at(peer, last)?.stamp.sender {
+    return position <= last
+  }
+
+  end.left is some(left)
+    and sender == packet_at(peer, left)?.stamp.sender
+    and (position <= left or end.saw_restart)
+}
+
+spec fn is_fresh(end: End, peer: End, position: Size) -> Bool {
+  end.link.id != peer.link.id
+    and position >= peer.run_start
+    and (if end.heard is some(last) { position > last })
+    and if end.left is some(left) { position > left }
 }
 
 // The invariant, for the packets that go in one direction.

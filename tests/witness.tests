@@ -45,6 +45,11 @@ pub type Witness {
   heard: Hearing? = none,
   sent: Sending? = none,
 
+  // The last packet of the run that this end went by before, and whether another run has since
+  // shown that it heard something which was sent after that.
+  left: Hearing? = none,
+  is_left_run_over: Bool = false,
+
   // Whether the state or the stated rates have changed since the last packet, even if changed back.
   has_changed: Bool = false,
 }
@@ -187,6 +192,16 @@ pub fn Witness.receive(
     @move_to(change.after.state)
   }
 
+  if packet.run != @heard?.packet.run {
+    @left = @heard
+    @is_left_run_over = false
+  }
+
+  if @left is some(left) and packet.heard >= left.packet_count {
+    expect packet.run > left.packet.run
+    @is_left_run_over = true
+  }
+
   @heard = Hearing { packet, at: now, packet_count }
   if is_confirmation { @open_rates = [@stated()] }
 }
@@ -212,6 +227,10 @@ fn Witness.fault(self, packet: Sending) -> Diagnosis? {
 fn Witness.is_news(self, packet: Sending) -> Bool {
   heard = @heard else return true
   if packet.run == heard.packet.run { return packet.order > heard.packet.order }
+  if @left is some(left) and packet.run == left.packet.run {
+    if @is_left_run_over or packet.order <= left.packet.order { return false }
+  }
+
   if @state is :down | :disabled { return true }
   packet.run > heard.packet.run and packet.heard >= heard.packet_count
 }

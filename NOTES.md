@@ -14,6 +14,10 @@
   wait longer at once, since it obeys as soon as it hears us: our asking counts as our
   confirmation. If we ask it to speed up, we keep the longer wait until it confirms.
 - **Is "every change" only up and down?** No. Changes of rate are reported too.
+- **Should an unknown id have to answer us before we go by it?** It doesn't now: an end that's down or
+  disabled takes it for a new peer, even in a straggler. This is the exception to rule 6. The end then
+  goes by that run's rates, and may report the current run as a restart. Ruling it out would take a
+  fourth step in the exchange, and a new flag in the packets.
 
 ## Rules that must always hold
 1. My link is reported up only after the peer has shown that it hears me.
@@ -30,9 +34,8 @@
 ## Other rules
 - A restart is reported once the new peer echoes a packet that we sent after last hearing the old
   one. If the old peer's deadline comes first, the diagnosis is `silence`.
-- An end that isn't connecting or up takes any other id for a new peer, even in a straggler from one
-  of the peer's earlier runs. Rule 6 is about the packets of the peer that it heard last. If such a
-  straggler makes it connecting or up, the peer's current run is then reported as a restart.
+- An end remembers the last two ids that it has heard. The older is over once the newer echoes a
+  packet that we sent after last hearing the older.
 - A diagnosis says how things stood when the peer sent its packet. `peer_cannot_hear_us` means that
   the peer timed out, or that it has turned to a straggler of ours.
 - After the peer falls silent, we keep to the last receive interval that it stated. Our packets give

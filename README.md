@@ -102,7 +102,8 @@ For one end, whatever packets it's given (heartbeats.stet, rules.stet and proved
 - Each packet that it sends has its real state and stated rates, with the send interval raised to
   what the peer can receive, and says whether it has timed out. The next is due within that interval.
 - It accepts the peer's later packets, and any whose echo shows a restart. It accepts another id
-  without that echo only while it's down or disabled. Any other packet just lets time pass.
+  without that echo only while it's down or disabled, and doesn't know the packet to be old. Any other
+  packet just lets time pass.
 - Every packet reads back as it was written. `receive` fails for just those bytes that have a wrong
   size, version, state or flag, or rates out of range, and then changes nothing.
 
@@ -118,12 +119,15 @@ On that network, for two ends that may restart, with a new id each time (proved_
 - If one is up, a run of the other really has accepted a packet that it sent since it last went down.
 - A link that's connecting or up is neither changed nor kept alive by a packet that was sent before
   the last one it accepted, whichever of the peer's runs sent it.
+- In any state, an end ignores the duplicates and overtaken packets of the last two runs that it has
+  heard. If it reported a restart between the two, it ignores every packet of the older one.
+- An end that's down or disabled always accepts a later packet of the peer's current run.
 - `peer_restarted` is only reported for a later packet, from another of the peer's runs.
 
 Where the proofs stop:
 - Those for two ends assume that no packet is forged or damaged, and that no id is used again.
-- An end that's down or disabled can take a straggler from an earlier run for its peer, and go by
-  that run's rates until it accepts a packet of the current one (see NOTES.md).
+- An end that's down or disabled can take a straggler for its peer, if it's from a run that the end
+  never heard, has forgotten or doesn't yet know to be over (see NOTES.md).
 - They don't make the caller tick on time or send the packets.
 - Times stop at `MonotonicTime.distant_future()`, and the exact timing stops with them.
 

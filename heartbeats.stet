@@ -33,6 +33,10 @@ pub data Tick { changes: List<Change>, packet: [u8; packet_size]? }
 // The last packet that was accepted from the peer, and how far our own numbers had got by then.
 internal data Heard { packet: Packet, at: MonotonicTime, next_serial: Size }
 
+// The peer that we heard before the present one, as we last heard it. It's over once another has
+// shown that it outlived it. Until then, the present one may be the straggler.
+internal data Former { stamp: Stamp, next_serial: Size, is_over: Bool = false }
+
 // The last packet that was sent. Its random number is kept in place of a due time, so that the next
 // one moves if the interval changes.
 internal data Sent { packet: Packet, at: MonotonicTime, random: u64 }
@@ -47,12 +51,14 @@ pub type Link {
   internal readonly clock: MonotonicTime,
   internal readonly next_serial: Size = 0,
   internal readonly heard: Heard? = none,
+  internal readonly former: Former? = none,
   internal readonly sent: Sent? = none,
 }
   claim if @phase.state == :connecting { @heard is not none }
   claim if @phase.timed_out { @phase.state == :down }
   claim @phase.attempt_serial <= @next_serial
   claim if @rates.unconfirmed_serial is some(serial) { serial <= @next_serial }
+  claim if @heard is some(heard) { heard.next_serial <= @next_serial }
   claim if @sent is some(sent) { sent.packet.stamp.serial == @next_serial - 1 }
 
   // Within one attempt, the state only moves forward.
@@ -70,7 +76,7 @@ pub type Link {
   }
 
   claim every pub method { slows_only_by_consent(old self, self) }
-  claim every pub method except [receive] { @heard == old @heard }
+  claim every pub method except [receive] { @heard == old @heard and @former == old @former }
   claim every pub method except [tick] { @sent == old @sent }
   claim every pub method except [receive, set_rates] { @rates == old @rates }
 
@@ -290,9 +296,14 @@ fn Link.is_news(self, packet: Packet) -> Bool {
   // straggler from one of the peer's earlier runs can't show this, so it can't upset a live link.
   if @is_echoed(packet, heard.next_serial) { return true }
 
-  // With no link to protect, we listen to anyone. If not, two ends that each remembered a dead peer
-  // would ignore each other forever.
-  not @phase.is_live() and packet.stamp.sender != heard.packet.stamp.sender
+  if @phase.is_live() or packet.stamp.sender == heard.packet.stamp.sender { return false }
+  if @former is some(former) and packet.stamp.sender == former.stamp.sender {
+    return not former.is_over and follows(packet.stamp, former.stamp)
+  }
+
+  // With no link to protect, we listen to anyone else. If not, two ends that each remembered a dead
+  // peer would ignore each other forever.
+  true
 }
 
 fn follows(later: Stamp, earlier: Stamp) -> Bool {
@@ -316,12 +327,25 @@ fn Link.evidence(self, packet: Packet) -> Evidence {
 // Acts on a packet, and returns the diagnosis for whatever that changed.
 fn Link.accept(edit self, packet: Packet) -> Diagnosis {
   move = next_move(@state(), @evidence(packet))
+  @former = @former_after(packet)
   @heard = Heard { packet, at: @clock, next_serial: @next_serial }
   if move is some(step) { @phase = @phase.after(step, @next_serial) }
 
   is_confirmation = @rates.unconfirmed_serial is some(serial) and @is_echoed(packet, serial)
   if is_confirmation { @rates.confirm() }
   move?.diagnosis else if is_confirmation { :rates_confirmed } else { :peer_stated_rates }
+}
+
+// What we'll know of the peer before the present one, once we've accepted this packet.
+fn Link.former_after(self, packet: Packet) -> Former? {
+  heard = try @heard
+  former = if packet.stamp.sender == heard.packet.stamp.sender {
+    try @former
+  } else {
+    Former { stamp: heard.packet.stamp, next_serial: heard.next_serial }
+  }
+
+  Former { ..former, is_over: former.is_over or @is_echoed(packet, former.next_serial) }
 }
 
 fn Link.make_move(edit self, edit changes: List<Change>, move: Move) {

@@ -167,8 +167,30 @@ spec fn is_in_step(sender: End, receiver: End) -> Bool {
   history.size == sender.run_start + sender.link.next_serial
     and receiver.link.heard?.packet == packet_at(sender, receiver.heard)
     and (if receiver.heard is some(last) { last < history.size })
+    and remembers_former(sender, receiver)
     and every position, sending in history {
       is_numbered(sender, position, sending.packet) and echoes_truly(receiver, position, sending)
+    }
+}
+
+// A run is only taken to be over if it is. No packet of it that's known to be old has an echo that
+// could pass for a restart.
+spec fn remembers_former(sender: End, receiver: End) -> Bool {
+  former = receiver.link.former else return receiver.left is none
+  left = receiver.left else return false
+  heard = receiver.link.heard else return false
+  former.stamp == packet_at(sender, left)?.stamp
+    and former.stamp.sender != heard.packet.stamp.sender
+    and former.next_serial <= heard.next_serial
+    and (if receiver.saw_restart { former.is_over })
+    and (if former.is_over { left < sender.run_start })
+    and every position, sending in sender.history {
+      if sending.heard is some(echoed) {
+        (if position <= left { echoed < receiver.run_start + former.next_serial })
+          and if former.is_over and sending.packet.stamp.sender == former.stamp.sender {
+            echoed < receiver.run_start + heard.next_serial
+          }
+      }
     }
 }
 

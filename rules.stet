@@ -151,7 +151,7 @@ spec fn takes_only_news(before: Link, after: Link, packet: Packet, changes: [Cha
 
 // The peer's later packets are accepted. So is any that echoes one which we sent after last hearing
 // the peer, since that shows a restart. Without that echo, another id only gets a hearing while
-// we're timing nobody.
+// we're timing nobody, and not if we know that the packet is old.
 spec fn deserves_hearing(link: Link, now: MonotonicTime, packet: Packet) -> Bool {
   if packet.stamp.sender == link.id { return false }
   last = link.heard else return true
@@ -162,7 +162,11 @@ spec fn deserves_hearing(link: Link, now: MonotonicTime, packet: Packet) -> Bool
   if packet.stamp.sender == last.packet.stamp.sender {
     shows_restart or packet.stamp.serial > last.packet.stamp.serial
   } else {
-    shows_restart or not link.is_timing(now)
+    is_old = link.former is some(former)
+      and packet.stamp.sender == former.stamp.sender
+      and (former.is_over or packet.stamp.serial <= former.stamp.serial)
+
+    shows_restart or not (link.is_timing(now) or is_old)
   }
 }
 

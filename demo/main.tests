@@ -27,3 +27,9 @@ test "two ends come up and slow down, and one notices when the other stops" with
     "up (sending every 500ms, waiting 1.5s): the peer confirmed our new rates",
   ]
 }
+
+test "an end at another port isn't taken for the peer" with fake_net {
+  ours = Options { port: 4001, peer: 4002, then: none, duration: 1s }
+  stranger = Options { port: 4003, peer: 4001, then: none, duration: 1s }
+  expect tasks.map([ours, stranger], options => printed_by(options))[0] == []
+}

@@ -33,3 +33,21 @@ test "an end at another port isn't taken for the peer" with fake_net {
   stranger = Options { port: 4003, peer: 4001, then: none, duration: 1s }
   expect tasks.map([ours, stranger], options => printed_by(options))[0] == []
 }
+
+type StrangerMs = Int where 20 <= it <= 3_600_000
+
+test "a pair comes up and stays up, whenever and however often a stranger sends" (
+  start_ms: u8,
+  interval_ms: StrangerMs,
+) with fake_net {
+  first = Options { port: 4001, peer: 4002, then: none, duration: 500ms }
+  second = Options { ..first, port: 4002, peer: 4001 }
+  stranger = Options { ..second, port: 4003, interval: 1ms * interval_ms }
+  starts = [(first, 0s), (second, 110ms), (stranger, 1ms * Int(start_ms))]
+  printed = tasks.map(starts, ((options, start)) => {
+    _ = tasks.sleep(start)
+    printed_by(options)
+  })
+
+  expect printed[0].map(line => "{line.cut(' ').0}") == ["connecting", "up"]
+}

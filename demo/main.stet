@@ -33,14 +33,16 @@ fn print(changes: [Change]) {
   }
 }
 
-// Returns the next datagram, or none if the time comes first.
-fn receive_until(socket: net.Socket, time: MonotonicTime) -> List<u8>? {
+// Returns the next datagram, or none if the time comes first or it isn't the peer's. A Link takes
+// whoever it's given for its peer, so the sender has to be checked here.
+fn receive_until(socket: net.Socket, peer: net.Port, time: MonotonicTime) -> List<u8>? {
   var bytes = List<u8>()
   outcome = tasks.limit_waits(time - Clock.monotonic(), () => {
     Udp.receive(socket, edit bytes, heartbeats.packet_size)
   })
 
-  if outcome is :ok(_, _) { bytes } else { none }
+  :ok(_, sender) = outcome else return none
+  if (try sender.endpoint()).port == Int(peer) { bytes } else { none }
 }
 
 fn run(options: Options) {
@@ -59,7 +61,7 @@ fn run(options: Options) {
     // A packet that can't be sent is just one more that's lost.
     if tick.packet is some(packet) { _ = Udp.send(socket, host, options.peer, packet) }
 
-    bytes = receive_until(socket, min(link.next_tick(), stop)) else continue
+    bytes = receive_until(socket, options.peer, min(link.next_tick(), stop)) else continue
     changes = link.receive(bytes, Clock.monotonic()) catch problem {
       Log.line("ignored a datagram: {problem}")
       continue

@@ -51,3 +51,11 @@ test "a pair comes up and stays up, whenever and however often a stranger sends"
 
   expect printed[0].map(line => "{line.cut(' ').0}") == ["connecting", "up"]
 }
+
+test "a datagram that's waiting is read, even if the next tick is already due" with fake_net {
+  ours = net.listen_udp(host, 4001)
+  theirs = net.listen_udp(host, 4002)
+  _ = Udp.send(theirs, host, 4001, "beat")
+  _ = tasks.sleep(10ms)
+  expect receive_until(ours, 4002, Clock.monotonic() + each(-1s, 0s, 1us, 1s))?.size == 4
+}

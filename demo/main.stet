@@ -41,7 +41,15 @@ fn receive_until(socket: net.Socket, peer: net.Port, time: MonotonicTime) -> Lis
     Udp.receive(socket, edit bytes, heartbeats.packet_size)
   })
 
-  :ok(_, sender) = outcome else return none
+  // A wait with no time left reads nothing, even if a datagram is there.
+  sender = if outcome is :ok(_, from) {
+    from
+  } else if Udp.receive_now(socket, edit bytes, heartbeats.packet_size) is :ok(_, from) {
+    from
+  } else {
+    return none
+  }
+
   if (try sender.endpoint()).port == Int(peer) { bytes } else { none }
 }
 

@@ -96,7 +96,8 @@ For one end, whatever packets it's given (heartbeats.stet, rules.stet and proved
 - Its deadline is exactly the agreed interval times the misses after the last accepted packet. The
   first call at or after the deadline reports silence, as of the deadline, and no other call does.
 - A tick sends news at once. Otherwise it sends nothing in the first 75% of an interval, and always
-  sends after 90%. `next_tick` is never later than that, or than the deadline.
+  sends after 90%, each rounded down to a microsecond. A tick sends or reports something just when
+  the time from `next_tick` has come.
 - The changes that a call returns lead from the old status to the new one with no gaps. Each
   diagnosis fits the states that it's between, and names what the call or the packet showed.
 - Each packet that it sends has its real state and stated rates, with the send interval raised to

@@ -105,6 +105,9 @@ pub fn Link.status(self) -> Status {
       @rates.in_force.send_interval
     }
 
+  claim result.outgoing.misses == @rates.in_force.misses
+  claim if result.unconfirmed is some(rates) { rates == @rates.stated }
+
   Status {
     state: @state(),
     outgoing: @outgoing(),
@@ -156,6 +159,9 @@ pub fn Link.tick(edit self, now: MonotonicTime, random: u64) -> Tick {
   claim if result.packet is some(bytes) {
     @sent is some(sent) and wire.decode(bytes) == sent.packet and tells_truth(self, sent.packet)
   }
+
+  // A caller that goes by `next_tick` misses nothing, and is never woken for nothing.
+  claim (@clock >= (old self).next_tick()) == (result.packet is not none or result.changes.size > 0)
 
   changes = @advance(now)
   if @clock < @next_send() { return Tick { changes, packet: none } }

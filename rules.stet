@@ -49,7 +49,7 @@ spec fn slows_only_by_consent(before: Link, after: Link) -> Bool {
 }
 
 // Silence is reported by the first call at or after the deadline, as of the deadline, and never at
-// any other time.
+// any other time. Every other change is as of the call.
 spec fn keeps_time(before: Link, after: Link, now: MonotonicTime, changes: [Change]) -> Bool {
   if after.clock != max(before.clock, now) { return false }
   if before.deadline() is some(deadline) and after.clock >= deadline {
@@ -57,9 +57,9 @@ spec fn keeps_time(before: Link, after: Link, now: MonotonicTime, changes: [Chan
       and first.diagnosis == :silence
       and first.at == deadline
       and first.after.state == :down
-      and changes[1..].all(change => change.diagnosis != :silence)
+      and changes[1..].all(change => change.diagnosis != :silence and change.at == after.clock)
   } else {
-    changes.all(change => change.diagnosis != :silence)
+    changes.all(change => change.diagnosis != :silence and change.at == after.clock)
   }
 }
 

@@ -18,6 +18,11 @@
   disabled takes it for a new peer, even in a straggler. This is the exception to rule 6. The end then
   goes by that run's rates, and may report the current run as a restart. Ruling it out would take a
   fourth step in the exchange, and a new flag in the packets.
+- **Should a live link answer an unknown id at once?** It doesn't now, so that a straggler has no
+  effect on it. A peer that had asked for one heartbeat an hour, and restarts, may wait most of that
+  hour to be noticed. Answering would cost a packet for each straggler.
+- **Must fixed ids work?** They don't if both ends restart at once (see README.md). An end that's down
+  would have to accept lower serial numbers, and so duplicates too, against rule 6.
 
 ## Rules that must always hold
 1. My link is reported up only after the peer has shown that it hears me.

@@ -83,7 +83,9 @@ state and the rates, there's one change, with the diagnosis for the state.
   If your program can stall, pass in the packets that waited, with the times at which they arrived,
   before you tick. Otherwise the stall looks like silence.
 - Packets have no checksum or signature. The transport may lose, repeat, delay and reorder them, but
-  has to keep out damaged and forged ones. wire.stet has the layout.
+  has to keep out damaged and forged ones, and those from anyone but the peer. wire.stet has the layout.
+- Don't use a fixed id. If both ends restart with their old ids while packets are in flight, they can
+  ignore each other until one has sent as many packets as its old run did.
 
 ## What's proved
 For one end, whatever packets it's given (heartbeats.stet, rules.stet and proved_rates.stet):
@@ -140,7 +142,7 @@ Where the proofs stop:
 - That no end gives up on a running peer after a restart, while no packet is lost or repeated.
 - That what one end's packet says and what the other concludes add up to the real cause, for the
   diagnoses other than `peer_restarted`.
-- A restart that uses the same id again, where each field is in a packet, how `random` sets the
+- One end's restart with the same id again, where each field is in a packet, how `random` sets the
   jitter, and the demo.
 
 These run as plain examples, or on a simulated network with generated faults (tests/). There, every

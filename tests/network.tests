@@ -5,7 +5,7 @@
 // A Witness at each end checks every deadline, every diagnosis and the gap before every packet.
 import heartbeats { Change, Link, Rates, Status }
 import random
-import ./helpers { at }
+import ./helpers { at, send }
 import ./witness { Sending, Witness }
 
 pub data Weather {
@@ -19,9 +19,12 @@ pub data Weather {
 
   // The chance that a second copy arrives, up to two seconds after the first.
   duplication: F64 = 0.0,
+
+  // Without jitter, every random number is 0, so heartbeats leave after 75% of the interval.
+  has_jitter: Bool = true,
 }
 
-type Flight {
+pub type Flight {
   to: Int,
   arrives: MonotonicTime,
   bytes: List<u8>,
@@ -85,6 +88,25 @@ pub fn Network.restart(edit self, end: Int, rates: Rates) {
   @ends[1 - end].newest = none
 }
 
+// The first packet of a run that neither end has heard, and that was over before they started.
+pub fn Network.new_straggler(edit self, rates: Rates) -> Flight {
+  var link = Link.new(@rng.next(), rates, at(0s))
+  @run_count += 1
+  var witness = Witness.new(-@run_count, rates, at(0s))
+  Flight {
+    to: 0,
+    arrives: @now,
+    bytes: send(edit link, 0s),
+    sending: witness.send(-1),
+    sender_had: -1,
+  }
+}
+
+// A copy of it arrives now, whatever the weather.
+pub fn Network.straggle(edit self, end: Int, straggler: Flight) {
+  @deliver(Flight { ..straggler, to: end, arrives: @now })
+}
+
 pub fn Network.set_rates(edit self, end: Int, rates: Rates) {
   @ends[end].rates = rates
   changes = @ends[end].link.set_rates(rates, @now)
@@ -118,8 +140,10 @@ pub fn Network.run(edit self, duration: Duration) {
   }
 }
 
+pub fn Network.run_until(edit self, time: Duration) { @run(at(time) - @now) }
+
 fn Network.tick(edit self, end: Int) {
-  tick = @ends[end].link.tick(@now, @rng.next())
+  tick = @ends[end].link.tick(@now, if @weather.has_jitter { @rng.next() } else { 0 })
   expect tick.packet is not none or not tick.changes.is_empty()
   @ends[end].witness.tick(@now, tick.changes)
   @record(end, tick.changes)

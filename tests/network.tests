@@ -121,26 +121,47 @@ pub fn Network.set_enabled(edit self, end: Int, is_enabled: Bool) {
   @record(end, changes)
 }
 
-// Ticks each end only when it asks, so an end that asks too late shows up as a late report.
 pub fn Network.run(edit self, duration: Duration) {
   stop = @now + duration
-  loop {
-    end = if @ends[0].link.next_tick() <= @ends[1].link.next_tick() { 0 } else { 1 }
-    due = max(@ends[end].link.next_tick(), @now)
-    if @flights.find_min_by(flight => flight.arrives) is some(first)
-        and @flights[first].arrives <= min(due, stop) {
-      @deliver(@flights.swap_remove(first))
-    } else if due <= stop {
-      @now = due
-      @tick(end)
-    } else {
-      @now = stop
-      return
-    }
+  while @step(stop) {}
+}
+
+// Stops as soon as both ends are up with each other's current runs, or else at the time limit.
+pub fn Network.comes_up_within(edit self, limit: Duration) -> Bool {
+  stop = @now + limit
+  while not @is_up() {
+    if not @step(stop) { return false }
   }
+
+  true
+}
+
+fn Network.is_up(self) -> Bool {
+  [0, 1].all(end => {
+    @ends[end].link.state() == :up and @ends[end].witness.peer_run() == @ends[1 - end].run
+  })
 }
 
 pub fn Network.run_until(edit self, time: Duration) { @run(at(time) - @now) }
+
+// Moves on to the next arrival or tick, and returns false if `stop` comes first. It ticks each end
+// only when it asks, so an end that asks too late shows up as a late report.
+fn Network.step(edit self, stop: MonotonicTime) -> Bool {
+  end = if @ends[0].link.next_tick() <= @ends[1].link.next_tick() { 0 } else { 1 }
+  due = max(@ends[end].link.next_tick(), @now)
+  if @flights.find_min_by(flight => flight.arrives) is some(first)
+      and @flights[first].arrives <= min(due, stop) {
+    @deliver(@flights.swap_remove(first))
+  } else if due <= stop {
+    @now = due
+    @tick(end)
+  } else {
+    @now = stop
+    return false
+  }
+
+  true
+}
 
 fn Network.tick(edit self, end: Int) {
   tick = @ends[end].link.tick(@now, if @weather.has_jitter { @rng.next() } else { 0 })

@@ -58,6 +58,9 @@ pub fn Witness.new(run: Int, rates: Rates, now: MonotonicTime) -> Witness {
   Witness { run, now, open_rates: [rates] }
 }
 
+// The run that this end goes by.
+pub fn Witness.peer_run(self) -> Int? { @heard?.packet.run }
+
 fn Witness.stated(self) -> Rates { @open_rates.last() else never }
 
 fn Witness.interval(self) -> Duration {

@@ -1,0 +1,87 @@
+// How soon a link comes back, after dead runs with any rates at all. End 0 is ours, and never
+// restarts.
+import heartbeats { Interval, Rates }
+import ./network { Network, Weather }
+
+table Speed | interval: Duration {
+  fast      | 20ms
+  medium    | 130ms
+  slow      | 1s
+  hourly    | 1h
+}
+
+type FewMisses = Int where 1 <= it <= 4
+data Setting { send: Speed, receive: Speed, misses: FewMisses }
+
+fn Setting.rates(self) -> Rates {
+  Rates { send_interval: @send.interval, receive_interval: @receive.interval, misses: @misses }
+}
+
+// The runs that stay are never hourly, so waiting by a dead run's rates would show.
+type Brisk = Setting where it.send != :hourly and it.receive != :hourly
+type Side = Int where 0 <= it <= 1
+type Event = restart(Setting) | straggler(Setting) | set_cut(Side, Bool) | disable_briefly(Side)
+type Past = List<(Event, u8)> where it.size <= 8
+
+fn live_through(edit network: Network, past: Past) {
+  for (event, pause) in past {
+    match event {
+      :restart(setting) => network.restart(1, setting.rates())
+      :straggler(setting) => network.straggle(0, network.new_straggler(setting.rates()))
+      :set_cut(end, is_cut) => network.ends[end].is_cut = is_cut
+      :disable_briefly(end) => for is_enabled in [false, true] {
+        network.set_enabled(end, is_enabled)
+      }
+    }
+
+    network.run(5ms * Int(pause))
+  }
+
+  for edit end in network.ends { end.is_cut = false }
+}
+
+// The longer of the two directions' intervals.
+fn agreed_interval(ours: Rates, peer: Rates) -> Interval {
+  max(
+    max(ours.send_interval, peer.receive_interval),
+    max(peer.send_interval, ours.receive_interval),
+  )
+}
+
+// The new run's packet, our answer, its echo of that, and then the three steps.
+const trips = 6
+
+test "after a restart, the link is up within our send interval and two of the new run's" (
+  seed: u64,
+  ours: Brisk,
+  old_run: Setting,
+  new_run: Brisk,
+  latency_ms: u8,
+  past: Past,
+) {
+  latency = 1ms * Int(latency_ms)
+  var network = Network.new(seed, Weather { latency }, ours.rates(), old_run.rates())
+  network.run(each(0s, 2s))
+  live_through(edit network, past)
+
+  network.restart(1, new_run.rates())
+  agreed = agreed_interval(ours.rates(), new_run.rates())
+  expect network.comes_up_within(ours.send.interval + agreed * 2 + latency * trips)
+}
+
+test "whatever stragglers we took for the peer, the link comes back soon after the path" (
+  seed: u64,
+  ours: Brisk,
+  peer: Brisk,
+  latency_ms: u8,
+  past: Past,
+) {
+  var network =
+    Network.new(seed, Weather { latency: 1ms * Int(latency_ms) }, ours.rates(), peer.rates())
+  network.run(2s)
+  for edit end in network.ends { end.is_cut = true }
+  network.run(each(0s, 5s))
+  live_through(edit network, past.filter(((event, _)) => event is not :restart(_)))
+  network.run(12s)
+  expect network.is_settled()
+}

@@ -1,6 +1,13 @@
 # Notes
 
 ## Open questions about the spec
+- **May a restart take a third agreed interval in one rare case?** It can now, against rule 9. The
+  new run's first packet earns no answer, because another packet just did, and the new run starts
+  connecting on a `down` packet of ours that was still in flight. Then it takes one heartbeat to earn
+  an answer, one to show the restart and one to bring us up. At 100ms and 1s, with 10ms trips, that's
+  2,273ms where rule 9 gives 2,160ms (tests/recovery.tests). The old run's rates still play no part.
+  The rules for answering and accepting leave no faster way. An end that's connecting could reply at
+  once when it hears that the peer has gone down, but that would be one more exception to rule 7.
 - **Must it talk to BFD routers?** The spec reads like BFD (RFC 5880), but names no wire format. This
   package has its own. A BFD confirmation doesn't say which change it confirms, so a delayed one can
   confirm a rate that the peer never saw. Here each packet is numbered, and names the last one heard.
@@ -18,9 +25,6 @@
   disabled takes it for a new peer, even in a straggler. This is the exception to rule 6. The end then
   goes by that run's rates, and may report the current run as a restart. Ruling it out would take a
   fourth step in the exchange, and a new flag in the packets.
-- **Should a live link answer an unknown id at once?** It doesn't now, so that a straggler has no
-  effect on it. A peer that had asked for one heartbeat an hour, and restarts, may wait most of that
-  hour to be noticed. Answering would cost a packet for each straggler.
 - **Must fixed ids work?** They don't if both ends restart at once (see README.md). An end that's down
   would have to accept lower serial numbers, and so duplicates too, against rule 6.
 
@@ -30,13 +34,28 @@
 3. Silence brings my link down at exactly the agreed interval times the allowed misses.
 4. Changing rates on a healthy link never sets off an alarm, at either end.
 5. I'm told of every change, with a diagnosis that's true.
-6. Garbage, duplicates and packets that were overtaken don't change my link or keep it alive.
-7. Apart from jitter and news of a change, I never send faster than either end said it can manage.
-   What the peer says counts once I accept its packet. If I state a slower rate, I keep my old one
-   until the peer confirms (rule 2). So until then I go by the fastest that I've stated, from the
-   last confirmed rates on, and never by a faster one.
+6. Garbage, duplicates and packets that were overtaken don't change my link or keep it alive. A
+   packet that my link doesn't accept never changes its status or keeps it alive. All it can do is
+   earn an answer.
+7. Apart from jitter, news of a change and answers, I never send faster than either end said it can
+   manage. What the peer says counts once I accept its packet. If I state a slower rate, I keep my
+   old one until the peer confirms (rule 2). So until then I go by the fastest that I've stated, from
+   the last confirmed rates on, and never by a faster one.
+8. Whatever arrives, it earns at most one extra packet in each of my own send intervals.
+9. If my peer restarts with a new id, and from then on no packet is lost and none straggles in, how
+   long we take to come up isn't bound to the old run's rates: it's at most one of my own send
+   intervals, plus two of the new run's agreed intervals, plus the trips of the exchange. The open
+   question above is the one exception.
 
 ## Other rules
+- While we're connecting or up, a packet earns an answer if we don't accept it, but would have if we
+  were down. So garbage, our own packets, the present peer's duplicates and overtaken packets, and
+  those that we know to be old earn none.
+- An answer is one ordinary packet, which still echoes the last one that we accepted. It's due at
+  once, and the next heartbeat is timed from it. If news is due too, one packet serves for both.
+- A packet earns no answer if less than our own send interval has passed since the last packet that
+  earned one, even if the link has been down in between. Exactly that long is enough. This is the
+  interval that we go by when the packet arrives, before the peer's receive interval lengthens it.
 - A restart is reported once the new peer echoes a packet that we sent after last hearing the old
   one. If the old peer's deadline comes first, the diagnosis is `silence`.
 - An end remembers the last two ids that it has heard. The older is over once the newer echoes a

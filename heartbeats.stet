@@ -41,6 +41,9 @@ internal data Former { stamp: Stamp, next_serial: Size, is_over: Bool = false }
 // one moves if the interval changes.
 internal data Sent { packet: Packet, at: MonotonicTime, random: u64 }
 
+// When a packet last earned an answer, and the number of our packet that answers it.
+internal data Answer { earned_at: MonotonicTime, serial: Size }
+
 // The fields are only visible so that the proved*.stet files can compare two ends.
 pub type Link {
   internal readonly id: u64,
@@ -53,6 +56,7 @@ pub type Link {
   internal readonly heard: Heard? = none,
   internal readonly former: Former? = none,
   internal readonly sent: Sent? = none,
+  internal readonly answer: Answer? = none,
 }
   claim if @phase.state == :connecting { @heard is not none }
   claim if @phase.timed_out { @phase.state == :down }
@@ -60,6 +64,7 @@ pub type Link {
   claim if @rates.unconfirmed_serial is some(serial) { serial <= @next_serial }
   claim if @heard is some(heard) { heard.next_serial <= @next_serial }
   claim if @sent is some(sent) { sent.packet.stamp.serial == @next_serial - 1 }
+  claim if @answer is some(answer) { answer.serial <= @next_serial }
 
   // Within one attempt, the state only moves forward.
   claim if @sent is some(sent) and @phase.attempt_serial < @next_serial {
@@ -77,6 +82,7 @@ pub type Link {
 
   claim every pub method { slows_only_by_consent(old self, self) }
   claim every pub method except [receive] { @heard == old @heard and @former == old @former }
+  claim every pub method except [receive] { @answer == old @answer }
   claim every pub method except [tick] { @sent == old @sent }
   claim every pub method except [receive, set_rates] { @rates == old @rates }
 
@@ -135,7 +141,7 @@ pub fn Link.deadline(self) -> MonotonicTime? {
 // When to call `tick` next. Any call that edits the link can move it, and it may be in the past.
 pub fn Link.next_tick(self) -> MonotonicTime {
   claim if @deadline() is some(deadline) { result <= deadline }
-  claim if @sent is some(sent) and not @has_news() {
+  claim if @sent is some(sent) and not @has_news() and not @owes_answer() {
     (result - sent.at).micros() <= @outgoing().interval.micros() * 9 / 10
   } else {
     result <= @clock
@@ -173,19 +179,24 @@ pub fn Link.tick(edit self, now: MonotonicTime, random: u64) -> Tick {
 }
 
 // Takes in a packet that arrived at `now`. A duplicate, a packet that a later one has overtaken and
-// one of our own that came back are all ignored.
+// one of our own that came back are all ignored. One that may be from a new run of the peer can
+// make a tick due at once, even if it changes nothing.
 pub fn Link.receive(edit self, bytes: [u8], now: MonotonicTime) -> List<Change> fails BadPacket {
   claim succeeds == wire.is_well_formed(bytes)
   claim if fails { identical(self, old self) }
   claim if succeeds { is_reported(old self, self, now, result) }
   claim if succeeds { takes_only_news(old self, self, wire.decode(bytes), result) }
+  claim if succeeds { answers_only_strangers(old self, self, wire.decode(bytes)) }
   claim if succeeds { names_cause(old self, self, wire.decode(bytes), result) }
   claim if succeeds { confirms_by_echo(old self, self) }
   claim @id == old @id and @next_serial == old @next_serial
 
   packet = wire.decode(bytes)
   var changes = @advance(now)
-  if not @is_news(packet) { return changes }
+  if not @is_news(packet) {
+    if @earns_answer(packet) { @answer = Answer { earned_at: @clock, serial: @next_serial } }
+    return changes
+  }
 
   before = @status()
   diagnosis = @accept(packet)
@@ -244,10 +255,11 @@ fn Link.incoming(self) -> Pace? {
   @heard.map(heard => agree(heard.packet.rates, @rates.in_force))
 }
 
-// News goes out at once, without waiting for the next heartbeat.
+// News and answers go out at once, without waiting for the next heartbeat.
 fn Link.next_send(self) -> MonotonicTime {
   sent = @sent else return @clock
   if sent.packet.state != @state() or sent.packet.rates != @promise() { return @clock }
+  if @answer?.serial == @next_serial { return @clock }
 
   // Even if it says the same as the last one, we need a new packet for the peer to echo.
   if @phase.attempt_serial == @next_serial or @rates.unconfirmed_serial == @next_serial {
@@ -302,14 +314,28 @@ fn Link.is_news(self, packet: Packet) -> Bool {
   // straggler from one of the peer's earlier runs can't show this, so it can't upset a live link.
   if @is_echoed(packet, heard.next_serial) { return true }
 
-  if @phase.is_live() or packet.stamp.sender == heard.packet.stamp.sender { return false }
-  if @former is some(former) and packet.stamp.sender == former.stamp.sender {
-    return not former.is_over and follows(packet.stamp, former.stamp)
-  }
-
   // With no link to protect, we listen to anyone else. If not, two ends that each remembered a dead
   // peer would ignore each other forever.
+  not @phase.is_live() and @may_be_new_peer(packet.stamp)
+}
+
+// Whether a packet is from neither us nor the present peer, and isn't known to be old.
+fn Link.may_be_new_peer(self, stamp: Stamp) -> Bool {
+  if stamp.sender == @id or stamp.sender == @heard?.packet.stamp.sender { return false }
+  if @former is some(former) and stamp.sender == former.stamp.sender {
+    return not former.is_over and follows(stamp, former.stamp)
+  }
+
   true
+}
+
+// Whether to answer a packet that we didn't accept. A new run needs a packet of ours to echo, and
+// our next heartbeat may be far off, since a dead run set its pace. So the limit on answers goes by
+// our own interval alone.
+fn Link.earns_answer(self, packet: Packet) -> Bool {
+  if not @may_be_new_peer(packet.stamp) { return false }
+  last = @answer else return true
+  @clock - last.earned_at >= @rates.in_force.send_interval
 }
 
 fn follows(later: Stamp, earlier: Stamp) -> Bool {

@@ -91,15 +91,15 @@ spec fn fits_its_diagnosis(change: Change) -> Bool {
   }
 }
 
-// A tick sends news at once. Otherwise it sends nothing in the first three quarters of an interval,
-// and always sends in the last tenth.
+// A tick sends news and answers at once, in one packet. Otherwise it sends nothing in the first
+// three quarters of an interval, and always sends in the last tenth.
 spec fn keeps_pace(before: Link, after: Link, is_sending: Bool) -> Bool {
-  if after.has_news() { return false }
+  if after.has_news() or after.owes_answer() { return false }
   if is_sending and after.sent?.at != after.clock { return false }
   if not is_sending and after.sent != before.sent { return false }
 
   last = before.sent else return is_sending
-  if after.has_news_since(last) { return is_sending }
+  if after.has_news_since(last) or before.owes_answer() { return is_sending }
   if after.clock == MonotonicTime.distant_future() { return true }
 
   waited = (after.clock - last.at).micros()
@@ -138,9 +138,28 @@ spec fn Link.has_news_since(self, last: Sent?) -> Bool {
     or (@rates.unconfirmed_serial is some(first) and packet.stamp.serial < first)
 }
 
-// A packet is either accepted, or does nothing at all but let time pass.
+// Whether a packet has earned an answer since we last sent one.
+spec fn Link.owes_answer(self) -> Bool { @answer?.serial == @next_serial }
+
+// A packet earns an answer if we don't accept it, but would have if we were down, unless another
+// earned one less than our own send interval ago.
+spec fn answers_only_strangers(before: Link, after: Link, packet: Packet) -> Bool {
+  is_stranger = not deserves_hearing(before, before.is_timing(after.clock), packet)
+    and deserves_hearing(before, false, packet)
+
+  is_too_soon = before.answer is some(last)
+    and after.clock - last.earned_at < before.rates.in_force.send_interval
+
+  if is_stranger and not is_too_soon {
+    after.owes_answer() and after.answer?.earned_at == after.clock
+  } else {
+    after.answer == before.answer
+  }
+}
+
+// A packet is either accepted, or does nothing but let time pass and perhaps earn an answer.
 spec fn takes_only_news(before: Link, after: Link, packet: Packet, changes: [Change]) -> Bool {
-  if deserves_hearing(before, after.clock, packet) {
+  if deserves_hearing(before, before.is_timing(after.clock), packet) {
     after.heard == Heard { packet, at: after.clock, next_serial: before.next_serial }
   } else {
     after.heard == before.heard
@@ -152,7 +171,7 @@ spec fn takes_only_news(before: Link, after: Link, packet: Packet, changes: [Cha
 // The peer's later packets are accepted. So is any that echoes one which we sent after last hearing
 // the peer, since that shows a restart. Without that echo, another id only gets a hearing while
 // we're timing nobody, and not if we know that the packet is old.
-spec fn deserves_hearing(link: Link, now: MonotonicTime, packet: Packet) -> Bool {
+spec fn deserves_hearing(link: Link, is_timing: Bool, packet: Packet) -> Bool {
   if packet.stamp.sender == link.id { return false }
   last = link.heard else return true
   shows_restart = packet.echo is some(echo)
@@ -166,7 +185,7 @@ spec fn deserves_hearing(link: Link, now: MonotonicTime, packet: Packet) -> Bool
       and packet.stamp.sender == former.stamp.sender
       and (former.is_over or packet.stamp.serial <= former.stamp.serial)
 
-    shows_restart or not (link.is_timing(now) or is_old)
+    shows_restart or not (is_timing or is_old)
   }
 }
 
@@ -178,7 +197,7 @@ spec fn Link.is_timing(self, now: MonotonicTime) -> Bool {
 // An accepted packet moves the state just when it shows a cause, and the diagnosis names that
 // cause.
 spec fn names_cause(before: Link, after: Link, packet: Packet, changes: [Change]) -> Bool {
-  if not deserves_hearing(before, after.clock, packet) { return true }
+  if not deserves_hearing(before, before.is_timing(after.clock), packet) { return true }
   if cause_shown(before, after.clock, packet) is some(cause) {
     return changes.last()?.diagnosis == cause
       and changes.all(change => change.diagnosis == :silence or change.diagnosis == cause)

@@ -1,6 +1,6 @@
 // A link that's connecting or up answers a packet from an id that it doesn't know.
-import heartbeats { Diagnosis, Interval }
-import ./helpers { at, rates_of }
+import heartbeats { Diagnosis, Interval, Link }
+import ./helpers { at, carry, deliver, rates_of, send, up_ends }
 import ./network { Network, Weather }
 
 const a = 0
@@ -19,12 +19,32 @@ fn reports(network: Network, end: Int) -> List<(Duration, Diagnosis)> {
   network.ends[end].changes.map(change => (change.at - at(0s), change.diagnosis))
 }
 
+// When an end has sent packets, from `start` on.
+fn sendings(network: Network, end: Int, start: Duration = 2s) -> List<Duration> {
+  network.departures
+    .filter(departure => departure.end == end and departure.at >= at(start))
+    .map(departure => departure.at - at(0s))
+}
+
 test "a peer that had asked for hourly heartbeats is back within a second of its restart" {
   var network = two_seconds_with(1h)
   network.restart(b, rates_of(1s))
   network.run_until(3s)
   expect reports(network, a) == [(2751ms, :peer_restarted), (2753ms, :both_ways_confirmed)]
   expect reports(network, b).last() == (2754ms, :both_ways_confirmed)
+  expect sendings(network, a) == [2001ms, 2751ms, 2753ms]
+}
+
+test "if the answer is lost, the new run's next heartbeat earns another" {
+  var network = two_seconds_with(1h)
+  network.restart(b, rates_of(1s))
+  network.ends[a].is_cut = true
+  network.run_until(2001ms)
+  network.ends[a].is_cut = false
+  network.run_until(4s)
+  expect sendings(network, a) == [2001ms, 2751ms, 3501ms, 3503ms]
+  expect reports(network, a) == [(3501ms, :peer_restarted), (3503ms, :both_ways_confirmed)]
+  expect reports(network, b).last() == (3504ms, :both_ways_confirmed)
 }
 
 test "an hourly straggler during an outage doesn't keep the link down afterward" {
@@ -45,4 +65,97 @@ test "an hourly straggler during an outage doesn't keep the link down afterward"
 
   expect reports(network, b).first() == (2253ms, :silence)
   expect reports(network, b).last() == (4132ms, :both_ways_confirmed)
+  expect sendings(network, a, 4s).first() == 4054ms
+}
+
+test "a burst of stragglers earns one answer in each of our own send intervals, and nothing else" {
+  var network = two_seconds_with(1h)
+  straggler = network.new_straggler(rates_of(1h))
+  deadline = network.ends[a].link.deadline()
+  for _ in 0..1000 {
+    network.straggle(a, straggler)
+    network.run(1ms)
+  }
+
+  expect sendings(network, a) == List.filled_by(10, beat => 2s + beat * 100ms)
+  expect network.ends[a].link.next_tick() == at(2900ms + 45m)
+  expect sendings(network, b) == []
+  expect reports(network, a) == [] and reports(network, b) == []
+  expect network.ends[a].link.deadline() == deadline
+}
+
+test "our own packets, duplicates, those of a run that's over and garbage earn no answer" {
+  var network = two_seconds_with(1h)
+  network.restart(b, rates_of(1s))
+  network.run_until(3s)
+  edit link = network.ends[a].link
+  due = link.next_tick()
+  for departure in network.departures { expect link.receive(departure.bytes, at(3s)) == [] }
+  expect link.receive([u8(0xa5); 52], at(3s)) fails :unknown_version(0xa5)
+  expect link.next_tick() == due and due > at(3s)
+}
+
+test "stragglers that earn answers don't put off the deadline" {
+  var network = two_seconds_with(100ms)
+  network.ends[b].is_cut = true
+  straggler = network.new_straggler(rates_of(1h))
+  for _ in 0..30 {
+    network.straggle(a, straggler)
+    network.run(10ms)
+  }
+
+  expect reports(network, a).first() == (2253ms, :silence)
+}
+
+// Gives a link the first packet of a run that it has never heard, and says whether a tick is due.
+fn is_answered(edit link: Link, time: Duration) -> Bool {
+  var stranger = Link.new(9, rates_of(1h), at(0s))
+  expect deliver(edit link, send(edit stranger, 0s), time) == []
+  link.next_tick() <= at(time)
+}
+
+test "an answer is the packet that a heartbeat would be" {
+  var ends = up_ends()
+  var undisturbed = copy ends.a
+  expect is_answered(edit ends.a, 10ms)
+  expect send(edit ends.a, 10ms) == send(edit undisturbed, 75ms)
+  expect ends.a.next_tick() == at(85ms)
+}
+
+test "one packet serves for an answer and for news" {
+  var ends = up_ends()
+  expect is_answered(edit ends.a, 10ms)
+  _ = if each(false, true) {
+    ends.a.disable(at(10ms))
+  } else {
+    ends.a.set_rates(rates_of(1s), at(10ms))
+  }
+
+  _ = send(edit ends.a, 10ms)
+  expect ends.a.next_tick() == at(85ms)
+}
+
+test "the wait between answers counts from the packet that earned one, however late the tick" {
+  var ends = up_ends(rates_of(100ms), rates_of(1h))
+  expect is_answered(edit ends.a, 10ms)
+  _ = send(edit ends.a, 60ms)
+  expect not is_answered(edit ends.a, 110ms - 1us)
+  expect is_answered(edit ends.a, 110ms)
+}
+
+test "the wait between answers is the send interval that we go by when the packet arrives" {
+  var ends = up_ends(rates_of(100ms), rates_of(1h))
+  expect is_answered(edit ends.a, 0s)
+
+  // A slower one only counts once it's confirmed, and a faster one counts at once.
+  _ = ends.a.set_rates(rates_of(2h), at(0s))
+  _ = send(edit ends.a, 0s)
+  expect is_answered(edit ends.a, 100ms)
+  _ = carry(edit ends.a, edit ends.b, 100ms)
+  expect carry(edit ends.b, edit ends.a, 100ms) == [:rates_confirmed]
+  expect not is_answered(edit ends.a, 200ms)
+
+  _ = ends.a.set_rates(rates_of(110ms), at(200ms))
+  _ = send(edit ends.a, 200ms)
+  expect is_answered(edit ends.a, 210ms)
 }

@@ -34,6 +34,8 @@ pub type Flight {
   sender_had: Int,
 }
 
+pub data Departure { end: Int, at: MonotonicTime, bytes: List<u8> }
+
 pub type End {
   pub link: Link,
   pub rates: Rates,
@@ -63,6 +65,9 @@ pub type Network {
 
   // How often an end has reported the silence of a peer that was still running.
   pub readonly live_peers_given_up: Int = 0,
+
+  // Every packet that was sent, even if it was lost.
+  pub readonly departures: List<Departure> = [],
   rng: random.Rng,
   flights: List<Flight> = [],
   packet_count: Int = 0,
@@ -172,6 +177,7 @@ fn Network.tick(edit self, end: Int) {
 
   sending = @ends[end].witness.send(@packet_count)
   @packet_count += 1
+  @departures.push(Departure { end, at: @now, bytes: copy packet[..] })
   if @is_lost(end) { return }
   @ends[end].losses_left = Int(packet[3]) - 1
   flight = Flight {

@@ -1,6 +1,7 @@
 // How soon a link comes back, after dead runs with any rates at all. End 0 is ours, and never
 // restarts.
 import heartbeats { Interval, Rates }
+import ./helpers { at, rates_of }
 import ./network { Network, Weather }
 
 table Speed | interval: Duration {
@@ -65,8 +66,45 @@ test "after a restart, the link is up within our send interval and two of the ne
   live_through(edit network, past)
 
   network.restart(1, new_run.rates())
+  start = network.now
   agreed = agreed_interval(ours.rates(), new_run.rates())
-  expect network.comes_up_within(ours.send.interval + agreed * 2 + latency * trips)
+  limit = ours.send.interval + agreed * 2 + latency * trips
+  expect network.comes_up_within(limit + agreed)
+
+  // The one case that may take a third interval, which NOTES.md puts to the owner.
+  was_answered = network.departures.any(packet => packet.end == 0 and packet.at == start + latency)
+  if was_answered or not was_connecting_before_report(network) {
+    expect network.now - start <= limit
+  }
+}
+
+// Whether the new run was already connecting when we reported the restart.
+fn was_connecting_before_report(network: Network) -> Bool {
+  report = network.ends[0].changes.last_where(change => change.diagnosis == :peer_restarted)
+    else return false
+  network.ends[1].changes.any(change => change.diagnosis == :peer_heard and change.at <= report.at)
+}
+
+test "a new run that's connecting too early, and isn't answered at once, takes a third interval" {
+  var network =
+    Network.new(1, Weather { latency: 10ms, has_jitter: false }, rates_of(100ms), rates_of(1h))
+
+  // A packet that says `down` is on its way while we hear the old run, answer a straggler and hear
+  // it again.
+  network.ends[0].is_cut = true
+  network.run_until(1ms)
+  network.set_rates(1, Rates { ..rates_of(1h), misses: 4 })
+  network.run_until(5ms)
+  network.ends[0].is_cut = false
+  network.set_rates(0, Rates { ..rates_of(100ms), misses: 4 })
+  network.run_until(10ms)
+  network.straggle(0, network.new_straggler(rates_of(1h)))
+  network.run_until(12ms)
+
+  // Its three heartbeats earn an answer, show the restart and bring us up.
+  network.restart(1, rates_of(1s))
+  expect network.comes_up_within(1h)
+  expect network.now == at(15ms + 750ms * 3 + 20ms)
 }
 
 test "whatever stragglers we took for the peer, the link comes back soon after the path" (

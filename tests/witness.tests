@@ -52,6 +52,10 @@ pub type Witness {
 
   // Whether the state or the stated rates have changed since the last packet, even if changed back.
   has_changed: Bool = false,
+
+  // When a packet last earned an answer, and whether nothing has been sent since.
+  earned_at: MonotonicTime? = none,
+  owes_answer: Bool = false,
 }
 
 pub fn Witness.new(run: Int, rates: Rates, now: MonotonicTime) -> Witness {
@@ -63,10 +67,12 @@ pub fn Witness.peer_run(self) -> Int? { @heard?.packet.run }
 
 fn Witness.stated(self) -> Rates { @open_rates.last() else never }
 
+fn Witness.own_interval(self) -> Duration {
+  @open_rates.map(rates => rates.send_interval).min() else never
+}
+
 fn Witness.interval(self) -> Duration {
-  ours = @open_rates.map(rates => rates.send_interval).min() else never
-  heard = @heard else return ours
-  max(ours, heard.packet.rates.receive_interval)
+  max(@own_interval(), @heard?.packet.rates.receive_interval else 0s)
 }
 
 fn Witness.pace(self) -> Duration {
@@ -89,7 +95,7 @@ fn Witness.has_news(self) -> Bool {
 // be, and returns the other changes.
 fn Witness.pass_time(edit self, now: MonotonicTime, changes: [Change]) -> List<Change> {
   if now > @now {
-    expect not @has_news()
+    expect not @has_news() and not @owes_answer
     expect (now - (@sent?.at else never)) * 10 <= @interval() * 9
   }
 
@@ -118,7 +124,7 @@ pub fn Witness.tick(edit self, now: MonotonicTime, changes: [Change]) {
 }
 
 pub fn Witness.send(edit self, order: Int) -> Sending {
-  if not @has_news() {
+  if not @has_news() and not @owes_answer {
     expect (@now - (@sent?.at else never)) * 4 >= @interval() * 3
   }
 
@@ -135,6 +141,7 @@ pub fn Witness.send(edit self, order: Int) -> Sending {
 
   @sent = packet
   @has_changed = false
+  @owes_answer = false
   @attempt = @attempt else order
   packet
 }
@@ -173,8 +180,14 @@ pub fn Witness.receive(
   changes: [Change],
 ) {
   rest = @pass_time(now, changes)
-  if not @is_news(packet) {
+  if not @is_news(packet, @state) {
     expect rest == []
+    is_too_soon = @earned_at is some(last) and now - last < @own_interval()
+    if @is_news(packet, :down) and not is_too_soon {
+      @earned_at = now
+      @owes_answer = true
+    }
+
     return
   }
 
@@ -227,14 +240,14 @@ fn Witness.fault(self, packet: Sending) -> Diagnosis? {
   none
 }
 
-fn Witness.is_news(self, packet: Sending) -> Bool {
+fn Witness.is_news(self, packet: Sending, state: State) -> Bool {
   heard = @heard else return true
   if packet.run == heard.packet.run { return packet.order > heard.packet.order }
   if @left is some(left) and packet.run == left.packet.run {
     if @is_left_run_over or packet.order <= left.packet.order { return false }
   }
 
-  if @state is :down | :disabled { return true }
+  if state is :down | :disabled { return true }
   packet.run > heard.packet.run and packet.heard >= heard.packet_count
 }
 

@@ -1,0 +1,119 @@
+// What answers to an unknown id are for, and what they may cost. This file is only here for its
+// proofs.
+must only panic explicitly
+
+import ./heartbeats { Link }
+import ./proved { Start }
+
+// A link doesn't wait by a dead run's rates. Whatever it has been through, if it's still timing
+// that run and packets get through with no delay, it's up with a new run as of that run's first
+// heartbeat, which is within the interval that the two agree on.
+pub fn comes_back(before: Link, start: Start, random: u64) -> Bool {
+  require is_unknown(before, start.id) and before.clock <= start.now
+  require is_free_to_answer(before, start.now)
+  require before.deadline() is some(deadline)
+    and deadline - start.now >= agreed_interval(before, start)
+
+  claim succeeds and result
+
+  var link = copy before, peer = Link.new(start.id, start.rates, start.now)
+  greet(edit link, edit peer, start.now, random)
+  heartbeat = max(start.now, peer.next_tick())
+  show_restart(edit link, edit peer, heartbeat, random)
+  shakes_hands(edit link, edit peer, heartbeat, random)
+    and heartbeat - start.now < agreed_interval(before, start)
+}
+
+fn agreed_interval(link: Link, start: Start) -> Duration {
+  max(start.rates.send_interval, link.rates.stated.receive_interval)
+}
+
+fn is_unknown(link: Link, id: u64) -> Bool {
+  id != link.id and id != link.heard?.packet.stamp.sender and id != link.former?.stamp.sender
+}
+
+fn is_free_to_answer(link: Link, now: MonotonicTime) -> Bool {
+  last = link.answer else return true
+  now - last.earned_at >= link.rates.in_force.send_interval
+}
+
+// The new run's first packet, and the answer to it.
+fn greet(edit link: Link, edit peer: Link, now: MonotonicTime, random: u64) {
+  proved require is_unknown(link, peer.id) and link.clock <= now and is_free_to_answer(link, now)
+  proved require link.deadline() is some(deadline) and now < deadline
+  proved require peer.heard is none
+    and peer.sent is none
+    and peer.state() == :down
+    and peer.clock == now
+
+  claim succeeds
+  claim link.deadline() == (old link).deadline()
+    and link.rates == old link.rates
+    and link.clock == now
+  claim peer.rates.stated == old peer.rates.stated and peer.clock == now and peer.sent?.at == now
+  claim peer.heard?.packet.rates.receive_interval == link.rates.stated.receive_interval
+  claim can_show_restart(link, peer)
+
+  pass(edit peer, edit link, now, random)
+  pass(edit link, edit peer, now, random)
+}
+
+// The peer is down, and has heard a packet that we sent after last hearing the old run.
+spec fn can_show_restart(link: Link, peer: Link) -> Bool {
+  is_unknown(link, peer.id)
+    and peer.state() == :down
+    and link.heard is some(last)
+    and peer.heard is some(heard)
+    and heard.packet.stamp.sender == link.id
+    and last.next_serial <= heard.packet.stamp.serial < link.next_serial
+}
+
+fn show_restart(edit link: Link, edit peer: Link, now: MonotonicTime, random: u64) {
+  proved require can_show_restart(link, peer)
+    and link.clock <= now
+    and peer.clock <= now
+    and peer.next_tick() <= now
+  proved require link.deadline() is some(deadline) and now < deadline
+
+  claim succeeds
+  claim is_ready(link, peer, now)
+
+  pass(edit peer, edit link, now, random)
+}
+
+// Both ends are down and go by each other, and we have yet to send the first of the three steps.
+spec fn is_ready(link: Link, peer: Link, now: MonotonicTime) -> Bool {
+  link.id != peer.id
+    and link.clock == now
+    and now < MonotonicTime.distant_future()
+    and peer.clock == now
+    and link.state() == :down
+    and peer.state() == :down
+    and link.phase.attempt_serial == link.next_serial
+    and link.heard is some(last)
+    and last.packet.stamp.sender == peer.id
+    and last.packet.stamp.serial < peer.next_serial
+    and peer.heard is some(heard)
+    and heard.packet.stamp.sender == link.id
+    and heard.packet.stamp.serial < link.next_serial
+}
+
+fn shakes_hands(edit link: Link, edit peer: Link, now: MonotonicTime, random: u64) -> Bool {
+  proved require is_ready(link, peer, now)
+
+  claim succeeds and result
+
+  pass(edit link, edit peer, now, random)
+  prove peer.state() == :connecting
+  pass(edit peer, edit link, now, random)
+  prove link.state() == :up
+  pass(edit link, edit peer, now, random)
+  link.state() == :up and peer.state() == :up
+}
+
+// Carries a packet with no delay, if one is due.
+fn pass(edit from: Link, edit to: Link, now: MonotonicTime, random: u64) {
+  claim succeeds
+
+  if from.tick(now, random).packet is some(bytes) { _ = to.receive(bytes, now) }
+}

@@ -189,6 +189,10 @@ pub fn Link.receive(edit self, bytes: [u8], now: MonotonicTime) -> List<Change> 
   claim if succeeds { answers_only_strangers(old self, self, wire.decode(bytes)) }
   claim if succeeds { names_cause(old self, self, wire.decode(bytes), result) }
   claim if succeeds { confirms_by_echo(old self, self) }
+  claim if succeeds and @heard == old @heard and (old self).is_timing(@clock) {
+    @status() == (old self).status() and @deadline() == (old self).deadline() and result.is_empty()
+  }
+
   claim @id == old @id and @next_serial == old @next_serial
 
   packet = wire.decode(bytes)

@@ -2,8 +2,9 @@
 // proofs.
 must only panic explicitly
 
-import ./heartbeats { Link }
+import ./heartbeats { Change, Link, Status }
 import ./proved { Start }
+import ./proved_rates { Call }
 
 // A link doesn't wait by a dead run's rates. Whatever it has been through, if it's still timing
 // that run and packets get through with no delay, it's up with a new run as of that run's first
@@ -116,4 +117,79 @@ fn pass(edit from: Link, edit to: Link, now: MonotonicTime, random: u64) {
   claim succeeds
 
   if from.tick(now, random).packet is some(bytes) { _ = to.receive(bytes, now) }
+}
+
+// What an owner sees of its link. A packet is extra if it leaves in the first 75% of an interval,
+// though no change of our state or rates was reported since the last one.
+pub data Watch { link: Link, has_changed: Bool = true, extras: Int = 0 }
+
+// Starting from any state, and whatever arrives, a link sends no more than one extra packet for
+// each of its own send intervals. `interval` is the shortest that it goes by during these calls.
+pub fn count_extras(link: Link, interval: Duration, calls: [(MonotonicTime, Call)]) -> Watch {
+  require 0s < interval <= link.rates.in_force.send_interval
+  require calls.all(((_, call)) => is_no_faster(call, interval))
+
+  claim (result.extras - 1) * interval.micros() <= (result.link.clock - link.clock).micros()
+
+  var watch = Watch { link }
+  for (now, call) in calls {
+    invariant is_within_limit(watch, link.clock, interval)
+
+    make_call(edit watch, now, call)
+  }
+
+  watch
+}
+
+fn is_no_faster(call: Call, interval: Duration) -> Bool {
+  if call is :set_rates(rates) { rates.send_interval >= interval } else { true }
+}
+
+fn make_call(edit watch: Watch, now: MonotonicTime, call: Call) {
+  match call {
+    :tick(random) => watch.tick(now, random)
+    :receive(bytes) => watch.note(watch.link.receive(bytes, now) catch _ { [] })
+    :set_rates(rates) => watch.note(watch.link.set_rates(rates, now))
+    :disable => watch.note(watch.link.disable(now))
+    :enable => watch.note(watch.link.enable(now))
+  }
+}
+
+fn Watch.tick(edit self, now: MonotonicTime, random: u64) {
+  last_sent = @link.sent?.at
+  tick = @link.tick(now, random)
+  @note(tick.changes)
+  if tick.packet is none { return }
+
+  if not @has_changed and last_sent is some(last) and is_early(@link, last) { @extras += 1 }
+  @has_changed = false
+}
+
+fn is_early(link: Link, last_sent: MonotonicTime) -> Bool {
+  link.clock < MonotonicTime.distant_future()
+    and (link.clock - last_sent).micros() < link.status().outgoing.interval.micros() * 3 / 4
+}
+
+fn Watch.note(edit self, changes: [Change]) {
+  if changes.any(change => our_side(change.before) != our_side(change.after)) {
+    @has_changed = true
+  }
+}
+
+fn our_side(status: Status) -> Status { Status { ..status, incoming: none } }
+
+// The invariant. Each extra packet, and any that's still owed, was earned an interval after the
+// last.
+spec fn is_within_limit(watch: Watch, start: MonotonicTime, interval: Duration) -> Bool {
+  link = watch.link
+  earned = watch.extras + if link.owes_answer() and not watch.has_changed { 1 } else { 0 }
+  link.clock >= start
+    and link.rates.in_force.send_interval >= interval
+    and (watch.has_changed or not link.has_news())
+    and watch.extras >= 0
+    and if earned > 0 {
+      link.answer is some(last)
+        and last.earned_at <= link.clock
+        and (earned - 1) * interval.micros() <= (last.earned_at - start).micros()
+    }
 }

@@ -128,7 +128,7 @@ spec fn gives_rates(link: Link, packet: Packet) -> Bool {
 
 // Whether our state or our rates differ from what we last told the peer, or we've gone down or
 // stated new rates since.
-spec fn Link.has_news(self) -> Bool { @has_news_since(@sent) }
+internal spec fn Link.has_news(self) -> Bool { @has_news_since(@sent) }
 
 spec fn Link.has_news_since(self, last: Sent?) -> Bool {
   packet = last?.packet else return true
@@ -139,7 +139,7 @@ spec fn Link.has_news_since(self, last: Sent?) -> Bool {
 }
 
 // Whether a packet has earned an answer since we last sent one.
-spec fn Link.owes_answer(self) -> Bool { @answer?.serial == @next_serial }
+internal spec fn Link.owes_answer(self) -> Bool { @answer?.serial == @next_serial }
 
 // A packet earns an answer if we don't accept it, but would have if we were down, unless another
 // earned one less than our own send interval ago.

@@ -123,3 +123,10 @@ test "whatever stragglers we took for the peer, the link comes back soon after t
   network.run(12s)
   expect network.is_settled()
 }
+
+test "ends that both took a straggler for the peer wait until they give up on it" {
+  var network = Network.new(1, Weather {}, rates_of(100ms), rates_of(100ms))
+  for end in 0..2 { network.straggle(end, network.new_straggler(rates_of(1h))) }
+  expect not network.comes_up_within(3h - 1us)
+  expect network.comes_up_within(10ms)
+}

@@ -81,6 +81,7 @@ type Trouble =
   | restart(Side, Setting)
   | set_enabled(Side, Bool)
   | set_cut(Side, Bool)
+  | straggler(Side, Setting)
   | calm
 
 type Troubles = List<(Trouble, u8)> where it.size <= 30
@@ -91,6 +92,7 @@ fn cause(edit network: Network, trouble: Trouble) {
     :restart(end, setting) => network.restart(end, setting.rates())
     :set_enabled(end, is_enabled) => network.set_enabled(end, is_enabled)
     :set_cut(end, is_cut) => network.ends[end].is_cut = is_cut
+    :straggler(end, setting) => network.straggle(end, network.new_straggler(setting.rates()))
     :calm => {}
   }
 }

@@ -178,9 +178,9 @@ pub fn Link.tick(edit self, now: MonotonicTime, random: u64) -> Tick {
   Tick { changes, packet: wire.encode(packet) }
 }
 
-// Takes in a packet that arrived at `now`. A duplicate, a packet that a later one has overtaken and
-// one of our own that came back are all ignored. One that may be from a new run of the peer can
-// make a tick due at once, even if it changes nothing.
+// Takes in a packet that arrived at `now`. The peer's duplicates and overtaken packets, and our own
+// that came back, are all ignored. One from an unknown id can make a tick due at once, even if it
+// changes nothing.
 pub fn Link.receive(edit self, bytes: [u8], now: MonotonicTime) -> List<Change> fails BadPacket {
   claim succeeds == wire.is_well_formed(bytes)
   claim if fails { identical(self, old self) }

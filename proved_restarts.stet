@@ -122,8 +122,10 @@ fn deliver(edit end: End, peer: End, now: MonotonicTime, position: Size) -> List
       and peer.history[last].packet.stamp.sender != peer.history[position].packet.stamp.sender
   }
 
-  // In any state, a straggler from a run that it knows is ignored.
-  claim if is_known_straggler(old end, peer, position) { end.link.heard == old end.link.heard }
+  // In any state, a straggler from a run that it knows is neither accepted nor answered.
+  claim if is_known_straggler(old end, peer, position) {
+    end.link.heard == old end.link.heard and end.link.answer == old end.link.answer
+  }
 
   // But an end that's down or disabled never shuts out the peer's current run.
   claim if (old end).link.deadline() is none and is_fresh(old end, peer, position) {

@@ -8,25 +8,6 @@
   2,273ms where rule 9 gives 2,160ms (tests/recovery.tests). The old run's rates still play no part.
   The rules for answering and accepting leave no faster way. An end that's connecting could reply at
   once when it hears that the peer has gone down, but that would be one more exception to rule 7.
-- **Must it talk to BFD routers?** The spec reads like BFD (RFC 5880), but names no wire format. This
-  package has its own. A BFD confirmation doesn't say which change it confirms, so a delayed one can
-  confirm a rate that the peer never saw. Here each packet is numbered, and names the last one heard.
-- **Whose "allowed misses"?** The sender's, as in BFD: each end says how many of its own heartbeats
-  the peer should wait for.
-- **May jitter send sooner than the peer's stated rate?** Yes, by up to a quarter, as in BFD. Sending
-  later would bring down a healthy link that allows one miss.
-- **Does "slows down only after the peer confirms" hold while the link is down?** Yes. A peer that we
-  can't hear may still be timing us, so nothing backs off, even if the peer is dead.
-- **Which interval is "agreed" during a change?** The safer one. If we ask the peer to slow down, we
-  wait longer at once, since it obeys as soon as it hears us: our asking counts as our
-  confirmation. If we ask it to speed up, we keep the longer wait until it confirms.
-- **Is "every change" only up and down?** No. Changes of rate are reported too.
-- **Should an unknown id have to answer us before we go by it?** It doesn't now: an end that's down or
-  disabled takes it for a new peer, even in a straggler. This is the exception to rule 6. The end then
-  goes by that run's rates, and may report the current run as a restart. Ruling it out would take a
-  fourth step in the exchange, and a new flag in the packets.
-- **Must fixed ids work?** They don't if both ends restart at once (see README.md). An end that's down
-  would have to accept lower serial numbers, and so duplicates too, against rule 6.
 
 ## Rules that must always hold
 1. My link is reported up only after the peer has shown that it hears me.
@@ -64,3 +45,22 @@
   the peer timed out, or that it has turned to a straggler of ours.
 - After the peer falls silent, we keep to the last receive interval that it stated. Our packets give
   that pace, so a new run of the peer waits that long until we've heard its own rates.
+
+### The owner's decisions
+- **The exchange keeps its three steps.** So an end that's down or disabled may take an unknown
+  straggler for its peer, which is the exception to rule 6. It then goes by that run's rates, and may
+  report the current run as a restart. Both ends may even do so at once, and then wait by those rates.
+- **Fixed ids needn't work.** They don't if both ends restart at once.
+- **A new run may report silence once,** if it's timing by a late copy of an old packet.
+- **The wire format is our own,** and not BFD's (RFC 5880). A BFD confirmation doesn't say which
+  change it confirms. Here each packet is numbered, and names the last one heard.
+- **The allowed misses are the sender's:** each end says how many of its own heartbeats the peer
+  should wait for.
+- **Jitter sends sooner than the stated interval,** by up to a quarter. Sending later would bring down
+  a healthy link that allows one miss.
+- **Rule 2 holds while the link is down.** A peer that we can't hear may still be timing us, so
+  nothing backs off, even if the peer is dead.
+- **During a change, the agreed interval is the safer one.** If we ask the peer to slow down, we wait
+  longer at once, since it obeys as soon as it hears us. If we ask it to speed up, we keep the longer
+  wait until it confirms.
+- **Changes of rate are reported,** as well as changes of state.

@@ -77,6 +77,10 @@ state and the rates, there's one change, with the diagnosis for the state.
   arrives exactly at the deadline is too late.
 - Heartbeats leave after 75% to 90% of the interval. A new state, new rates or a new pace that the
   peer asked for go out at once.
+- A link that's connecting or up answers a packet from an unknown id with an early heartbeat, at most
+  once in its own `send_interval`. So a peer that restarts doesn't wait by its old run's rates. If
+  nothing is lost or straggles in, the link is back within that interval, plus two of the new run's
+  agreed intervals (three in one rare case, which NOTES.md describes), plus the packets' trips.
 - An interval is from 2us to about 142 years, and misses from 1 to 255. `Rates` panics on any other,
   so check settings with `Interval.of` and `Misses.of`.
 - Times are monotonic. One that's earlier than a time already passed in counts as that later time.
@@ -84,11 +88,19 @@ state and the rates, there's one change, with the diagnosis for the state.
   before you tick. Otherwise the stall looks like silence.
 - Packets have no checksum or signature. The transport may lose, repeat, delay and reorder them, but
   has to keep out damaged and forged ones, and those from anyone but the peer. wire.stet has the layout.
+
+## Limits
+- An end that's down or disabled can take a straggler for its peer, if it's from a run that the end
+  never heard, has forgotten or doesn't yet know to be over. It turns back soon after it hears the
+  real peer, unless the peer is timing a dead run too, as when both take stragglers at once. Then they
+  wait until one gives up on its dead run: three hours, if both were hourly with three misses.
 - Don't use a fixed id. If both ends restart with their old ids while packets are in flight, they can
   ignore each other until one has sent as many packets as its old run did.
+- A new run may report silence once, if it's timing by a late copy of an old packet.
 
 ## What's proved
-For one end, whatever packets it's given (heartbeats.stet, rules.stet and proved_rates.stet):
+For one end, whatever packets it's given (heartbeats.stet, rules.stet, proved_rates.stet and
+proved_answers.stet):
 - It's up only while the peer's last accepted packet echoes one that it sent since it last went down.
 - Its sending slows down only to an interval that the peer has just confirmed, or just asked for.
 - New rates are confirmed by the first accepted packet that echoes one which carried them.
@@ -97,16 +109,21 @@ For one end, whatever packets it's given (heartbeats.stet, rules.stet and proved
   longer of that and what the last accepted packet said.
 - Its deadline is exactly the agreed interval times the misses after the last accepted packet. The
   first call at or after the deadline reports silence, as of the deadline, and no other call does.
-- A tick sends news at once. Otherwise it sends nothing in the first 75% of an interval, and always
-  sends after 90%, each rounded down to a microsecond. A tick sends or reports something just when
-  the time from `next_tick` has come.
+- A tick sends news and answers at once. Otherwise it sends nothing in the first 75% of an interval,
+  and always sends after 90%, each rounded down to a microsecond. A tick sends or reports something
+  just when the time from `next_tick` has come.
 - The changes that a call returns lead from the old status to the new one with no gaps. Each
   diagnosis fits the states that it's between, and names what the call or the packet showed.
 - Each packet that it sends has its real state and stated rates, with the send interval raised to
   what the peer can receive, and says whether it has timed out. The next is due within that interval.
 - It accepts the peer's later packets, and any whose echo shows a restart. It accepts another id
-  without that echo only while it's down or disabled, and doesn't know the packet to be old. Any other
-  packet just lets time pass.
+  without that echo only while it's down or disabled, and doesn't know the packet to be old. No other
+  packet changes its status or its deadline.
+- A packet earns an answer just when the end doesn't accept it, would have if it were down, and no
+  packet has earned one within its own send interval.
+- After any packet that it sends, it sends at most one early packet that follows no change of its state
+  or rates, plus one for each of its own send intervals that passes. If that interval changes, the
+  shortest counts.
 - Every packet reads back as it was written. `receive` fails for just those bytes that have a wrong
   size, version, state or flag, or rates out of range, and then changes nothing.
 
@@ -127,16 +144,21 @@ On that network, for two ends that may restart, with a new id each time (proved_
 - An end that's down or disabled always accepts a later packet of the peer's current run.
 - `peer_restarted` is only reported for a later packet, from another of the peer's runs.
 
+For an end that's connecting or up, when its peer restarts with a new id (proved_answers.stet):
+- Whatever the old run's rates, both ends are up within one of the new run's agreed intervals, if the
+  old run's deadline is at least that far off, packets get through with no delay, and no packet has
+  earned an answer within the end's own send interval.
+
 Where the proofs stop:
 - Those for two ends assume that no packet is forged or damaged, and that no id is used again.
-- An end that's down or disabled can take a straggler for its peer, if it's from a run that the end
-  never heard, has forgotten or doesn't yet know to be over (see NOTES.md).
+- They allow an end that's down or disabled to take a straggler for its peer (see Limits).
 - They don't make the caller tick on time or send the packets.
 - Times stop at `MonotonicTime.distant_future()`, and the exact timing stops with them.
 
 ## What's only tested
 - That a link comes up despite delay and loss, settles on new rates, and recovers from trouble and
   from restarts.
+- How soon it's back after any other restart, and after just one end took a straggler for its peer.
 - That changing rates sets off no alarm in real time, while delays vary by under a tenth of the
   interval and fewer packets in a row are lost than the allowed misses.
 - That no end gives up on a running peer after a restart, while no packet is lost or repeated.

@@ -130,3 +130,12 @@ test "ends that both took a straggler for the peer wait until they give up on it
   expect not network.comes_up_within(3h - 1us)
   expect network.comes_up_within(10ms)
 }
+
+test "a new run that took a straggler waits too, if its peer is still timing the old run" {
+  var network = Network.new(1, Weather {}, rates_of(100ms), rates_of(1h))
+  network.run_until(2s)
+  network.restart(1, rates_of(100ms))
+  network.straggle(1, network.new_straggler(rates_of(1h)))
+  expect not network.comes_up_within(3h - 2s)
+  expect network.comes_up_within(3s)
+}

@@ -1,13 +1,7 @@
 # Notes
 
 ## Open questions about the spec
-- **May a restart take a third agreed interval in one rare case?** It can now, against rule 9. The
-  new run's first packet earns no answer, because another packet just did, and the new run starts
-  connecting on a `down` packet of ours that was still in flight. Then it takes one heartbeat to earn
-  an answer, one to show the restart and one to bring us up. At 100ms and 1s, with 10ms trips, that's
-  2,273ms where rule 9 gives 2,160ms (tests/recovery.tests). The old run's rates still play no part.
-  The rules for answering and accepting leave no faster way. An end that's connecting could reply at
-  once when it hears that the peer has gone down, but that would be one more exception to rule 7.
+None.
 
 ## Rules that must always hold
 1. My link is reported up only after the peer has shown that it hears me.
@@ -25,8 +19,14 @@
 8. Whatever arrives, it earns at most one extra packet in each of my own send intervals.
 9. If my peer restarts with a new id, and from then on no packet is lost and none straggles in, how
    long we take to come up isn't bound to the old run's rates: it's at most one of my own send
-   intervals, plus two of the new run's agreed intervals, plus the trips of the exchange. The open
-   question above is the one exception.
+   intervals, plus two of the new run's agreed intervals, plus the trips of the exchange. The
+   owner's decision on a third interval is the one exception. On a signed link, the same goes for a
+   peer that restarts with any key that I hold.
+10. On a signed link, nobody without a key that I hold now can do more to my link than lose, delay,
+    repeat or reorder what my peer sent to me.
+11. Changing keys on a healthy link never sets off an alarm at either end, whichever keys the two
+    owners state, in whatever order.
+12. No packet, status, change or failure gives a key away.
 
 ## Other rules
 - While we're connecting or up, a packet earns an answer if we don't accept it, but would have if we
@@ -45,11 +45,28 @@
   the peer timed out, or that it has turned to a straggler of ours.
 - After the peer falls silent, we keep to the last receive interval that it stated. Our packets give
   that pace, so a new run of the peer waits that long until we've heard its own rates.
+- The key that an end is made with needs no confirmation, so it's never reported as confirmed.
+- Keys are told apart by all of their bytes. Two keys with one fingerprint are still two keys, and
+  stating one is reported even if the list of fingerprints then looks the same.
+- Any accepted packet can confirm a key, even while we're down or disabled.
+- A key that's refused doesn't let time pass. Stating the newest key again does, as any other call
+  would, so it may report silence.
+- On a signed link, bytes that begin with the signed version fail as `bad_signature`, whatever is
+  wrong with them. A well-formed unsigned heartbeat fails as `unsigned`, and other garbage fails as
+  it does on an unsigned link.
+- A packet with several signatures is good if one of them is, so damage to another may go unnoticed.
+  It then does just what the true packet does.
 
 ### The owner's decisions
 - **The exchange keeps its three steps.** So an end that's down or disabled may take an unknown
   straggler for its peer, which is the exception to rule 6. It then goes by that run's rates, and may
   report the current run as a restart. Both ends may even do so at once, and then wait by those rates.
+- **One straggler can be enough for that wait,** if a new run takes it while its peer is still timing
+  the old run. On a signed link, a recording of a real packet is a straggler too.
+- **A restart may take a third agreed interval in one rare case.** The new run's first packet earns
+  no answer, because another packet just did, and the new run starts connecting on a `down` packet of
+  ours that was still in flight. Then it takes one heartbeat to earn an answer, one to show the
+  restart and one to bring us up. The old run's rates still play no part.
 - **Fixed ids needn't work.** They don't if both ends restart at once.
 - **A new run may report silence once,** if it's timing by a late copy of an old packet.
 - **The wire format is our own,** and not BFD's (RFC 5880). A BFD confirmation doesn't say which

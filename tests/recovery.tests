@@ -71,7 +71,7 @@ test "after a restart, the link is up within our send interval and two of the ne
   limit = ours.send.interval + agreed * 2 + latency * trips
   expect network.comes_up_within(limit + agreed)
 
-  // The one case that may take a third interval, which NOTES.md puts to the owner.
+  // The one case that may take a third interval, which the owner has allowed (NOTES.md).
   was_answered = network.departures.any(packet => packet.end == 0 and packet.at == start + latency)
   if was_answered or not was_connecting_before_report(network) {
     expect network.now - start <= limit

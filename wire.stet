@@ -45,6 +45,10 @@ pub type BadPacket =
   | unknown_flags(u8)
   | bad_rates
 
+  // Only a signed end fails with these.
+  | unsigned
+  | bad_signature
+
 BadPacket is Shown {
   fn text(self) -> Text {
     match self {
@@ -53,6 +57,8 @@ BadPacket is Shown {
       :unknown_state(code) => "the heartbeat has the unknown state {code}"
       :unknown_flags(flags) => "the heartbeat has the unknown flags {flags}"
       :bad_rates => "the heartbeat has an interval or a count of misses that's out of range"
+      :unsigned => "the heartbeat isn't signed"
+      :bad_signature => "the heartbeat wasn't signed by our peer, for us, with a key that we hold"
     }
   }
 }

@@ -1,0 +1,57 @@
+// The keys that an end holds. Only this module can read one, and all that it reveals is a
+// fingerprint, a signature, or whether two things match.
+import codec
+import sha256
+
+pub const key_size = 32
+pub const max_keys = 4
+
+// The first four bytes of a key's SHA-256. It's for people to compare, and is too short to tell
+// keys apart by.
+pub data Fingerprint { bytes: [u8; 4] }
+
+Fingerprint is Shown {
+  fn text(self) -> Text { codec.hex(@bytes) }
+}
+
+// Why a key or a name was refused.
+pub type BadSigning = wrong_key_size(Int) | wrong_name_size(Int) | same_names
+
+BadSigning is Shown {
+  fn text(self) -> Text {
+    match self {
+      :wrong_key_size(size) => "a key has {key_size} bytes, and this has {size}"
+      :wrong_name_size(size) => "a name has 1 to 255 bytes, and this has {size}"
+      :same_names => "an end and its peer need different names"
+    }
+  }
+}
+
+pub type Key { bytes: secret [u8; key_size], pub readonly fingerprint: Fingerprint }
+
+pub fn Key.new(given: secret [u8]) -> Key fails BadSigning {
+  if given.size != key_size { fail :wrong_key_size(given.size) }
+
+  var bytes: secret [u8; key_size] = [0; key_size]
+  bytes.copy_from(given)
+  hash = sha256.sha256(bytes)
+  Key { bytes, fingerprint: Fingerprint { bytes: reveal [hash[0], hash[1], hash[2], hash[3]] } }
+}
+
+pub fn Key.sign(self, message: [u8]) -> [u8; 32] { reveal sha256.hmac(@bytes, message).to_send() }
+
+pub fn Key.verifies(self, message: [u8], signature: [u8]) -> Bool {
+  reveal sha256.verify(@bytes, message, signature)
+}
+
+pub type Keyring {
+  // Oldest first.
+  pub readonly keys: List<Key>,
+}
+  claim 1 <= @keys.size <= max_keys
+
+pub fn Keyring.new(take key: Key) -> Keyring { Keyring { keys: [key] } }
+
+pub fn Keyring.newest(self) -> read Key { @keys[@keys.size - 1] }
+
+pub fn Keyring.fingerprints(self) -> List<Fingerprint> { @keys.map(key => key.fingerprint) }

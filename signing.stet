@@ -1,0 +1,97 @@
+// A signed packet, and its bytes. With n keys it has 54 + 32n of them, so at most 182.
+//
+//    0  version, which is 2
+//    1  n, from 1 to 4
+//    2  the heartbeat: all 52 bytes of an unsigned packet (wire.stet)
+//   54  the newest key's signature, of bytes 0 to 53
+//   86  each older key's signature, of bytes 0 to 85, oldest first
+//
+// A signature is all 32 bytes of the HMAC-SHA-256 of: one byte for the size of the sender's name,
+// that name, one byte for the size of the receiver's name, that name, and then the bytes that it
+// signs. The names themselves aren't sent.
+//
+// A key shows that it's the sender's newest by signing in that place. The older keys sign that
+// signature too. If they didn't, anyone could damage it, and so keep a key from being confirmed by
+// a packet that's still accepted.
+import ./keyring { BadSigning, Key, Keyring, max_keys }
+import ./wire { BadPacket, Packet }
+
+const version: u8 = 2
+const heartbeat_at = 2
+const newest_at = heartbeat_at + wire.packet_size
+const signature_size = 32
+const older_at = newest_at + signature_size
+
+pub const max_packet_size = newest_at + max_keys * signature_size
+
+// What's signed has one byte for the size.
+pub type Name = List<u8> where 1 <= it.size <= 255
+
+pub data Signer { name: Name, peer_name: Name, keyring: Keyring }
+
+pub fn Signer.new(key: secret [u8], name: [u8], peer_name: [u8]) -> Signer fails BadSigning {
+  keyring = Keyring.new(Key.new(key))
+
+  // With one name for both, an end's own packets would pass for its peer's.
+  signer = Signer { name: to_name(name), peer_name: to_name(peer_name), keyring }
+  if name == peer_name { fail :same_names }
+  signer
+}
+
+fn to_name(bytes: [u8]) -> Name fails BadSigning {
+  if not (1 <= bytes.size <= 255) { fail :wrong_name_size(bytes.size) }
+  copy bytes
+}
+
+fn message(sender: Name, receiver: Name, signed: [u8]) -> List<u8> {
+  concat([[u8(sender.size)], sender, [u8(receiver.size)], receiver, signed])
+}
+
+pub fn Signer.encode(self, packet: Packet) -> List<u8> {
+  keys = @keyring.keys
+  var bytes: List<u8> = [version, u8(keys.size)]
+  bytes.extend(wire.encode(packet))
+  bytes.extend(@keyring.newest().sign(message(@name, @peer_name, bytes)))
+
+  for_older = message(@name, @peer_name, bytes)
+  for key in keys[..keys.size - 1] { bytes.extend(key.sign(for_older)) }
+  bytes
+}
+
+// Nothing in a signed packet's heartbeat is read until its signature has been checked.
+pub fn Signer.decode(self, bytes: [u8]) -> Packet fails BadPacket {
+  if bytes.first() != version {
+    _ = wire.decode(bytes)
+    fail :unsigned
+  }
+
+  if not has_layout(bytes) { fail :bad_signature }
+  if not @keyring.keys.any(key => @is_peers_newest(key, bytes) or @is_peers_older(key, bytes)) {
+    fail :bad_signature
+  }
+
+  wire.decode(bytes[heartbeat_at..newest_at])
+}
+
+fn has_layout(bytes: [u8]) -> Bool {
+  older_at <= bytes.size <= max_packet_size
+    and bytes.size == newest_at + Int(bytes[1]) * signature_size
+}
+
+fn Signer.is_peers_newest(self, key: Key, bytes: [u8]) -> Bool {
+  proved require bytes.size >= older_at
+
+  key.verifies(message(@peer_name, @name, bytes[..newest_at]), bytes[newest_at..older_at])
+}
+
+fn Signer.is_peers_older(self, key: Key, bytes: [u8]) -> Bool {
+  proved require has_layout(bytes)
+
+  signed = message(@peer_name, @name, bytes[..older_at])
+  for place in 1..Int(bytes[1]) {
+    at = newest_at + place * signature_size
+    if key.verifies(signed, bytes[at..at + signature_size]) { return true }
+  }
+
+  false
+}

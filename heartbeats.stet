@@ -10,8 +10,10 @@ must only panic explicitly
 part rules
 
 import ./handshake { Evidence, Move, Phase, next_move }
+import ./keyring
 import ./negotiation { Negotiation, is_proposal }
 import ./report
+import ./signing { Signer }
 import ./timing { agree, jittered }
 import ./wire { Packet, Stamp }
 
@@ -21,14 +23,18 @@ pub type Rates = timing.Rates
 pub type Pace = timing.Pace
 pub type State = wire.State
 pub type BadPacket = wire.BadPacket
+pub type BadSigning = keyring.BadSigning
+pub type Fingerprint = keyring.Fingerprint
 pub type Status = report.Status
 pub type Diagnosis = report.Diagnosis
 pub type Change = report.Change
 
+// The size of an unsigned packet, and the most that a signed one can have.
 pub const packet_size = wire.packet_size
+pub const max_packet_size = signing.max_packet_size
 
 // What `tick` asks of its caller: act on the changes, and send the packet if there is one.
-pub data Tick { changes: List<Change>, packet: [u8; packet_size]? }
+pub data Tick { changes: List<Change>, packet: List<u8>? }
 
 // The last packet that was accepted from the peer, and how far our own numbers had got by then.
 internal data Heard { packet: Packet, at: MonotonicTime, next_serial: Size }
@@ -49,6 +55,7 @@ pub type Link {
   internal readonly id: u64,
   internal readonly phase: Phase = Phase {},
   internal readonly rates: Negotiation,
+  internal readonly signer: Signer? = none,
 
   // The latest time that any call has passed in.
   internal readonly clock: MonotonicTime,
@@ -95,6 +102,20 @@ pub fn Link.new(id: u64, rates: Rates, now: MonotonicTime) -> Link {
   Link { id, rates: Negotiation.new(rates), clock: now }
 }
 
+// Makes an end that signs its packets, and only takes those that its peer signed for it. The key
+// has exactly 32 bytes. The names have 1 to 255 each and differ, and the peer gives them the other
+// way round. Links that share a key each need their own pair of names.
+pub fn Link.new_signed(
+  id: u64,
+  rates: Rates,
+  now: MonotonicTime,
+  key: secret [u8],
+  name: [u8],
+  peer_name: [u8],
+) -> Link fails BadSigning {
+  Link { ..Link.new(id, rates, now), signer: Signer.new(key, name, peer_name) }
+}
+
 pub fn Link.state(self) -> State { @phase.state }
 
 pub fn Link.status(self) -> Status {
@@ -119,6 +140,7 @@ pub fn Link.status(self) -> Status {
     outgoing: @outgoing(),
     incoming: @incoming(),
     unconfirmed: if @rates.unconfirmed_serial is none { none } else { @rates.stated },
+    keys: if @signer is some(signer) { signer.keyring.fingerprints() } else { [] },
   }
 }
 
@@ -175,12 +197,12 @@ pub fn Link.tick(edit self, now: MonotonicTime, random: u64) -> Tick {
   packet = @next_packet()
   @next_serial += 1
   @sent = Sent { packet, at: @clock, random }
-  Tick { changes, packet: wire.encode(packet) }
+  Tick { changes, packet: @encode(packet) }
 }
 
 // Takes in a packet that arrived at `now`. The peer's duplicates and overtaken packets, and our own
 // that came back, are all ignored. One from an unknown id can make a tick due at once, even if it
-// changes nothing.
+// changes nothing. On a signed link, any that the peer didn't sign for us fails.
 pub fn Link.receive(edit self, bytes: [u8], now: MonotonicTime) -> List<Change> fails BadPacket {
   claim succeeds == wire.is_well_formed(bytes)
   claim if fails { identical(self, old self) }
@@ -195,7 +217,7 @@ pub fn Link.receive(edit self, bytes: [u8], now: MonotonicTime) -> List<Change> 
 
   claim @id == old @id and @next_serial == old @next_serial
 
-  packet = wire.decode(bytes)
+  packet = @decode(bytes)
   var changes = @advance(now)
   if not @is_news(packet) {
     if @earns_answer(packet) { @answer = Answer { earned_at: @clock, serial: @next_serial } }
@@ -247,6 +269,14 @@ pub fn Link.enable(edit self, now: MonotonicTime) -> List<Change> {
   }
 
   changes
+}
+
+fn Link.encode(self, packet: Packet) -> List<u8> {
+  if @signer is some(signer) { signer.encode(packet) } else { copy wire.encode(packet)[..] }
+}
+
+fn Link.decode(self, bytes: [u8]) -> Packet fails BadPacket {
+  if @signer is some(signer) { signer.decode(bytes) } else { wire.decode(bytes) }
 }
 
 fn Link.outgoing(self) -> Pace {

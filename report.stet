@@ -1,4 +1,5 @@
 // What a link tells its owner.
+import ./keyring { Fingerprint }
 import ./timing { Pace, Rates }
 import ./wire { State }
 
@@ -13,6 +14,9 @@ pub data Status {
 
   // Rates that we've stated, and that the peer has yet to confirm.
   unconfirmed: Rates?,
+
+  // The keys that we hold, oldest first. An unsigned link has none.
+  keys: List<Fingerprint> = [],
 }
 
 // Why a link changed.

@@ -1,5 +1,5 @@
 // A link that's connecting or up answers a packet from an id that it doesn't know.
-import heartbeats { Diagnosis, Interval, Link }
+import heartbeats { Interval, Link }
 import ./helpers { at, carry, deliver, rates_of, send, up_ends }
 import ./network { Network, Weather }
 
@@ -15,10 +15,6 @@ fn two_seconds_with(interval: Interval) -> Network {
   network
 }
 
-fn reports(network: Network, end: Int) -> List<(Duration, Diagnosis)> {
-  network.ends[end].changes.map(change => (change.at - at(0s), change.diagnosis))
-}
-
 // When an end has sent packets, from `start` on.
 fn sendings(network: Network, end: Int, start: Duration = 2s) -> List<Duration> {
   network.departures
@@ -30,8 +26,8 @@ test "a peer that had asked for hourly heartbeats is back within a second of its
   var network = two_seconds_with(1h)
   network.restart(b, rates_of(1s))
   network.run_until(3s)
-  expect reports(network, a) == [(2751ms, :peer_restarted), (2753ms, :both_ways_confirmed)]
-  expect reports(network, b).last() == (2754ms, :both_ways_confirmed)
+  expect network.reports(a) == [(2751ms, :peer_restarted), (2753ms, :both_ways_confirmed)]
+  expect network.reports(b).last() == (2754ms, :both_ways_confirmed)
   expect sendings(network, a) == [2001ms, 2751ms, 2753ms]
 }
 
@@ -43,8 +39,8 @@ test "if the answer is lost, the new run's next heartbeat earns another" {
   network.ends[a].is_cut = false
   network.run_until(4s)
   expect sendings(network, a) == [2001ms, 2751ms, 3501ms, 3503ms]
-  expect reports(network, a) == [(3501ms, :peer_restarted), (3503ms, :both_ways_confirmed)]
-  expect reports(network, b).last() == (3504ms, :both_ways_confirmed)
+  expect network.reports(a) == [(3501ms, :peer_restarted), (3503ms, :both_ways_confirmed)]
+  expect network.reports(b).last() == (3504ms, :both_ways_confirmed)
 }
 
 test "an hourly straggler during an outage doesn't keep the link down afterward" {
@@ -56,15 +52,15 @@ test "an hourly straggler during an outage doesn't keep the link down afterward"
   for edit end in network.ends { end.is_cut = false }
   network.run_until(5s)
 
-  expect reports(network, a) == [
+  expect network.reports(a) == [
     (2253ms, :silence),
     (3000ms, :peer_heard),
     (4129ms, :peer_restarted),
     (4131ms, :both_ways_confirmed),
   ]
 
-  expect reports(network, b).first() == (2253ms, :silence)
-  expect reports(network, b).last() == (4132ms, :both_ways_confirmed)
+  expect network.reports(b).first() == (2253ms, :silence)
+  expect network.reports(b).last() == (4132ms, :both_ways_confirmed)
   expect sendings(network, a, 4s).first() == 4054ms
 }
 
@@ -80,7 +76,7 @@ test "a burst of stragglers earns one answer in each of our own send intervals, 
   expect sendings(network, a) == List.filled_by(10, beat => 2s + beat * 100ms)
   expect network.ends[a].link.next_tick() == at(2900ms + 45m)
   expect sendings(network, b) == []
-  expect reports(network, a) == [] and reports(network, b) == []
+  expect network.reports(a) == [] and network.reports(b) == []
   expect network.ends[a].link.deadline() == deadline
 }
 
@@ -104,7 +100,7 @@ test "stragglers that earn answers don't put off the deadline" {
     network.run(10ms)
   }
 
-  expect reports(network, a).first() == (2253ms, :silence)
+  expect network.reports(a).first() == (2253ms, :silence)
 }
 
 // Gives a link the first packet of a run that it has never heard, and says whether a tick is due.

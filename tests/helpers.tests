@@ -7,10 +7,20 @@ pub fn rates_of(interval: Interval) -> Rates {
   Rates { send_interval: interval, receive_interval: interval }
 }
 
+// The key whose bytes all have this value.
+pub fn key(value: u8) -> [u8; 32] { [value; 32] }
+
+pub fn fingerprints(link: Link) -> List<Text> { link.status().keys.map(each => "{each}") }
+
 // Takes the packet that's due at this time.
 pub fn send(edit link: Link, time: Duration) -> List<u8> {
-  packet = link.tick(at(time), 0).packet else panic("no packet is due at {time}")
-  copy packet[..]
+  link.tick(at(time), 0).packet else panic("no packet is due at {time}")
+}
+
+pub fn with_bit_flipped(packet: [u8], bit: Int) -> List<u8> {
+  var bytes = copy packet
+  bytes[bit / 8] ^= u8(1) << (bit % 8)
+  bytes
 }
 
 pub fn diagnoses(changes: [Change]) -> List<Diagnosis> { changes.map(change => change.diagnosis) }

@@ -3,9 +3,9 @@
 // It keeps its own record of who was really sent what, and on every call checks the reports against
 // that. It reads a packet's rates from the documented layout, and not with the package's decoder.
 // A Witness at each end checks every deadline, every diagnosis and the gap before every packet.
-import heartbeats { Change, Link, Rates, Status }
+import heartbeats { Change, Diagnosis, Link, Rates, Status }
 import random
-import ./helpers { at, send }
+import ./helpers { at, key, send }
 import ./witness { Sending, Witness }
 
 pub data Weather {
@@ -68,38 +68,59 @@ pub type Network {
 
   // Every packet that was sent, even if it was lost.
   pub readonly departures: List<Departure> = [],
+  is_signed: Bool,
   rng: random.Rng,
   flights: List<Flight> = [],
   packet_count: Int = 0,
   run_count: Int = 0,
 }
 
-pub fn Network.new(seed: u64, weather: Weather, first: Rates, second: Rates) -> Network {
-  var network = Network { ends: [], weather, now: at(0s), rng: random.new(seed) }
-  for rates in [first, second] { network.ends.push(network.start(rates)) }
+// Signed ends are named "a" and "b", and start with key 1.
+pub fn Network.new(
+  seed: u64,
+  weather: Weather,
+  first: Rates,
+  second: Rates,
+  is_signed: Bool = false,
+) -> Network {
+  var network = Network { ends: [], weather, now: at(0s), is_signed, rng: random.new(seed) }
+  for end, rates in [first, second] { network.ends.push(network.start(end, rates, 1)) }
   network
 }
 
-fn Network.start(edit self, rates: Rates) -> End {
-  link = Link.new(@rng.next(), rates, @now)
+pub const names: List<Text> = ["a", "b"]
+
+fn Network.new_link(edit self, end: Int, rates: Rates, key_value: u8, now: MonotonicTime) -> Link {
+  if not @is_signed { return Link.new(@rng.next(), rates, now) }
+  Link.new_signed(@rng.next(), rates, now, key(key_value), names[end], names[1 - end])
+}
+
+// The part of a packet that's the same whether it's signed or not.
+fn Network.heartbeat_in(self, bytes: [u8]) -> List<u8> {
+  copy if @is_signed { bytes[2..54] } else { bytes }
+}
+
+fn Network.start(edit self, end: Int, rates: Rates, key_value: u8) -> End {
+  link = @new_link(end, rates, key_value, @now)
   @run_count += 1
   witness = Witness.new(@run_count, rates, @now)
   End { reported: link.status(), witness, link, rates, run: @run_count, down_since: @packet_count }
 }
 
 // What the old run sent stays in flight.
-pub fn Network.restart(edit self, end: Int, rates: Rates) {
-  @ends[end] = @start(rates)
+pub fn Network.restart(edit self, end: Int, rates: Rates, key_value: u8 = 1) {
+  @ends[end] = @start(end, rates, key_value)
   @ends[1 - end].newest = none
 }
 
-// The first packet of a run that neither end has heard, and that was over before they started.
-pub fn Network.new_straggler(edit self, rates: Rates) -> Flight {
-  var link = Link.new(@rng.next(), rates, at(0s))
+// The first packet of a run that neither end has heard, and that was over before they started. If
+// it's signed, it's only good for the end `to`.
+pub fn Network.new_straggler(edit self, rates: Rates, to: Int = 0) -> Flight {
+  var link = @new_link(1 - to, rates, 1, at(0s))
   @run_count += 1
   var witness = Witness.new(-@run_count, rates, at(0s))
   Flight {
-    to: 0,
+    to,
     arrives: @now,
     bytes: send(edit link, 0s),
     sending: witness.send(-1),
@@ -177,13 +198,13 @@ fn Network.tick(edit self, end: Int) {
 
   sending = @ends[end].witness.send(@packet_count)
   @packet_count += 1
-  @departures.push(Departure { end, at: @now, bytes: copy packet[..] })
+  @departures.push(Departure { end, at: @now, bytes: packet })
   if @is_lost(end) { return }
-  @ends[end].losses_left = Int(packet[3]) - 1
+  @ends[end].losses_left = Int(@heartbeat_in(packet)[3]) - 1
   flight = Flight {
     to: 1 - end,
     arrives: @now + @weather.latency + 1us * @rng.between(0, @weather.variation.micros()),
-    bytes: copy packet[..],
+    bytes: packet,
     sending,
     sender_had: @ends[end].had,
   }
@@ -241,11 +262,20 @@ fn Network.record(edit self, index: Int, changes: [Change]) {
   end.witness.check(end.link)
 }
 
+pub fn Network.reports(self, end: Int) -> List<(Duration, Diagnosis)> {
+  @ends[end].changes.map(change => (change.at - at(0s), change.diagnosis))
+}
+
+pub fn Network.last_packet(self, end: Int) -> List<u8> {
+  @departures.last_where(departure => departure.end == end)?.bytes else never
+}
+
 // When an end should give up on its peer, if none of its own rates are waiting to be confirmed.
 pub fn Network.expected_deadline(self, end: Int) -> MonotonicTime? {
   newest = try @ends[end].newest
-  peer_sends = 1us * Int(newest.bytes.load_be64(36))
-  newest.arrives + max(peer_sends, @ends[end].rates.receive_interval) * Int(newest.bytes[3])
+  heartbeat = @heartbeat_in(newest.bytes)
+  peer_sends = 1us * Int(heartbeat.load_be64(36))
+  newest.arrives + max(peer_sends, @ends[end].rates.receive_interval) * Int(heartbeat[3])
 }
 
 // Whether both ends are up, at the rates that they last stated.

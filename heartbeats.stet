@@ -10,10 +10,10 @@ must only panic explicitly
 part rules
 
 import ./handshake { Evidence, Move, Phase, next_move }
-import ./keyring
+import ./keyring { Key }
 import ./negotiation { Negotiation, is_proposal }
 import ./report
-import ./signing { Signer }
+import ./signing { Arrival, Signer }
 import ./timing { agree, jittered }
 import ./wire { Packet, Stamp }
 
@@ -217,7 +217,8 @@ pub fn Link.receive(edit self, bytes: [u8], now: MonotonicTime) -> List<Change> 
 
   claim @id == old @id and @next_serial == old @next_serial
 
-  packet = @decode(bytes)
+  arrival = @decode(bytes)
+  packet = arrival.packet
   var changes = @advance(now)
   if not @is_news(packet) {
     if @earns_answer(packet) { @answer = Answer { earned_at: @clock, serial: @next_serial } }
@@ -225,7 +226,7 @@ pub fn Link.receive(edit self, bytes: [u8], now: MonotonicTime) -> List<Change> 
   }
 
   before = @status()
-  diagnosis = @accept(packet)
+  diagnosis = @accept(packet, arrival.shares_newest_key)
   @report(edit changes, before, diagnosis)
   changes
 }
@@ -243,6 +244,26 @@ pub fn Link.set_rates(edit self, rates: Rates, now: MonotonicTime) -> List<Chang
   before = @status()
   @rates.propose(rates, @next_serial)
   @report(edit changes, before, :rates_proposed)
+  changes
+}
+
+// States a key for a signed link, whether it's up or not. It becomes the newest, so stating an
+// older one again withdraws a change. The others are kept until the peer confirms it.
+pub fn Link.set_key(edit self, key: secret [u8], now: MonotonicTime) -> List<Change>
+    fails BadSigning {
+  held = (@signer else fail :unsigned_link).keyring
+  stated = Key.new(key)
+  if not held.has_room_for(stated) { fail :too_many_keys }
+
+  var changes = @advance(now)
+  before = @status()
+  if edit @signer is some(signer) and not signer.keyring.is_newest(stated) {
+    signer.keyring.propose(stated, @next_serial)
+
+    // Two keys can share a fingerprint, so this is a change even if the status looks the same.
+    changes.push(Change { at: @clock, before, after: @status(), diagnosis: :key_proposed })
+  }
+
   changes
 }
 
@@ -275,9 +296,15 @@ fn Link.encode(self, packet: Packet) -> List<u8> {
   if @signer is some(signer) { signer.encode(packet) } else { copy wire.encode(packet)[..] }
 }
 
-fn Link.decode(self, bytes: [u8]) -> Packet fails BadPacket {
-  if @signer is some(signer) { signer.decode(bytes) } else { wire.decode(bytes) }
+fn Link.decode(self, bytes: [u8]) -> Arrival fails BadPacket {
+  if @signer is some(signer) {
+    signer.decode(bytes)
+  } else {
+    Arrival { packet: wire.decode(bytes) }
+  }
 }
+
+fn Link.unconfirmed_key_serial(self) -> Size? { @signer?.keyring.unconfirmed_serial }
 
 fn Link.outgoing(self) -> Pace {
   ours = @rates.in_force
@@ -296,7 +323,9 @@ fn Link.next_send(self) -> MonotonicTime {
   if @answer?.serial == @next_serial { return @clock }
 
   // Even if it says the same as the last one, we need a new packet for the peer to echo.
-  if @phase.attempt_serial == @next_serial or @rates.unconfirmed_serial == @next_serial {
+  if @phase.attempt_serial == @next_serial
+      or @rates.unconfirmed_serial == @next_serial
+      or @unconfirmed_key_serial() == @next_serial {
     return @clock
   }
 
@@ -391,15 +420,23 @@ fn Link.evidence(self, packet: Packet) -> Evidence {
 }
 
 // Acts on a packet, and returns the diagnosis for whatever that changed.
-fn Link.accept(edit self, packet: Packet) -> Diagnosis {
+fn Link.accept(edit self, packet: Packet, shares_newest_key: Bool) -> Diagnosis {
   move = next_move(@state(), @evidence(packet))
   @former = @former_after(packet)
   @heard = Heard { packet, at: @clock, next_serial: @next_serial }
   if move is some(step) { @phase = @phase.after(step, @next_serial) }
 
-  is_confirmation = @rates.unconfirmed_serial is some(serial) and @is_echoed(packet, serial)
-  if is_confirmation { @rates.confirm() }
-  move?.diagnosis else if is_confirmation { :rates_confirmed } else { :peer_stated_rates }
+  confirms_rates = @rates.unconfirmed_serial is some(serial) and @is_echoed(packet, serial)
+  if confirms_rates { @rates.confirm() }
+
+  confirms_key =
+    shares_newest_key and @unconfirmed_key_serial() is some(serial) and @is_echoed(packet, serial)
+
+  if confirms_key and edit @signer is some(signer) { signer.keyring.confirm() }
+
+  if move is some(step) { return step.diagnosis }
+  if confirms_key { return :key_confirmed }
+  if confirms_rates { :rates_confirmed } else { :peer_stated_rates }
 }
 
 // What we'll know of the peer before the present one, once we've accepted this packet.

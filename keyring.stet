@@ -15,7 +15,12 @@ Fingerprint is Shown {
 }
 
 // Why a key or a name was refused.
-pub type BadSigning = wrong_key_size(Int) | wrong_name_size(Int) | same_names
+pub type BadSigning =
+  | wrong_key_size(Int)
+  | wrong_name_size(Int)
+  | same_names
+  | too_many_keys
+  | unsigned_link
 
 BadSigning is Shown {
   fn text(self) -> Text {
@@ -23,6 +28,8 @@ BadSigning is Shown {
       :wrong_key_size(size) => "a key has {key_size} bytes, and this has {size}"
       :wrong_name_size(size) => "a name has 1 to 255 bytes, and this has {size}"
       :same_names => "an end and its peer need different names"
+      :too_many_keys => "an end holds at most {max_keys} keys, until its newest is confirmed"
+      :unsigned_link => "a link that was made unsigned can't be given a key"
     }
   }
 }
@@ -44,14 +51,42 @@ pub fn Key.verifies(self, message: [u8], signature: [u8]) -> Bool {
   reveal sha256.verify(@bytes, message, signature)
 }
 
+fn Key.is_same(self, other: Key) -> Bool { reveal sha256.constant_time_eq(@bytes, other.bytes) }
+
+// Until the peer shows that it has turned to our newest key too, it may hold just one of the
+// others. So we keep them all.
 pub type Keyring {
   // Oldest first.
   pub readonly keys: List<Key>,
+
+  // The first packet since the newest key was last stated, until the peer confirms that key.
+  pub readonly unconfirmed_serial: Size? = none,
 }
   claim 1 <= @keys.size <= max_keys
+  claim (@unconfirmed_serial is none) == (@keys.size == 1)
 
 pub fn Keyring.new(take key: Key) -> Keyring { Keyring { keys: [key] } }
 
 pub fn Keyring.newest(self) -> read Key { @keys[@keys.size - 1] }
 
 pub fn Keyring.fingerprints(self) -> List<Fingerprint> { @keys.map(key => key.fingerprint) }
+
+pub fn Keyring.is_newest(self, key: Key) -> Bool { @newest().is_same(key) }
+
+pub fn Keyring.has_room_for(self, key: Key) -> Bool {
+  @keys.size < max_keys or @keys.any(held => held.is_same(key))
+}
+
+// Makes a key the newest, even if it's already held.
+pub fn Keyring.propose(edit self, take key: Key, next_serial: Size) {
+  proved require @has_room_for(key) and not @is_newest(key)
+
+  if @keys.find_where(held => held.is_same(key)) is some(place) { _ = @keys.remove(place) }
+  @keys.push(key)
+  @unconfirmed_serial = next_serial
+}
+
+pub fn Keyring.confirm(edit self) {
+  @keys.remove_range(0, @keys.size - 1)
+  @unconfirmed_serial = none
+}

@@ -33,6 +33,8 @@ pub table Diagnosis   | description: Str {
   rates_proposed      | "we stated new rates"
   rates_confirmed     | "the peer confirmed our new rates"
   peer_stated_rates   | "the peer stated new rates"
+  key_proposed        | "we stated a key"
+  key_confirmed       | "the peer confirmed our newest key, so we dropped the others"
 }
 
 Diagnosis is Shown {

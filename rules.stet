@@ -88,6 +88,9 @@ spec fn fits_its_diagnosis(change: Change) -> Bool {
       and change.after.unconfirmed is none
     :peer_stated_rates =>
       states.0 == states.1 and change.before.unconfirmed == change.after.unconfirmed
+    :key_proposed => states.0 == states.1 and change.after.keys.size > 1
+    :key_confirmed =>
+      states.0 == states.1 and change.before.keys.size > 1 and change.after.keys.size == 1
   }
 }
 

@@ -29,6 +29,9 @@ pub type Name = List<u8> where 1 <= it.size <= 255
 
 pub data Signer { name: Name, peer_name: Name, keyring: Keyring }
 
+// A packet, and whether it shows that its sender's newest key is our newest too.
+pub data Arrival { packet: Packet, shares_newest_key: Bool = false }
+
 pub fn Signer.new(key: secret [u8], name: [u8], peer_name: [u8]) -> Signer fails BadSigning {
   keyring = Keyring.new(Key.new(key))
 
@@ -59,18 +62,19 @@ pub fn Signer.encode(self, packet: Packet) -> List<u8> {
 }
 
 // Nothing in a signed packet's heartbeat is read until its signature has been checked.
-pub fn Signer.decode(self, bytes: [u8]) -> Packet fails BadPacket {
+pub fn Signer.decode(self, bytes: [u8]) -> Arrival fails BadPacket {
   if bytes.first() != version {
     _ = wire.decode(bytes)
     fail :unsigned
   }
 
   if not has_layout(bytes) { fail :bad_signature }
-  if not @keyring.keys.any(key => @is_peers_newest(key, bytes) or @is_peers_older(key, bytes)) {
-    fail :bad_signature
-  }
+  shares_newest_key = @is_peers_newest(@keyring.newest(), bytes)
+  is_signed = shares_newest_key
+    or @keyring.keys.any(key => @is_peers_newest(key, bytes) or @is_peers_older(key, bytes))
 
-  wire.decode(bytes[heartbeat_at..newest_at])
+  if not is_signed { fail :bad_signature }
+  Arrival { packet: wire.decode(bytes[heartbeat_at..newest_at]), shares_newest_key }
 }
 
 fn has_layout(bytes: [u8]) -> Bool {

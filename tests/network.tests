@@ -44,6 +44,9 @@ pub type End {
   pub is_cut: Bool = false,
   pub changes: List<Change> = [],
 
+  // How many packets have failed here, since they had no key in common with this end.
+  pub readonly refused: Int = 0,
+
   // What the reports so far add up to.
   reported: Status,
   witness: Witness,
@@ -95,6 +98,10 @@ fn Network.new_link(edit self, end: Int, rates: Rates, key_value: u8, now: Monot
   Link.new_signed(@rng.next(), rates, now, key(key_value), names[end], names[1 - end])
 }
 
+fn Network.first_keys(self, value: u8) -> List<u8> {
+  if @is_signed { [value] } else { [] }
+}
+
 // The part of a packet that's the same whether it's signed or not.
 fn Network.heartbeat_in(self, bytes: [u8]) -> List<u8> {
   copy if @is_signed { bytes[2..54] } else { bytes }
@@ -103,7 +110,7 @@ fn Network.heartbeat_in(self, bytes: [u8]) -> List<u8> {
 fn Network.start(edit self, end: Int, rates: Rates, key_value: u8) -> End {
   link = @new_link(end, rates, key_value, @now)
   @run_count += 1
-  witness = Witness.new(@run_count, rates, @now)
+  witness = Witness.new(@run_count, rates, @first_keys(key_value), @now)
   End { reported: link.status(), witness, link, rates, run: @run_count, down_since: @packet_count }
 }
 
@@ -118,7 +125,7 @@ pub fn Network.restart(edit self, end: Int, rates: Rates, key_value: u8 = 1) {
 pub fn Network.new_straggler(edit self, rates: Rates, to: Int = 0) -> Flight {
   var link = @new_link(1 - to, rates, 1, at(0s))
   @run_count += 1
-  var witness = Witness.new(-@run_count, rates, at(0s))
+  var witness = Witness.new(-@run_count, rates, @first_keys(1), at(0s))
   Flight {
     to,
     arrives: @now,
@@ -139,6 +146,22 @@ pub fn Network.set_rates(edit self, end: Int, rates: Rates) {
   @ends[end].witness.set_rates(rates, @now, @packet_count, changes)
   @record(end, changes)
 }
+
+// Returns false if the key is refused.
+pub fn Network.set_key(edit self, end: Int, value: u8) -> Bool {
+  changes = @ends[end].link.set_key(key(value), @now) catch _ {
+    expect not @ends[end].witness.can_state(value)
+    @record(end, [])
+    return false
+  }
+
+  @ends[end].witness.set_key(value, @now, @packet_count, changes)
+  @record(end, changes)
+  true
+}
+
+// The keys that an end holds, oldest first. `record` checks that its status lists just these.
+pub fn Network.keys(self, end: Int) -> List<u8> { @ends[end].witness.keys }
 
 pub fn Network.set_enabled(edit self, end: Int, is_enabled: Bool) {
   edit link = @ends[end].link
@@ -225,7 +248,13 @@ fn Network.is_lost(edit self, end: Int) -> Bool {
 
 fn Network.deliver(edit self, take flight: Flight) {
   @now = flight.arrives
-  changes = @ends[flight.to].link.receive(flight.bytes, @now)
+  changes = @ends[flight.to].link.receive(flight.bytes, @now) catch problem {
+    expect problem == :bad_signature and not @ends[flight.to].witness.can_read(flight.sending)
+    @ends[flight.to].refused += 1
+    @record(flight.to, [])
+    return
+  }
+
   @ends[flight.to].witness.receive(flight.sending, @now, @packet_count, changes)
   @record(flight.to, changes)
 

@@ -1,8 +1,10 @@
 // Watches one run of one end, and works out from what really happened when it should send, when it
 // should give up, and what it should report. It knows what the owners did and who sent each packet
 // when. It never reads a packet, and uses none of the package's arithmetic.
+import codec
 import heartbeats { Change, Diagnosis, Link, Pace, Rates, State }
-import ./helpers { diagnoses }
+import sha256
+import ./helpers { diagnoses, fingerprints, key }
 
 // The truth about a packet. `order` counts all that either end has sent, in any of its runs.
 pub data Sending {
@@ -20,6 +22,9 @@ pub data Sending {
 
   // Whether the sender's deadline had passed, and its state hadn't moved since.
   has_timed_out: Bool,
+
+  // The keys that the sender held, oldest first, each by the value of its bytes.
+  keys: List<u8>,
 }
 
 // The packet that an end goes by, when it arrived, and how many had been sent by then.
@@ -42,6 +47,10 @@ pub type Witness {
 
   // How many packets had been sent when the last of those was stated.
   stated_since: Int = 0,
+
+  // The keys that this end holds, and how many packets had been sent when the last was stated.
+  pub readonly keys: List<u8>,
+  key_since: Int = 0,
   heard: Hearing? = none,
   sent: Sending? = none,
 
@@ -50,7 +59,8 @@ pub type Witness {
   left: Hearing? = none,
   is_left_run_over: Bool = false,
 
-  // Whether the state or the stated rates have changed since the last packet, even if changed back.
+  // Whether the state, the stated rates or the newest key have changed since the last packet, even
+  // if changed back.
   has_changed: Bool = false,
 
   // When a packet last earned an answer, and whether nothing has been sent since.
@@ -58,8 +68,8 @@ pub type Witness {
   owes_answer: Bool = false,
 }
 
-pub fn Witness.new(run: Int, rates: Rates, now: MonotonicTime) -> Witness {
-  Witness { run, now, open_rates: [rates] }
+pub fn Witness.new(run: Int, rates: Rates, keys: [u8], now: MonotonicTime) -> Witness {
+  Witness { run, now, open_rates: [rates], keys }
 }
 
 // The run that this end goes by.
@@ -137,6 +147,7 @@ pub fn Witness.send(edit self, order: Int) -> Sending {
     heard: @heard?.packet.order else -1,
     pace: @pace(),
     has_timed_out: @has_timed_out,
+    keys: @keys,
   }
 
   @sent = packet
@@ -161,6 +172,29 @@ pub fn Witness.set_rates(
   @stated_since = packet_count
 }
 
+pub fn Witness.can_state(self, value: u8) -> Bool { 1 <= @keys.size <= 3 or @keys.has(value) }
+
+pub fn Witness.set_key(
+  edit self,
+  value: u8,
+  now: MonotonicTime,
+  packet_count: Int,
+  changes: [Change],
+) {
+  expect @can_state(value)
+  reported = diagnoses(@pass_time(now, changes))
+  expect reported == if value == @keys.last() { [] } else { [:key_proposed] }
+  if value == @keys.last() { return }
+  @keys = @keys.filter(held => held != value) + [value]
+  @has_changed = true
+  @key_since = packet_count
+}
+
+// Whether a packet should get past the check of its signatures.
+pub fn Witness.can_read(self, packet: Sending) -> Bool {
+  @keys.is_empty() or @keys.any(held => packet.keys.has(held))
+}
+
 pub fn Witness.set_enabled(edit self, is_enabled: Bool, now: MonotonicTime, changes: [Change]) {
   reported = diagnoses(@pass_time(now, changes))
   if is_enabled == (@state != :disabled) {
@@ -179,6 +213,7 @@ pub fn Witness.receive(
   packet_count: Int,
   changes: [Change],
 ) {
+  expect @can_read(packet)
   rest = @pass_time(now, changes)
   if not @is_news(packet, @state) {
     expect rest == []
@@ -193,14 +228,17 @@ pub fn Witness.receive(
 
   fault = @fault(packet)
   is_confirmation = @open_rates.size > 1 and packet.heard >= @stated_since
+  confirms_key =
+    @keys.size > 1 and packet.keys.last() == @keys.last() and packet.heard >= @key_since
   if fault is not none { expect rest.first()?.diagnosis == fault }
   expect rest.size <= 1
   for change in rest {
     expect match change.diagnosis {
       :peer_heard => packet.state == :down
       :both_ways_confirmed => @is_heard_by(packet)
-      :rates_confirmed => is_confirmation
-      :peer_stated_rates => not is_confirmation
+      :key_confirmed => confirms_key and change.after.state == @state
+      :rates_confirmed => is_confirmation and not confirms_key
+      :peer_stated_rates => not (is_confirmation or confirms_key)
         and (packet.rates != @heard?.packet.rates or packet.pace != @heard?.packet.pace)
       else => change.diagnosis == fault
     }
@@ -220,6 +258,7 @@ pub fn Witness.receive(
 
   @heard = Hearing { packet, at: now, packet_count }
   if is_confirmation { @open_rates = [@stated()] }
+  if confirms_key { @keys = copy @keys.last_items(1) }
 }
 
 fn Witness.is_heard_by(self, packet: Sending) -> Bool {
@@ -258,4 +297,5 @@ pub fn Witness.check(self, link: Link) {
   misses = @open_rates.map(rates => rates.misses).min() else never
   expect link.status().outgoing == Pace { interval: @interval(), misses }
   expect link.status().unconfirmed == if @open_rates.size > 1 { @stated() } else { none }
+  expect fingerprints(link) == @keys.map(value => codec.hex(sha256.sha256(key(value))[..4]))
 }

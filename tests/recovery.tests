@@ -139,3 +139,43 @@ test "a new run that took a straggler waits too, if its peer is still timing the
   expect not network.comes_up_within(3h - 2s)
   expect network.comes_up_within(3s)
 }
+
+type HeldKey = u8 where 1 <= it <= 4
+
+test "a peer that restarts with any key that we hold comes back just when an unsigned one would" (
+  seed: u64,
+  ours: Brisk,
+  old_run: Setting,
+  new_run: Brisk,
+  latency_ms: u8,
+  past: Past,
+  new_key: HeldKey,
+) {
+  weather = Weather { latency: 1ms * Int(latency_ms) }
+  [unsigned, signed] = [false, true].map(is_signed => {
+    var network = Network.new(seed, weather, ours.rates(), old_run.rates(), is_signed)
+    for value in [u8(2), 3, 4] { expect network.set_key(0, value) == is_signed }
+    network.run(2s)
+    live_through(edit network, past)
+    network.restart(1, new_run.rates(), new_key)
+    expect network.comes_up_within(1m)
+    (network.now, network.departures.map(packet => (packet.end, packet.at)))
+  }) else never
+
+  expect signed == unsigned
+}
+
+test "an end that's down takes a recording of a dead run, until it drops the key that signed it" {
+  var network = Network.new(1, Weather {}, rates_of(100ms), rates_of(100ms), is_signed: true)
+  recording = network.new_straggler(rates_of(1h))
+  is_replaced = each(false, true)
+  if is_replaced {
+    for end in 0..2 { expect network.set_key(end, 2) }
+  }
+
+  network.run(1s)
+  for edit end in network.ends { end.is_cut = true }
+  network.run(1s)
+  network.straggle(0, recording)
+  expect network.ends[0].link.state() == if is_replaced { :down } else { :connecting }
+}

@@ -26,6 +26,16 @@ data RateChange { end: Side, setting: Setting, pause_ms: u8 }
 type RateChanges = List<RateChange> where it.size <= 30
 
 // The network is as bad as it can be without deserving an alarm. Its latency may be many intervals.
+fn just_healthy(latency_ms: u8) -> Weather {
+  Weather {
+    latency: 1ms * Int(latency_ms),
+    variation: 2ms - 1us,
+    loss: 0.6,
+    keeps_within_misses: true,
+    duplication: 0.2,
+  }
+}
+
 test "changing rates sets off no alarm" (
   seed: u64,
   first: Setting,
@@ -33,15 +43,7 @@ test "changing rates sets off no alarm" (
   latency_ms: u8,
   changes: RateChanges,
 ) {
-  weather = Weather {
-    latency: 1ms * Int(latency_ms),
-    variation: 2ms - 1us,
-    loss: 0.6,
-    keeps_within_misses: true,
-    duplication: 0.2,
-  }
-
-  var network = Network.new(seed, weather, first.rates(), second.rates())
+  var network = Network.new(seed, just_healthy(latency_ms), first.rates(), second.rates())
   for change in changes {
     network.set_rates(change.end, change.setting.rates())
     network.run(1ms * Int(change.pause_ms))
@@ -76,6 +78,41 @@ test "a broken path is found on time, and each end says which way it's broken" (
   expect state_changes(network, 0) == [:peer_cannot_hear_us, :peer_heard]
 }
 
+type KeyValue = u8 where 1 <= it <= 5
+type Statement = key(KeyValue) | rates(Setting)
+type Statements = List<(Side, Statement, u8)> where it.size <= 30
+
+test "changing keys sets off no alarm, whichever keys are stated and in whatever order" (
+  seed: u64,
+  first: Setting,
+  second: Setting,
+  latency_ms: u8,
+  statements: Statements,
+) {
+  var network =
+    Network.new(seed, just_healthy(latency_ms), first.rates(), second.rates(), is_signed: true)
+  for (end, statement, pause_ms) in statements {
+    match statement {
+      :key(value) => _ = network.set_key(end, value)
+      :rates(setting) => network.set_rates(end, setting.rates())
+    }
+
+    network.run(1ms * Int(pause_ms))
+  }
+
+  // The owners can always finish, on any key that both ends hold.
+  network.run(3s)
+  common = network.keys(0).first_where(value => network.keys(1).has(value)) else never
+  for end in 0..2 { expect network.set_key(end, common) }
+  network.run(12s)
+  expect network.is_settled()
+  for end in 0..2 {
+    expect network.keys(end) == [common]
+    expect state_changes(network, end) is [:both_ways_confirmed]
+      | [:peer_heard, :both_ways_confirmed]
+  }
+}
+
 type Trouble =
   | set_rates(Side, Setting)
   | restart(Side, Setting)
@@ -92,7 +129,7 @@ fn cause(edit network: Network, trouble: Trouble) {
     :restart(end, setting) => network.restart(end, setting.rates())
     :set_enabled(end, is_enabled) => network.set_enabled(end, is_enabled)
     :set_cut(end, is_cut) => network.ends[end].is_cut = is_cut
-    :straggler(end, setting) => network.straggle(end, network.new_straggler(setting.rates()))
+    :straggler(end, setting) => network.straggle(end, network.new_straggler(setting.rates(), end))
     :calm => {}
   }
 }
@@ -142,4 +179,36 @@ test "the reports stay true through any trouble, and the link recovers afterward
 
   network.run(12s)
   expect network.is_settled()
+}
+
+// With just four keys, none is ever refused.
+type FewKeys = u8 where 1 <= it <= 4
+type KeyTroubles = List<(Trouble, Side, FewKeys, u8)> where it.size <= 20
+
+// An end that restarts has just key 1, so the two may have none in common until the end.
+test "the reports stay true through any trouble and any keys, and a common key mends the link" (
+  seed: u64,
+  first: Setting,
+  second: Setting,
+  troubles: KeyTroubles,
+  last_key: FewKeys,
+) {
+  storm = Weather { variation: 400ms, loss: 0.2, duplication: 0.3 }
+  var network = Network.new(seed, storm, first.rates(), second.rates(), is_signed: true)
+  for (trouble, end, value, pause) in troubles {
+    expect network.set_key(end, value)
+    cause(edit network, trouble)
+    network.run(5ms * Int(pause))
+  }
+
+  network.weather = Weather {}
+  for end in 0..2 {
+    network.ends[end].is_cut = false
+    network.set_enabled(end, true)
+    expect network.set_key(end, last_key)
+  }
+
+  network.run(12s)
+  expect network.is_settled()
+  expect network.keys(0) == [last_key] and network.keys(1) == [last_key]
 }

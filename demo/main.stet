@@ -1,6 +1,7 @@
 // One end of a link over UDP, on this machine. Start two, each with the other's port.
 import cli
 import heartbeats { Change, Interval, Link, Rates }
+import io
 import net
 import tasks
 
@@ -11,6 +12,7 @@ data Options {
   interval: Interval = 100ms,  // how fast to send and receive
   then: Interval?,             // change to this interval once the link is up
   duration: Duration = 60s,    // how long to run
+  key: cli.File? = none,       // sign with the key in this file, which has just its 32 bytes
 }
 
 Options is cli.Cli { duration as "--for" }
@@ -23,6 +25,23 @@ fn rates_of(interval: Interval) -> Rates {
   Rates { send_interval: interval, receive_interval: interval, misses: 3 }
 }
 
+// A signed end's name is its port.
+fn new_link(options: Options) -> Link {
+  rates = rates_of(options.interval)
+  file = options.key else return Link.new(random_number(), rates, Clock.monotonic())
+  key = io.read(file.path(), max_bytes: 1024)
+  link = Link.new_signed(
+    random_number(),
+    rates,
+    Clock.monotonic(),
+    key,
+    "{options.port}",
+    "{options.peer}",
+  )
+  for fingerprint in link.status().keys { Console.print("signing with the key {fingerprint}") }
+  link
+}
+
 fn print(changes: [Change]) {
   for change in changes {
     status = change.after
@@ -33,18 +52,18 @@ fn print(changes: [Change]) {
   }
 }
 
-// Returns the next datagram, or none if the time comes first or it isn't the peer's. A Link takes
-// whoever it's given for its peer, so the sender has to be checked here.
+// Returns the next datagram, or none if the time comes first or it isn't the peer's. An unsigned
+// Link takes whoever it's given for its peer, so the sender has to be checked here.
 fn receive_until(socket: net.Socket, peer: net.Port, time: MonotonicTime) -> List<u8>? {
   var bytes = List<u8>()
   outcome = tasks.limit_waits(time - Clock.monotonic(), () => {
-    Udp.receive(socket, edit bytes, heartbeats.packet_size)
+    Udp.receive(socket, edit bytes, heartbeats.max_packet_size)
   })
 
   // A wait with no time left reads nothing, even if a datagram is there.
   sender = if outcome is :ok(_, from) {
     from
-  } else if Udp.receive_now(socket, edit bytes, heartbeats.packet_size) is :ok(_, from) {
+  } else if Udp.receive_now(socket, edit bytes, heartbeats.max_packet_size) is :ok(_, from) {
     from
   } else {
     return none
@@ -56,7 +75,7 @@ fn receive_until(socket: net.Socket, peer: net.Port, time: MonotonicTime) -> Lis
 fn run(options: Options) {
   socket = net.listen_udp(host, options.port)
   stop = Clock.monotonic() + options.duration
-  var link = Link.new(random_number(), rates_of(options.interval), Clock.monotonic())
+  var link = new_link(options)
 
   while Clock.monotonic() < stop and not tasks.is_canceled() {
     if options.then is some(interval) and link.state() == :up {

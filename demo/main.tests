@@ -1,5 +1,15 @@
 import fake_net
-import system { FakeStdout }
+import system { FakeDisk, FakeEnv, FakeStdout }
+
+fn disk_with_keys() -> FakeDisk {
+  var disk = FakeDisk.new()
+  disk.files["first.key"] = List.filled(32, u8(1))
+  disk.files["second.key"] = List.filled(32, u8(2))
+  disk.files["short.key"] = List.filled(31, u8(1))
+  disk
+}
+
+with Fs, Disk, FileInfo, FileControl = disk_with_keys()
 
 fn printed_by(options: Options) -> List<Text> {
   var stdout = FakeStdout.new()
@@ -58,4 +68,22 @@ test "a datagram that's waiting is read, even if the next tick is already due" w
   _ = Udp.send(theirs, host, 4001, "beat")
   _ = tasks.sleep(10ms)
   expect receive_until(ours, 4002, Clock.monotonic() + each(-1s, 0s, 1us, 1s))?.size == 4
+}
+
+fn options_from(line: Str) -> Options {
+  var env = FakeEnv { arguments: line.words().map(word => "{word}"), trusts_arguments: true }
+  with Env = edit env { cli.read<Options>("demo") }
+}
+
+test "a signed end only comes up with a peer that has its key" with fake_net {
+  (flag, comes_up) = each(("--key first.key", true), ("--key second.key", false), ("", false))
+  ours = "--port 4001 --peer 4002 --for 1s --key first.key"
+  theirs = "--port 4002 --peer 4001 --for 1s {flag}"
+  printed = tasks.map([ours, theirs], line => printed_by(options_from(line)))[0]
+  expect printed[0] == "signing with the key 72cd6e84"
+  expect if comes_up { printed[printed.size - 1].starts_with("up ") } else { printed.size == 1 }
+}
+
+test "a key file of the wrong size is refused" with fake_net {
+  expect run(options_from("--port 4001 --peer 4002 --key short.key")) fails :wrong_key_size(31)
 }

@@ -109,7 +109,7 @@ pub fn Link.new_signed(
   id: u64,
   rates: Rates,
   now: MonotonicTime,
-  key: secret [u8],
+  key: [u8],
   name: [u8],
   peer_name: [u8],
 ) -> Link fails BadSigning {
@@ -249,8 +249,7 @@ pub fn Link.set_rates(edit self, rates: Rates, now: MonotonicTime) -> List<Chang
 
 // States a key for a signed link, whether it's up or not. It becomes the newest, so stating an
 // older one again withdraws a change. The others are kept until the peer confirms it.
-pub fn Link.set_key(edit self, key: secret [u8], now: MonotonicTime) -> List<Change>
-    fails BadSigning {
+pub fn Link.set_key(edit self, key: [u8], now: MonotonicTime) -> List<Change> fails BadSigning {
   held = (@signer else fail :unsigned_link).keyring
   stated = Key.new(key)
   if not held.has_room_for(stated) { fail :too_many_keys }

@@ -1,5 +1,5 @@
-// The keys that an end holds. Only this module can read one, and all that it reveals is a
-// fingerprint, a signature, or whether two things match.
+// The keys that an end holds. Only this module can read one, and all that it gives out is a
+// fingerprint, a signature, or whether two things match, which it finds in constant time.
 import codec
 import sha256
 
@@ -34,24 +34,26 @@ BadSigning is Shown {
   }
 }
 
-pub type Key { bytes: secret [u8; key_size], pub readonly fingerprint: Fingerprint }
+// The bytes aren't marked `secret`. That would slow unsigned links too, by wiping what they free,
+// and would stop their callers from copying a Link as they do now.
+pub type Key { bytes: [u8; key_size], pub readonly fingerprint: Fingerprint }
 
-pub fn Key.new(given: secret [u8]) -> Key fails BadSigning {
+pub fn Key.new(given: [u8]) -> Key fails BadSigning {
   if given.size != key_size { fail :wrong_key_size(given.size) }
 
-  var bytes: secret [u8; key_size] = [0; key_size]
+  var bytes = [u8(0); key_size]
   bytes.copy_from(given)
   hash = sha256.sha256(bytes)
-  Key { bytes, fingerprint: Fingerprint { bytes: reveal [hash[0], hash[1], hash[2], hash[3]] } }
+  Key { bytes, fingerprint: Fingerprint { bytes: [hash[0], hash[1], hash[2], hash[3]] } }
 }
 
-pub fn Key.sign(self, message: [u8]) -> [u8; 32] { reveal sha256.hmac(@bytes, message).to_send() }
+pub fn Key.sign(self, message: [u8]) -> [u8; 32] { sha256.hmac(@bytes, message).to_send() }
 
 pub fn Key.verifies(self, message: [u8], signature: [u8]) -> Bool {
-  reveal sha256.verify(@bytes, message, signature)
+  sha256.verify(@bytes, message, signature)
 }
 
-fn Key.is_same(self, other: Key) -> Bool { reveal sha256.constant_time_eq(@bytes, other.bytes) }
+fn Key.is_same(self, other: Key) -> Bool { sha256.constant_time_eq(@bytes, other.bytes) }
 
 // Until the peer shows that it has turned to our newest key too, it may hold just one of the
 // others. So we keep them all.

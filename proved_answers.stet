@@ -131,7 +131,7 @@ pub fn count_extras(link: Link, interval: Duration, calls: [(MonotonicTime, Call
 
   claim (result.extras - 1) * interval.micros() <= (result.link.clock - link.clock).micros()
 
-  var watch = Watch { link: copy link }
+  var watch = Watch { link }
   for (now, call) in calls {
     invariant is_within_limit(watch, link.clock, interval)
 

@@ -32,7 +32,7 @@ pub data Signer { name: Name, peer_name: Name, keyring: Keyring }
 // A packet, and whether it shows that its sender's newest key is our newest too.
 pub data Arrival { packet: Packet, shares_newest_key: Bool = false }
 
-pub fn Signer.new(key: secret [u8], name: [u8], peer_name: [u8]) -> Signer fails BadSigning {
+pub fn Signer.new(key: [u8], name: [u8], peer_name: [u8]) -> Signer fails BadSigning {
   keyring = Keyring.new(Key.new(key))
 
   // With one name for both, an end's own packets would pass for its peer's.

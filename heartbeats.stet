@@ -10,7 +10,7 @@ must only panic explicitly
 part rules
 
 import ./handshake { Evidence, Move, Phase, next_move }
-import ./keyring { Key }
+import ./keyring { Key, is_key_proposal }
 import ./negotiation { Negotiation, is_proposal }
 import ./report
 import ./signing { Arrival, Signer }
@@ -72,6 +72,7 @@ pub type Link {
   claim if @heard is some(heard) { heard.next_serial <= @next_serial }
   claim if @sent is some(sent) { sent.packet.stamp.serial == @next_serial - 1 }
   claim if @answer is some(answer) { answer.serial <= @next_serial }
+  claim if @signer?.keyring.unconfirmed_serial is some(serial) { serial <= @next_serial }
 
   // Within one attempt, the state only moves forward.
   claim if @sent is some(sent) and @phase.attempt_serial < @next_serial {
@@ -92,12 +93,19 @@ pub type Link {
   claim every pub method except [receive] { @answer == old @answer }
   claim every pub method except [tick] { @sent == old @sent }
   claim every pub method except [receive, set_rates] { @rates == old @rates }
+  claim every pub method except [receive, set_key] { @signer == old @signer }
+
+  // An end is signed or unsigned for life, under the same names.
+  claim every pub method {
+    @signer?.name == old @signer?.name and @signer?.peer_name == old @signer?.peer_name
+  }
 
 // Makes an end that's down. `id` should be a fresh random number, so that packets meant for another
 // link, or for an earlier run of this one, aren't taken for answers.
 pub fn Link.new(id: u64, rates: Rates, now: MonotonicTime) -> Link {
   claim result.state() == :down and not result.phase.timed_out
   claim result.rates.stated == rates and result.rates.unconfirmed_serial is none
+  claim result.signer is none
 
   Link { id, rates: Negotiation.new(rates), clock: now }
 }
@@ -113,6 +121,19 @@ pub fn Link.new_signed(
   name: [u8],
   peer_name: [u8],
 ) -> Link fails BadSigning {
+  claim succeeds
+    == (key.size == 32
+      and 1 <= name.size <= 255
+      and 1 <= peer_name.size <= 255
+      and name != peer_name)
+  claim if succeeds {
+    result.signer is some(signer)
+      and signer.name == name
+      and signer.peer_name == peer_name
+      and signer.keyring.keys is [only]
+      and only.has_bytes(key)
+  }
+
   Link { ..Link.new(id, rates, now), signer: Signer.new(key, name, peer_name) }
 }
 
@@ -134,6 +155,7 @@ pub fn Link.status(self) -> Status {
 
   claim result.outgoing.misses == @rates.in_force.misses
   claim if result.unconfirmed is some(rates) { rates == @rates.stated }
+  claim result.keys == @keys().map(key => key.fingerprint)
 
   Status {
     state: @state(),
@@ -185,8 +207,12 @@ pub fn Link.tick(edit self, now: MonotonicTime, random: u64) -> Tick {
   claim result.changes.all(change => change.diagnosis == :silence)
   claim keeps_pace(old self, self, result.packet is not none)
   claim if result.packet is some(bytes) {
-    @sent is some(sent) and wire.decode(bytes) == sent.packet and tells_truth(self, sent.packet)
+    @sent is some(sent)
+      and wire.decode(@heartbeat_in(bytes)) == sent.packet
+      and tells_truth(self, sent.packet)
   }
+
+  claim if result.packet is some(bytes) and @signer is some(signer) { signer.has_signed(bytes) }
 
   // A caller that goes by `next_tick` misses nothing, and is never woken for nothing.
   claim (@clock >= (old self).next_tick()) == (result.packet is not none or result.changes.size > 0)
@@ -204,13 +230,22 @@ pub fn Link.tick(edit self, now: MonotonicTime, random: u64) -> Tick {
 // that came back, are all ignored. One from an unknown id can make a tick due at once, even if it
 // changes nothing. On a signed link, any that the peer didn't sign for us fails.
 pub fn Link.receive(edit self, bytes: [u8], now: MonotonicTime) -> List<Change> fails BadPacket {
-  claim succeeds == wire.is_well_formed(bytes)
+  spec heartbeat = (old self).heartbeat_in(bytes)
+
+  claim succeeds == ((old self).is_genuine(bytes) and wire.is_well_formed(heartbeat))
   claim if fails { identical(self, old self) }
   claim if succeeds { is_reported(old self, self, now, result) }
-  claim if succeeds { takes_only_news(old self, self, wire.decode(bytes), result) }
-  claim if succeeds { answers_only_strangers(old self, self, wire.decode(bytes)) }
-  claim if succeeds { names_cause(old self, self, wire.decode(bytes), result) }
+  claim if succeeds {
+    takes_only_news(old self, self, wire.decode(heartbeat), result)
+  }
+
+  claim if succeeds {
+    answers_only_strangers(old self, self, wire.decode(heartbeat))
+  }
+
+  claim if succeeds { names_cause(old self, self, wire.decode(heartbeat), result) }
   claim if succeeds { confirms_by_echo(old self, self) }
+  claim if succeeds { confirms_key_by_echo(old self, self, bytes) }
   claim if succeeds and @heard == old @heard and (old self).is_timing(@clock) {
     @status() == (old self).status() and @deadline() == (old self).deadline() and result.is_empty()
   }
@@ -250,6 +285,11 @@ pub fn Link.set_rates(edit self, rates: Rates, now: MonotonicTime) -> List<Chang
 // States a key for a signed link, whether it's up or not. It becomes the newest, so stating an
 // older one again withdraws a change. The others are kept until the peer confirms it.
 pub fn Link.set_key(edit self, key: [u8], now: MonotonicTime) -> List<Change> fails BadSigning {
+  claim succeeds == (old self).may_state(key)
+  claim if fails { identical(self, old self) }
+  claim if succeeds { is_reported(old self, self, now, result) }
+  claim if succeeds { proposes_key(old self, self, key, result) }
+
   held = (@signer else fail :unsigned_link).keyring
   stated = Key.new(key)
   if not held.has_room_for(stated) { fail :too_many_keys }

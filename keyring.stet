@@ -37,8 +37,16 @@ BadSigning is Shown {
 // The bytes aren't marked `secret`. That would slow unsigned links too, by wiping what they free,
 // and would stop their callers from copying a Link as they do now.
 pub type Key { bytes: [u8; key_size], pub readonly fingerprint: Fingerprint }
+  claim @fingerprint.bytes[..] == sha256.sha256_of(@bytes)[..4]
+
+pub spec fn Key.has_bytes(self, bytes: [u8]) -> Bool { @bytes[..] == bytes }
+
+pub spec fn Key.hmac(self, message: [u8]) -> [u8] { sha256.hmac_of(@bytes, message) }
 
 pub fn Key.new(given: [u8]) -> Key fails BadSigning {
+  claim succeeds == (given.size == 32)
+  claim if succeeds { result.has_bytes(given) }
+
   if given.size != key_size { fail :wrong_key_size(given.size) }
 
   var bytes = [u8(0); key_size]
@@ -47,13 +55,23 @@ pub fn Key.new(given: [u8]) -> Key fails BadSigning {
   Key { bytes, fingerprint: Fingerprint { bytes: [hash[0], hash[1], hash[2], hash[3]] } }
 }
 
-pub fn Key.sign(self, message: [u8]) -> [u8; 32] { sha256.hmac(@bytes, message).to_send() }
+pub fn Key.sign(self, message: [u8]) -> [u8; 32] {
+  claim result[..] == @hmac(message)
+
+  sha256.hmac(@bytes, message).to_send()
+}
 
 pub fn Key.verifies(self, message: [u8], signature: [u8]) -> Bool {
+  claim result == (signature == @hmac(message))
+
   sha256.verify(@bytes, message, signature)
 }
 
-fn Key.is_same(self, other: Key) -> Bool { sha256.constant_time_eq(@bytes, other.bytes) }
+fn Key.is_same(self, other: Key) -> Bool {
+  claim result == (self == other)
+
+  sha256.constant_time_eq(@bytes, other.bytes)
+}
 
 // Until the peer shows that it has turned to our newest key too, it may hold just one of the
 // others. So we keep them all.
@@ -66,6 +84,18 @@ pub type Keyring {
 }
   claim 1 <= @keys.size <= max_keys
   claim (@unconfirmed_serial is none) == (@keys.size == 1)
+  claim every later in 0..@keys.size {
+    every earlier in 0..later { @keys[earlier] != @keys[later] }
+  }
+
+// The stated key becomes the newest, and the others stay in their order.
+pub spec fn is_key_proposal(before: Keyring, after: Keyring, key: Key, serial: Int) -> Bool {
+  if key == before.newest() { return after == before }
+
+  after.keys == before.keys.filter(held => held != key) + [key]
+    and after.unconfirmed_serial is some(first)
+    and first == serial
+}
 
 pub fn Keyring.new(take key: Key) -> Keyring { Keyring { keys: [key] } }
 
@@ -83,12 +113,16 @@ pub fn Keyring.has_room_for(self, key: Key) -> Bool {
 pub fn Keyring.propose(edit self, take key: Key, next_serial: Size) {
   proved require @has_room_for(key) and not @is_newest(key)
 
+  claim is_key_proposal(old self, self, key, next_serial)
+
   if @keys.find_where(held => held.is_same(key)) is some(place) { _ = @keys.remove(place) }
   @keys.push(key)
   @unconfirmed_serial = next_serial
 }
 
 pub fn Keyring.confirm(edit self) {
+  claim @keys == [(old self).newest()]
+
   @keys.remove_range(0, @keys.size - 1)
   @unconfirmed_serial = none
 }

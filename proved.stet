@@ -141,6 +141,7 @@ spec fn last_heard(end: End) -> Int {
 spec fn is_in_step(sender: End, receiver: End) -> Bool {
   link = sender.link
   link.id != receiver.link.id
+    and link.signer is none
     and sender.packets.size == link.next_serial
     and sender.stated.size == link.next_serial
     and last_heard(receiver) < link.next_serial

@@ -11,6 +11,7 @@ import ./proved_rates { Call }
 // heartbeat, which is within the interval that the two agree on.
 pub fn comes_back(before: Link, start: Start, random: u64) -> Bool {
   require is_unknown(before, start.id) and before.clock <= start.now
+  require before.signer is none
   require is_free_to_answer(before, start.now)
   require before.deadline() is some(deadline)
     and deadline - start.now >= agreed_interval(before, start)
@@ -38,10 +39,13 @@ fn is_free_to_answer(link: Link, now: MonotonicTime) -> Bool {
   now - last.earned_at >= link.rates.in_force.send_interval
 }
 
+spec fn can_talk(link: Link, peer: Link) -> Bool { link.signer is none and peer.signer is none }
+
 // The new run's first packet, and the answer to it.
 fn greet(edit link: Link, edit peer: Link, now: MonotonicTime, random: u64) {
   proved require is_unknown(link, peer.id) and link.clock <= now and is_free_to_answer(link, now)
   proved require link.deadline() is some(deadline) and now < deadline
+  proved require can_talk(link, peer)
   proved require peer.heard is none
     and peer.sent is none
     and peer.state() == :down
@@ -62,6 +66,7 @@ fn greet(edit link: Link, edit peer: Link, now: MonotonicTime, random: u64) {
 // The peer is down, and has heard a packet that we sent after last hearing the old run.
 spec fn can_show_restart(link: Link, peer: Link) -> Bool {
   is_unknown(link, peer.id)
+    and can_talk(link, peer)
     and peer.state() == :down
     and link.heard is some(last)
     and peer.heard is some(heard)
@@ -85,6 +90,7 @@ fn show_restart(edit link: Link, edit peer: Link, now: MonotonicTime, random: u6
 // Both ends are down and go by each other, and we have yet to send the first of the three steps.
 spec fn is_ready(link: Link, peer: Link, now: MonotonicTime) -> Bool {
   link.id != peer.id
+    and can_talk(link, peer)
     and link.clock == now
     and now < MonotonicTime.distant_future()
     and peer.clock == now
@@ -114,13 +120,16 @@ fn shakes_hands(edit link: Link, edit peer: Link, now: MonotonicTime, random: u6
 
 // Carries a packet with no delay, if one is due.
 fn pass(edit from: Link, edit to: Link, now: MonotonicTime, random: u64) {
+  proved require can_talk(from, to)
+
   claim succeeds
 
   if from.tick(now, random).packet is some(bytes) { _ = to.receive(bytes, now) }
 }
 
 // What an owner sees of its link. A packet is extra if it leaves in the first 75% of an interval,
-// though no change of our state or rates was reported since the last one.
+// though no change of our state or rates, and no key that we stated, was reported since the last
+// one.
 pub data Watch { link: Link, has_changed: Bool = true, extras: Int = 0 }
 
 // Starting from any state, and whatever arrives, a link sends no more than one extra packet for
@@ -150,6 +159,7 @@ fn make_call(edit watch: Watch, now: MonotonicTime, call: Call) {
     :tick(random) => watch.tick(now, random)
     :receive(bytes) => watch.note(watch.link.receive(bytes, now) catch _ { [] })
     :set_rates(rates) => watch.note(watch.link.set_rates(rates, now))
+    :set_key(key) => watch.note(watch.link.set_key(key, now) catch _ { [] })
     :disable => watch.note(watch.link.disable(now))
     :enable => watch.note(watch.link.enable(now))
   }
@@ -171,12 +181,14 @@ fn is_early(link: Link, last_sent: MonotonicTime) -> Bool {
 }
 
 fn Watch.note(edit self, changes: [Change]) {
-  if changes.any(change => our_side(change.before) != our_side(change.after)) {
-    @has_changed = true
-  }
+  if changes.any(is_news) { @has_changed = true }
 }
 
-fn our_side(status: Status) -> Status { Status { ..status, incoming: none } }
+fn is_news(change: Change) -> Bool {
+  change.diagnosis == :key_proposed or our_side(change.before) != our_side(change.after)
+}
+
+fn our_side(status: Status) -> Status { Status { ..status, incoming: none, keys: [] } }
 
 // The invariant. Each extra packet, and any that's still owed, was earned an interval after the
 // last.

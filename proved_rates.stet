@@ -8,7 +8,13 @@ must only panic explicitly
 import ./heartbeats { Link, Rates }
 import ./negotiation { is_safe }
 
-pub type Call = tick(u64) | receive(List<u8>) | set_rates(Rates) | disable | enable
+pub type Call =
+  | tick(u64)
+  | receive(List<u8>)
+  | set_rates(Rates)
+  | set_key(List<u8>)
+  | disable
+  | enable
 
 // `open_rates` has the last confirmed rates, and all that were stated since.
 pub data Owner { link: Link, open_rates: List<Rates> }
@@ -60,6 +66,7 @@ fn make_call(edit owner: Owner, now: MonotonicTime, call: Call) {
       _ = owner.link.set_rates(rates, now)
       owner.open_rates.push(rates)
     }
+    :set_key(key) => _ = owner.link.set_key(key, now) catch _ {}
     :disable => _ = owner.link.disable(now)
     :enable => _ = owner.link.enable(now)
   }

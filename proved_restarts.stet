@@ -167,6 +167,7 @@ spec fn is_fresh(end: End, peer: End, position: Size) -> Bool {
 spec fn is_in_step(sender: End, receiver: End) -> Bool {
   history = sender.history
   history.size == sender.run_start + sender.link.next_serial
+    and sender.link.signer is none
     and receiver.link.heard?.packet == packet_at(sender, receiver.heard)
     and (if receiver.heard is some(last) { last < history.size })
     and remembers_former(sender, receiver)

@@ -63,14 +63,18 @@ spec fn keeps_time(before: Link, after: Link, now: MonotonicTime, changes: [Chan
   }
 }
 
-// The changes lead from the old status to the new one, with no gaps and no empty steps.
+// The changes lead from the old status to the new one, with no gaps and no empty steps. But stating
+// a key can leave the status looking the same, if two keys share a fingerprint.
 spec fn reports_all(before: Link, after: Link, changes: [Change]) -> Bool {
   if changes.size == 0 { return after.status() == before.status() }
 
   changes[0].before == before.status()
     and changes[changes.size - 1].after == after.status()
     and (every i in 1..changes.size { changes[i].before == changes[i - 1].after })
-    and every change in changes { change.before != change.after and fits_its_diagnosis(change) }
+    and every change in changes {
+      (change.before != change.after or change.diagnosis == :key_proposed)
+        and fits_its_diagnosis(change)
+    }
 }
 
 spec fn fits_its_diagnosis(change: Change) -> Bool {
@@ -130,7 +134,7 @@ spec fn gives_rates(link: Link, packet: Packet) -> Bool {
 }
 
 // Whether our state or our rates differ from what we last told the peer, or we've gone down or
-// stated new rates since.
+// stated new rates or a key since.
 internal spec fn Link.has_news(self) -> Bool { @has_news_since(@sent) }
 
 spec fn Link.has_news_since(self, last: Sent?) -> Bool {
@@ -139,6 +143,7 @@ spec fn Link.has_news_since(self, last: Sent?) -> Bool {
     or not gives_rates(self, packet)
     or packet.stamp.serial < @phase.attempt_serial
     or (@rates.unconfirmed_serial is some(first) and packet.stamp.serial < first)
+    or (@signer?.keyring.unconfirmed_serial is some(first) and packet.stamp.serial < first)
 }
 
 // Whether a packet has earned an answer since we last sent one.
@@ -206,6 +211,12 @@ spec fn names_cause(before: Link, after: Link, packet: Packet, changes: [Change]
       and changes.all(change => change.diagnosis == :silence or change.diagnosis == cause)
   }
 
+  // The key's diagnosis outranks the rates'.
+  if after.keys().size < before.keys().size {
+    return changes.last()?.diagnosis == :key_confirmed
+      and changes.all(change => change.diagnosis is :silence | :key_confirmed)
+  }
+
   changes.all(change => match change.diagnosis {
     :silence | :rates_confirmed => true
     :peer_stated_rates => packet.rates != before.heard?.packet.rates and after.rates == before.rates
@@ -257,4 +268,57 @@ spec fn confirms_by_echo(before: Link, after: Link) -> Bool {
 
   if not is_confirmed { return after.rates == before.rates }
   after.rates.stated == before.rates.stated and after.rates.unconfirmed_serial is none
+}
+
+// The keys that we hold, oldest first.
+internal spec fn Link.keys(self) -> [Key] {
+  if @signer is some(signer) { signer.keyring.keys } else { [] }
+}
+
+// Whether bytes are signed as this link asks, if it does.
+internal spec fn Link.is_genuine(self, bytes: [u8]) -> Bool {
+  if @signer is some(signer) { signer.is_from_peer(bytes) } else { true }
+}
+
+// The part of a packet that says the same whether it's signed or not.
+internal spec fn Link.heartbeat_in(self, bytes: [u8]) -> [u8] {
+  if @signer is not none and bytes.size >= 54 { bytes[2..54] } else { bytes }
+}
+
+spec fn Link.may_state(self, key: [u8]) -> Bool {
+  @signer is not none
+    and key.size == 32
+    and (@keys().size < 4 or any held in @keys() { held.has_bytes(key) })
+}
+
+// Stating a key is reported, and is news, unless it's already the newest.
+spec fn proposes_key(before: Link, after: Link, key: [u8], changes: [Change]) -> Bool {
+  was = before.signer?.keyring else return false
+  now = after.signer?.keyring else return false
+  now.newest().has_bytes(key)
+    and is_key_proposal(was, now, now.newest(), before.next_serial)
+    and changes.all(change => change.diagnosis is :silence | :key_proposed)
+    and if was.newest().has_bytes(key) {
+      changes.all(change => change.diagnosis == :silence)
+    } else {
+      changes.last()?.diagnosis == :key_proposed and after.has_news()
+    }
+}
+
+// We drop our older keys as soon as an accepted packet has our newest for its own newest, and
+// echoes one that we sent since we last stated that key. We never drop a key otherwise.
+spec fn confirms_key_by_echo(before: Link, after: Link, bytes: [u8]) -> Bool {
+  signer = before.signer else return after.signer is none
+  is_confirmed = signer.keyring.unconfirmed_serial is some(serial)
+    and after.heard != before.heard
+    and signer.shares_newest_key(bytes)
+    and after.heard?.packet.echo is some(echo)
+    and echo.sender == before.id
+    and serial <= echo.serial < before.next_serial
+
+  if is_confirmed {
+    after.keys() == [signer.keyring.newest()]
+  } else {
+    after.signer == before.signer
+  }
 }

@@ -32,6 +32,48 @@ pub data Signer { name: Name, peer_name: Name, keyring: Keyring }
 // A packet, and whether it shows that its sender's newest key is our newest too.
 pub data Arrival { packet: Packet, shares_newest_key: Bool = false }
 
+// Whether bytes follow the layout above, whatever their heartbeat and their signatures.
+pub spec fn is_laid_out(bytes: [u8]) -> Bool {
+  bytes.size >= 2 and bytes[0] == 2 and 1 <= bytes[1] <= 4 and bytes.size == 54 + 32 * bytes[1]
+}
+
+pub spec fn addressed(sender: Name, receiver: Name, signed: [u8]) -> [u8] {
+  [u8(sender.size)] + sender + [u8(receiver.size)] + receiver + signed
+}
+
+// Whether this key made the signature in this place. The newest key's is in place 0.
+pub spec fn is_signed_at(bytes: [u8], place: Int, key: Key, sender: Name, receiver: Name) -> Bool {
+  opaque
+
+  at = 54 + 32 * place
+  0 <= place
+    and at + 32 <= bytes.size
+    and bytes[at..at + 32] == key.hmac(addressed(sender, receiver, bytes[..min(at, 86)]))
+}
+
+// Whether we signed these bytes for our peer, with each key that we hold.
+pub spec fn Signer.has_signed(self, bytes: [u8]) -> Bool {
+  keys = @keyring.keys
+  is_laid_out(bytes)
+    and bytes[1] == keys.size
+    and is_signed_at(bytes, 0, @keyring.newest(), @name, @peer_name)
+    and every place in 1..keys.size {
+      is_signed_at(bytes, place, keys[place - 1], @name, @peer_name)
+    }
+}
+
+// Whether our peer signed these bytes for us, with any key that we hold.
+pub spec fn Signer.is_from_peer(self, bytes: [u8]) -> Bool {
+  is_laid_out(bytes) and any key in @keyring.keys {
+    any place in 0..Int(bytes[1]) { is_signed_at(bytes, place, key, @peer_name, @name) }
+  }
+}
+
+// Whether our newest key signed these bytes as the peer's newest.
+pub spec fn Signer.shares_newest_key(self, bytes: [u8]) -> Bool {
+  is_signed_at(bytes, 0, @keyring.newest(), @peer_name, @name)
+}
+
 pub fn Signer.new(key: [u8], name: [u8], peer_name: [u8]) -> Signer fails BadSigning {
   keyring = Keyring.new(Key.new(key))
 
@@ -47,10 +89,15 @@ fn to_name(bytes: [u8]) -> Name fails BadSigning {
 }
 
 fn message(sender: Name, receiver: Name, signed: [u8]) -> List<u8> {
+  claim result == addressed(sender, receiver, signed)
+
   concat([[u8(sender.size)], sender, [u8(receiver.size)], receiver, signed])
 }
 
 pub fn Signer.encode(self, packet: Packet) -> List<u8> {
+  claim @has_signed(result)
+  claim result[2..54] == wire.encode(packet)[..]
+
   keys = @keyring.keys
   var bytes: List<u8> = [version, u8(keys.size)]
   bytes.extend(wire.encode(packet))
@@ -63,6 +110,12 @@ pub fn Signer.encode(self, packet: Packet) -> List<u8> {
 
 // Nothing in a signed packet's heartbeat is read until its signature has been checked.
 pub fn Signer.decode(self, bytes: [u8]) -> Arrival fails BadPacket {
+  claim succeeds == (@is_from_peer(bytes) and wire.is_well_formed(bytes[2..54]))
+  claim if succeeds { result.packet == wire.decode(bytes[2..54]) }
+  claim if succeeds { result.shares_newest_key == @shares_newest_key(bytes) }
+  claim if wire.is_well_formed(bytes) { fails :unsigned }
+  claim if is_laid_out(bytes) and not @is_from_peer(bytes) { fails :bad_signature }
+
   if bytes.first() != version {
     _ = wire.decode(bytes)
     fail :unsigned
@@ -85,11 +138,16 @@ fn has_layout(bytes: [u8]) -> Bool {
 fn Signer.is_peers_newest(self, key: Key, bytes: [u8]) -> Bool {
   proved require bytes.size >= older_at
 
+  claim result == is_signed_at(bytes, 0, key, @peer_name, @name)
+
   key.verifies(message(@peer_name, @name, bytes[..newest_at]), bytes[newest_at..older_at])
 }
 
 fn Signer.is_peers_older(self, key: Key, bytes: [u8]) -> Bool {
   proved require has_layout(bytes)
+
+  claim result
+    == any place in 1..Int(bytes[1]) { is_signed_at(bytes, place, key, @peer_name, @name) }
 
   signed = message(@peer_name, @name, bytes[..older_at])
   for place in 1..Int(bytes[1]) {

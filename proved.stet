@@ -1,14 +1,25 @@
 // The rules that take two ends to state. This file is only here for its proofs.
 //
 // Two real Links run any list of actions, on a network that may deliver any packet that was ever
-// sent, at any time and any number of times, or never. Their clocks needn't agree.
+// sent, at any time and any number of times, or never. Their clocks needn't agree. Either
+// both are signed, or neither is.
 must only panic explicitly
 
+part proved_keys
+
 import ./heartbeats { Link, Rates }
+import ./keyring { Key }
 import ./negotiation { is_safe }
+import ./signing { Name, Signer, is_signed_at }
 import ./wire { Packet, Stamp }
 
-pub type Action = tick(u64) | receive(Size) | set_rates(Rates) | disable | enable
+pub type Action =
+  | tick(u64)
+  | receive(Size)
+  | set_rates(Rates)
+  | set_key(List<u8>)
+  | disable
+  | enable
 
 pub data Step { is_first_end: Bool, now: MonotonicTime, action: Action }
 
@@ -18,14 +29,19 @@ pub data End {
   // By serial number, every packet that it has sent, and what its owner had stated at the time.
   packets: List<Packet> = [],
   stated: List<Rates> = [],
+
+  // The same packets' bytes, and the keys that it held at the time.
+  datagrams: List<List<u8>> = [],
+  signers: List<Signer?> = [],
 }
 
 pub data Start { id: u64, rates: Rates, now: MonotonicTime }
 
-pub fn run(first: Start, second: Start, steps: [Step]) -> (End, End) {
+pub fn run(first: Start, second: Start, terms: Terms?, steps: [Step]) -> (End, End) {
   require first.id != second.id
 
-  // Neither end ever refuses one of the other's packets.
+  // Neither end ever refuses one of the other's packets, unless it's signed, and is a duplicate or
+  // was overtaken.
   claim succeeds
   claim if succeeds {
     sends_as_expected(result.0, result.1) and sends_as_expected(result.1, result.0)
@@ -39,10 +55,16 @@ pub fn run(first: Start, second: Start, steps: [Step]) -> (End, End) {
     is_heard_if_up(result.0, result.1) and is_heard_if_up(result.1, result.0)
   }
 
-  var a = End { link: Link.new(first.id, first.rates, first.now) }
-  var b = End { link: Link.new(second.id, second.rates, second.now) }
+  // Signed ends always have a key in common.
+  claim if succeeds and terms is not none {
+    any key in result.0.link.keys() { result.1.link.keys().has(key) }
+  }
+
+  var a = End { link: new_link(first, terms) }
+  var b = End { link: new_link(second, terms.map(each => each.for_peer())) }
   for step in steps {
     invariant is_in_step(a, b) and is_in_step(b, a)
+    invariant (a.link.signer is none) == (terms is none)
 
     if step.is_first_end { act(edit a, b, step) } else { act(edit b, a, step) }
   }
@@ -51,16 +73,52 @@ pub fn run(first: Start, second: Start, steps: [Step]) -> (End, End) {
 }
 
 // Two new ends do come up, whatever their rates, if three packets get through with no delay.
-pub fn comes_up(ids: (u64, u64), rates: (Rates, Rates), now: MonotonicTime, random: u64) -> Bool {
+pub fn comes_up(
+  ids: (u64, u64),
+  rates: (Rates, Rates),
+  terms: Terms?,
+  now: MonotonicTime,
+  random: u64,
+) -> Bool {
   require ids.0 != ids.1 and now < MonotonicTime.distant_future()
 
   claim succeeds and result
 
-  var a = Link.new(ids.0, rates.0, now), b = Link.new(ids.1, rates.1, now)
-  _ = b.receive(a.tick(now, random).packet else return false, now)
-  _ = a.receive(b.tick(now, random).packet else return false, now)
-  _ = b.receive(a.tick(now, random).packet else return false, now)
+  var a = new_link(Start { id: ids.0, rates: rates.0, now }, terms)
+  var b = new_link(Start { id: ids.1, rates: rates.1, now }, terms.map(each => each.for_peer()))
+  take_turn(edit a, edit b, now, random)
+  take_turn(edit b, edit a, now, random)
+  take_turn(edit a, edit b, now, random)
   a.state() == :up and b.state() == :up
+}
+
+// One of the three steps.
+fn take_turn(edit from: Link, edit to: Link, now: MonotonicTime, random: u64) {
+  proved require is_new(from, to, now) and is_new(to, from, now) and from.has_news()
+  proved require (from.state(), to.state()) is (:down | :connecting, :down) | (:up, :connecting)
+
+  claim succeeds
+  claim is_new(from, to, now) and is_new(to, from, now) and to.has_news()
+  claim from.state() == (old from).state()
+  claim to.state() == if from.state() == :down { :connecting } else { :up }
+
+  if from.tick(now, random).packet is some(bytes) { _ = to.receive(bytes, now) }
+}
+
+// No time has passed for this end, it has never gone down, and it has heard nobody but its peer.
+spec fn is_new(link: Link, peer: Link, now: MonotonicTime) -> Bool {
+  link.id != peer.id
+    and link.signer?.name == peer.signer?.peer_name
+    and link.keys() == peer.keys()
+    and link.keys().size <= 1
+    and link.clock == now
+    and now < MonotonicTime.distant_future()
+    and link.phase.attempt_serial == 0
+    and if link.heard is some(heard) {
+      heard.at == now
+        and heard.packet.stamp.sender == peer.id
+        and heard.packet.stamp.serial < peer.next_serial
+    }
 }
 
 // No change of rates, however far it has got, leaves an end sending more slowly than its peer
@@ -96,7 +154,10 @@ fn act(edit end: End, peer: End, step: Step) {
 
   match step.action {
     :tick(random) => send(edit end, peer, step.now, random)
-    :receive(serial) => if serial < peer.packets.size { deliver(edit end, peer, step.now, serial) }
+    :receive(serial) => if serial < peer.packets.size and not has_collision(end, peer, serial) {
+      deliver(edit end, peer, step.now, serial)
+    }
+    :set_key(key) => set_key(edit end, peer, step.now, key)
     :set_rates(rates) => _ = end.link.set_rates(rates, step.now)
     :disable => _ = end.link.disable(step.now)
     :enable => _ = end.link.enable(step.now)
@@ -111,13 +172,16 @@ fn send(edit end: End, peer: End, now: MonotonicTime, random: u64) {
   claim is_in_step(peer, end)
 
   bytes = end.link.tick(now, random).packet else return
-  end.packets.push(wire.decode(bytes))
+  end.packets.push(wire.decode(if end.link.signer is none { bytes[..] } else { bytes[2..54] }))
+  end.datagrams.push(bytes)
+  end.signers.push(end.link.signer)
   end.stated.push(end.link.rates.stated)
 }
 
 fn deliver(edit end: End, peer: End, now: MonotonicTime, serial: Size) {
   proved require serial < peer.packets.size
   proved require is_in_step(end, peer) and is_in_step(peer, end)
+  proved require not has_collision(end, peer, serial)
 
   claim succeeds
   claim is_in_step(end, peer)
@@ -130,7 +194,17 @@ fn deliver(edit end: End, peer: End, now: MonotonicTime, serial: Size) {
     last_heard(end) == serial
   }
 
-  _ = end.link.receive(wire.encode(peer.packets[serial]), now)
+  is_old = end.link.heard is some(heard) and serial <= heard.packet.stamp.serial
+  _ = end.link.receive(peer.datagrams[serial], now) catch problem {
+    if end.link.signer is none or not is_old { fail problem }
+  }
+
+  // If it has dropped any keys, it has kept the one that was newest in this packet.
+  prove if end.link.signer != old end.link.signer {
+    peer.signers[serial] is some(signer)
+      and end.link.keys().has(signer.keyring.newest())
+      and keeps_newest(peer, serial, signer)
+  }
 }
 
 spec fn last_heard(end: End) -> Int {
@@ -141,7 +215,7 @@ spec fn last_heard(end: End) -> Int {
 spec fn is_in_step(sender: End, receiver: End) -> Bool {
   link = sender.link
   link.id != receiver.link.id
-    and link.signer is none
+    and are_keys_in_step(sender, receiver)
     and sender.packets.size == link.next_serial
     and sender.stated.size == link.next_serial
     and last_heard(receiver) < link.next_serial

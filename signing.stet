@@ -88,7 +88,7 @@ fn to_name(bytes: [u8]) -> Name fails BadSigning {
   copy bytes
 }
 
-fn message(sender: Name, receiver: Name, signed: [u8]) -> List<u8> {
+pub fn message(sender: Name, receiver: Name, signed: [u8]) -> List<u8> {
   claim result == addressed(sender, receiver, signed)
 
   concat([[u8(sender.size)], sender, [u8(receiver.size)], receiver, signed])

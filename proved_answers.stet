@@ -111,9 +111,9 @@ fn shakes_hands(edit link: Link, edit peer: Link, now: MonotonicTime, random: u6
   claim succeeds and result
 
   pass(edit link, edit peer, now, random)
-  prove peer.state() == :connecting
+  prove peer.state() == :connecting  // The first step.
   pass(edit peer, edit link, now, random)
-  prove link.state() == :up
+  prove link.state() == :up  // The second.
   pass(edit link, edit peer, now, random)
   link.state() == :up and peer.state() == :up
 }

@@ -1,5 +1,7 @@
 // Changing keys on a live link. A key is named by the value of its bytes.
+import codec
 import heartbeats { Interval }
+import sha256
 import ./helpers { at, fingerprints, key, rates_of, with_bit_flipped }
 import ./network { Network, Weather }
 
@@ -169,4 +171,43 @@ test "keys with the same fingerprint are still two keys" {
   }
 
   expect fingerprints(ours) == ["72cd6e84", "93613343", "93613343"]
+}
+
+test "an end that restarts with the old key, and states the new one, is heard at any stage" {
+  var network = up_until(2s)
+  stage = each(0..3)
+  for end in [a, b].first_items(stage) { state_key(edit network, 3s, end, 2) }
+  network.run_until(4s)
+  network.restart(a, rates_of(100ms), key_value: 1)
+  state_key(edit network, 4s, a, 2)
+  expect network.comes_up_within(200ms)
+}
+
+// NOTES.md puts this to the owner.
+test "a dead run's last packet can confirm a key that the new run doesn't have" {
+  var network = halfway()
+  network.restart(b, rates_of(100ms), key_value: 1)
+  expect network.keys(a) == [1, 2]
+  network.run_until(10s)
+  expect network.keys(a) == [2] and network.ends[a].link.state() == :down
+
+  state_key(edit network, 10s, b, 2)
+  expect network.comes_up_within(200ms)
+}
+
+test "no packet, status, change or failure holds any four bytes of a key" {
+  secrets = ["first", "second"].map(seed => sha256.sha256(seed))
+  var link = heartbeats.Link.new_signed(1, rates_of(1s), at(0s), secrets[0], "a", "b")
+  changes = link.set_key(secrets[1], at(0s))
+  packet = helpers.send(edit link, 0s)
+  var shown = changes.map(change => "{change.before} {change.after} {change.diagnosis}").join(" ")
+  _ = link.receive(packet, at(0s)) catch problem { shown.add("{problem}") }
+  _ = link.set_key(secrets[0][..31], at(0s)) catch problem { shown.add("{problem}") }
+
+  for whole in secrets {
+    for piece in whole.chunks(4) {
+      expect not packet.contains(piece) and not shown.contains(codec.hex(piece))
+      expect not shown.contains(piece.map(byte => "{byte}").join(", "))
+    }
+  }
 }

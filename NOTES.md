@@ -1,7 +1,12 @@
 # Notes
 
 ## Open questions about the spec
-None.
+- **May a dead run's packet confirm a key?** It can now, since the ticket has the first accepted
+  packet confirm. Say both ends have stated a new key, and the peer restarts with just the old one,
+  which we still hold. If its old run's confirming packet then arrives, late or from a recording, we
+  drop the old key, and the link stays down until an owner states a common key (tests/keys.tests).
+  That packet is a straggler, so rule 9 stands. README.md's steps avoid it, by having an end that
+  restarts state the new key again.
 
 ## Rules that must always hold
 1. My link is reported up only after the peer has shown that it hears me.

@@ -1,7 +1,8 @@
 # heartbeats
 
 Lets two peers agree on heartbeat rates, confirm that traffic flows both ways, and change those
-rates on a live link without false alarms. It works like BFD, but has its own packets.
+rates on a live link without false alarms. It works like BFD, but has its own packets. A link can
+sign them, and change its keys while it's up.
 
 A `Link` is one end. It does no input or output: you pass in packets, times and random numbers, and
 it returns packets to send and the changes that happened.
@@ -48,20 +49,25 @@ demo/main.stet does that over UDP. Build it, and start two, in two terminals:
     tmp/demo --port 4001 --peer 4002 --for 20s
     tmp/demo --port 4002 --peer 4001 --for 5s --then 500ms
 
+To have them sign, make a key with `head -c 32 /dev/urandom > tmp/key`, and give both
+`--key tmp/key`. Each end's name is its port.
+
 | Call | What it does |
 |-|-|
 | `Link.new(id, rates, now)` | Makes an end that's down. Use a fresh random id each time. |
-| `tick(now, random)` | Returns any changes, and a 52-byte packet if one is due. |
+| `Link.new_signed(id, rates, now, key, name, peer_name)` | The same, for an end that signs. Fails with `BadSigning` on a bad key or names. |
+| `tick(now, random)` | Returns any changes, and a packet if one is due. That's 52 bytes, or if it's signed, up to `max_packet_size`, which is 182. |
 | `next_tick()` | Says when to tick. Ask again after every call that edits the link. |
-| `receive(bytes, now)` | Takes a packet, and returns any changes. Fails with `BadPacket` on garbage. |
+| `receive(bytes, now)` | Takes a packet, and returns any changes. Fails with `BadPacket` on garbage, and on a signed link, on any packet that the peer didn't sign for us. |
 | `set_rates(rates, now)` | States new rates, and returns any changes. |
+| `set_key(key, now)` | States a key, and returns any changes. Fails with `BadSigning` on a fifth key, a key of the wrong size or an unsigned link. |
 | `disable(now)`, `enable(now)` | Takes the link down on purpose and tells the peer, or undoes that. |
 | `state()` | `:down`, `:connecting`, `:up` or `:disabled`. |
-| `status()` | The state, the `outgoing` and `incoming` pace, and any unconfirmed rates. Each pace has a `detection_time()`. |
+| `status()` | The state, the `outgoing` and `incoming` pace, any unconfirmed rates, and the fingerprints of the `keys` held, oldest first. Each pace has a `detection_time()`. |
 | `deadline()` | When the link goes down if nothing more is heard. |
 
-A `Change` has a time, the status before and after, and a diagnosis. If one packet changes both the
-state and the rates, there's one change, with the diagnosis for the state.
+A `Change` has a time, the status before and after, and a diagnosis. One packet makes at most one
+change. The diagnosis for the state outranks the key's, which outranks the rates'.
 
 | New state | Diagnoses |
 |-|-|
@@ -69,38 +75,72 @@ state and the rates, there's one change, with the diagnosis for the state.
 | up | `both_ways_confirmed` |
 | down | `silence`, `peer_cannot_hear_us`, `peer_restarted`, `peer_disabled`, `peer_went_down`, `enabled` |
 | disabled | `disabled` |
-| the same | `rates_proposed`, `rates_confirmed`, `peer_stated_rates` |
+| the same | `rates_proposed`, `rates_confirmed`, `peer_stated_rates`, `key_proposed`, `key_confirmed` |
+
+## Signing
+An end is signed or unsigned for life. A key is exactly 32 bytes, which should be random. The two
+names are 1 to 255 bytes each, and differ, and the peer gives them the other way round. A signature
+is only good from the named sender to the named receiver, so many links can share a key, as long as
+no two have the same pair of names.
+
+An end holds one to four keys, and signs each packet with all of them, by HMAC-SHA-256. It takes a
+packet that the peer signed with any of them. Any other changes nothing, and fails as `unsigned`, as
+`bad_signature` or as garbage. An unsigned end refuses signed packets as garbage. signing.stet has the
+exact layout. Packets aren't encrypted.
+
+A fingerprint is the first four bytes of a key's SHA-256, and prints as hex, such as `72cd6e84`.
+
+### Replacing a key
+1. Make a new key, and get it to both owners.
+2. One owner calls `set_key` with it. That end reports `key_proposed`, and lists both keys.
+3. The other does the same, however much later.
+4. Each end reports `key_confirmed`, and then lists just the new key. Now the old one can be thrown
+   away. Until then it's still good, so a key that has leaked can still be used to forge.
+
+If the ends don't confirm, compare the last fingerprints that they list. A mistyped key leaves the
+link up on the old one, so just state the right one. To withdraw a change, state the old key again.
+An end with four keys takes no fifth. To make room, have both owners state one that both ends hold.
+
+If an end has stated the new key and restarts before step 4, make it with the old key, and state the
+new one straight away. The peer may hold just one of the two, and could hold either.
 
 ## What to expect
 - Each direction's interval is the longer of the sender's `send_interval` and the receiver's
   `receive_interval`. Its detection time is that interval times the sender's `misses`. A packet that
   arrives exactly at the deadline is too late.
-- Heartbeats leave after 75% to 90% of the interval. A new state, new rates or a new pace that the
-  peer asked for go out at once.
+- Heartbeats leave after 75% to 90% of the interval. A new state, new rates, a stated key or a new
+  pace that the peer asked for go out at once.
 - A link that's connecting or up answers a packet from an unknown id with an early heartbeat, at most
   once in its own `send_interval`. So a peer that restarts doesn't wait by its old run's rates. If
   nothing is lost or straggles in, the link is back within that interval, plus two of the new run's
-  agreed intervals (three in one rare case, which NOTES.md describes), plus the packets' trips.
+  agreed intervals (three in one rare case, which NOTES.md describes), plus the packets' trips. On a
+  signed link, the peer may restart with any key that we hold.
 - An interval is from 2us to about 142 years, and misses from 1 to 255. `Rates` panics on any other,
   so check settings with `Interval.of` and `Misses.of`.
 - Times are monotonic. One that's earlier than a time already passed in counts as that later time.
   If your program can stall, pass in the packets that waited, with the times at which they arrived,
   before you tick. Otherwise the stall looks like silence.
-- Packets have no checksum or signature. The transport may lose, repeat, delay and reorder them, but
-  has to keep out damaged and forged ones, and those from anyone but the peer. wire.stet has the layout.
+- The transport may lose, repeat, delay and reorder packets. Unsigned ones have no checksum, so there
+  it has to keep out damaged and forged ones, and those from anyone but the peer. wire.stet has their
+  layout. On a signed link, a late copy fails as `bad_signature` if we've since dropped its keys.
 
 ## Limits
 - An end that's down or disabled can take a straggler for its peer, if it's from a run that the end
   never heard, has forgotten or doesn't yet know to be over. It turns back soon after it hears the
   real peer, unless the peer is timing a dead run too, as when both take stragglers at once. Then they
   wait until one gives up on its dead run: three hours, if both were hourly with three misses.
+- Signing doesn't stop that. A recording of a real packet is still a straggler, so an end that's down
+  or disabled may take it while it holds a key that signed it. It acts on it as on any other packet,
+  and so may even confirm a key that the peer's present run doesn't have.
+- Stet marks its SHA-256 and HMAC as experimental, since no cryptographer has read them, and none has
+  read the signed layout either. A key that's dropped isn't wiped from memory.
 - Don't use a fixed id. If both ends restart with their old ids while packets are in flight, they can
   ignore each other until one has sent as many packets as its old run did.
 - A new run may report silence once, if it's timing by a late copy of an old packet.
 
 ## What's proved
-For one end, whatever packets it's given (heartbeats.stet, rules.stet, proved_rates.stet and
-proved_answers.stet):
+For one end, signed or not, whatever packets it's given (heartbeats.stet, rules.stet,
+proved_rates.stet and proved_answers.stet):
 - It's up only while the peer's last accepted packet echoes one that it sent since it last went down.
 - Its sending slows down only to an interval that the peer has just confirmed, or just asked for.
 - New rates are confirmed by the first accepted packet that echoes one which carried them.
@@ -121,21 +161,39 @@ proved_answers.stet):
   packet changes its status or its deadline.
 - A packet earns an answer just when the end doesn't accept it, would have if it were down, and no
   packet has earned one within its own send interval.
-- After any packet that it sends, it sends at most one early packet that follows no change of its state
-  or rates, plus one for each of its own send intervals that passes. If that interval changes, the
-  shortest counts.
+- After any packet that it sends, it sends at most one early packet that follows no stated key and no
+  change of its state or rates, plus one for each of its own send intervals that passes. If that
+  interval changes, the shortest counts.
 - Every packet reads back as it was written. `receive` fails for just those bytes that have a wrong
-  size, version, state or flag, or rates out of range, and then changes nothing.
+  size, version, state or flag, or rates out of range, or on a signed link no good signature, and then
+  changes nothing.
 
-For two ends with different ids that don't restart, with any changes of rate, on a network that loses,
-repeats, delays and reorders packets in any way (proved.stet):
+For one signed end (the same files, keyring.stet, signing.stet and proved_forgery.stet):
+- It's made, and takes a stated key, just when the key and the names are within the limits above. A
+  key that's refused changes nothing. It stays signed, under the same names.
+- Each packet that it sends is signed for its peer with every key that it holds. A signature is good
+  just if it's the HMAC that the layout gives, from the peer to this end, under a key that it holds.
+  No two pairs of names give the same message to sign.
+- Bytes whose good signatures all come from one of the peer's packets either fail, or do exactly what
+  that packet does.
+- A stated key becomes the newest, is reported and is news, unless it was the newest already.
+- It drops its other keys just when an accepted packet is signed with its newest key in the newest's
+  place, and echoes one that it sent since that key was last stated. That's reported as
+  `key_confirmed`, unless the state moves too.
+- Its status lists the fingerprints of the keys that it holds, oldest first.
+
+For two ends with different ids that don't restart, both signed or both not, with any changes of rate
+or key, on a network that loses, repeats, delays and reorders packets in any way (proved.stet and
+proved_keys.stet):
 - Neither ever goes by a longer sending interval than the other expects.
 - The interval that each expects comes from the two owners' stated rates, and nothing else.
 - If one is up, the other really has accepted a packet that it sent since it last went down.
-- A duplicate or an overtaken packet is never accepted, and every other packet is.
+- A duplicate or an overtaken packet is never accepted, and every other packet is. So no change of
+  keys costs a packet. Signed ends that start with one key always have a key in common.
 - If their first three packets get through with no delay, both are up.
 
-On that network, for two ends that may restart, with a new id each time (proved_restarts.stet):
+On that network, for two unsigned ends that may restart, with a new id each time
+(proved_restarts.stet):
 - If one is up, a run of the other really has accepted a packet that it sent since it last went down.
 - A link that's connecting or up is neither changed nor kept alive by a packet that was sent before
   the last one it accepted, whichever of the peer's runs sent it.
@@ -144,7 +202,8 @@ On that network, for two ends that may restart, with a new id each time (proved_
 - An end that's down or disabled always accepts a later packet of the peer's current run.
 - `peer_restarted` is only reported for a later packet, from another of the peer's runs.
 
-For an end that's connecting or up, when its peer restarts with a new id (proved_answers.stet):
+For an unsigned end that's connecting or up, when its peer restarts with a new id
+(proved_answers.stet):
 - Whatever the old run's rates, both ends are up within one of the new run's agreed intervals, if the
   old run's deadline is at least that far off, packets get through with no delay, and no packet has
   earned an answer within the end's own send interval.
@@ -154,17 +213,21 @@ Where the proofs stop:
 - They allow an end that's down or disabled to take a straggler for its peer (see Limits).
 - They don't make the caller tick on time or send the packets.
 - Times stop at `MonotonicTime.distant_future()`, and the exact timing stops with them.
+- Two things are assumed of HMAC-SHA-256: that nobody can make a key's signature without the key, and
+  that the two ends' newest keys, if they differ, never give one packet the same signature.
 
 ## What's only tested
 - That a link comes up despite delay and loss, settles on new rates, and recovers from trouble and
   from restarts.
 - How soon it's back after any other restart, and after just one end took a straggler for its peer.
-- That changing rates sets off no alarm in real time, while delays vary by under a tenth of the
-  interval and fewer packets in a row are lost than the allowed misses.
+- That signed ends recover from restarts, and just as soon as unsigned ones, with any key that's held.
+- That no packet, status, change or failure holds a key.
+- That changing rates or keys sets off no alarm in real time, while delays vary by under a tenth
+  of the interval and fewer packets in a row are lost than the allowed misses.
 - That no end gives up on a running peer after a restart, while no packet is lost or repeated.
 - That what one end's packet says and what the other concludes add up to the real cause, for the
   diagnoses other than `peer_restarted`.
-- One end's restart with the same id again, where each field is in a packet, how `random` sets the
+- One end's restart with the same id again, where each field is in a heartbeat, how `random` sets the
   jitter, and the demo.
 
 These run as plain examples, or on a simulated network with generated faults (tests/). There, every

@@ -1,12 +1,12 @@
 # Notes
 
 ## Open questions about the spec
-- **May a dead run's packet confirm a key?** It can now, since the ticket has the first accepted
-  packet confirm. Say both ends have stated a new key, and the peer restarts with just the old one,
-  which we still hold. If its old run's confirming packet then arrives, late or from a recording, we
-  drop the old key, and the link stays down until an owner states a common key (tests/keys.tests).
-  That packet is a straggler, so rule 9 stands. README.md's steps avoid it, by having an end that
-  restarts state the new key again.
+- **May an owner remove a key that a live link depends on?** The ticket allows a removal in any
+  state, but rule 11 forbids an alarm, and the ticket doesn't name it. So rule 11 stands: while
+  we're connecting or up, a key that the peer may be counting on is refused, as `key_in_use`. To be
+  rid of one anyway, as after a leak, disable the link first. Keys that the peer doesn't hold are
+  refused too in one case, where the only way to tell is by signatures that anyone could have damaged
+  (rule 10). "Other rules" has the exact terms.
 
 ## Rules that must always hold
 1. My link is reported up only after the peer has shown that it hears me.
@@ -30,8 +30,11 @@
 10. On a signed link, nobody without a key that I hold now can do more to my link than lose, delay,
     repeat or reorder what my peer sent to me.
 11. Changing keys on a healthy link never sets off an alarm at either end, whichever keys the two
-    owners state, in whatever order.
+    owners state or remove, in whatever order.
 12. No packet, status, change or failure gives a key away.
+13. Once I've removed a key, it signs none of my packets and gets none accepted, unless I state it
+    again.
+14. A removal takes only the key that I named.
 
 ## Other rules
 - While we're connecting or up, a packet earns an answer if we don't accept it, but would have if we
@@ -54,8 +57,21 @@
 - Keys are told apart by all of their bytes. Two keys with one fingerprint are still two keys, and
   stating one is reported even if the list of fingerprints then looks the same.
 - Any accepted packet can confirm a key, even while we're down or disabled.
-- A key that's refused doesn't let time pass. Stating the newest key again does, as any other call
-  would, so it may report silence.
+- A key or a removal that's refused doesn't let time pass. Stating the newest key again does, as any
+  other call would, so it may report silence.
+- Removing a key other than the newest doesn't put off the newest's confirmation.
+- If two keys share a fingerprint and the newer is in use, the removal is refused. It never falls to
+  the older.
+- A key is in use only while we're connecting or up, and the deadline hasn't come. Then these are:
+  - Each key that we held when we last accepted a packet without being up, as in the exchange. The
+    peer may have been made with any of them, or have removed the others while it was down.
+  - Each key that we've since sent as our newest, while it was the newest in the peer's last accepted
+    packet too. The peer may have confirmed it, and dropped the rest.
+- A key stops being in use when we drop it, or when an accepted packet shows that the peer lacks it.
+  Only a packet that can't have been damaged unnoticed shows that: one with a single signature, or
+  with two, if we don't hold its newest key. So a mistyped key is refused only if we already held it
+  during the exchange, and each packet of the peer's since had three or more keys, or two of which we
+  hold the newest.
 - On a signed link, bytes that begin with the signed version fail as `bad_signature`, whatever is
   wrong with them. A well-formed unsigned heartbeat fails as `unsigned`, and other garbage fails as
   it does on an unsigned link.
@@ -68,6 +84,9 @@
   report the current run as a restart. Both ends may even do so at once, and then wait by those rates.
 - **One straggler can be enough for that wait,** if a new run takes it while its peer is still timing
   the old run. On a signed link, a recording of a real packet is a straggler too.
+- **A dead run's packet may confirm a key.** Say both ends have stated a new key, and the peer restarts
+  with just the old one. If its old run's confirming packet then arrives, we drop the old key, and the
+  link stays down until an owner states a common key. That packet is a straggler, so rule 9 stands.
 - **A restart may take a third agreed interval in one rare case.** The new run's first packet earns
   no answer, because another packet just did, and the new run starts connecting on a `down` packet of
   ours that was still in flight. Then it takes one heartbeat to earn an answer, one to show the

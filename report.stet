@@ -19,6 +19,18 @@ pub data Status {
   keys: List<Fingerprint> = [],
 }
 
+// Another package can't print a record that holds a list, unless the record says how. This is how
+// any other record prints, but an unsigned link leaves out its keys.
+Status is Shown {
+  fn text(self) -> LogLine {
+    incoming: LogLine = if @incoming is some(pace) { "some({pace})" } else { "none" }
+    unconfirmed: LogLine = if @unconfirmed is some(rates) { "some({rates})" } else { "none" }
+    paces: LogLine = "outgoing: {@outgoing}, incoming: {incoming}, unconfirmed: {unconfirmed}"
+    keys: LogLine = if @keys.is_empty() { "" } else { ", keys: {@keys}" }
+    "Status \{ state: {@state}, {paces}{keys} }"
+  }
+}
+
 // Why a link changed.
 pub table Diagnosis   | description: Str {
   peer_heard          | "we hear the peer, but it hasn't shown that it hears us"

@@ -24,6 +24,7 @@ pub type Pace = timing.Pace
 pub type State = wire.State
 pub type BadPacket = wire.BadPacket
 pub type BadSigning = keyring.BadSigning
+pub type BadRemoval = keyring.BadRemoval
 pub type Fingerprint = keyring.Fingerprint
 pub type Status = report.Status
 pub type Diagnosis = report.Diagnosis
@@ -64,6 +65,9 @@ pub type Link {
   internal readonly former: Former? = none,
   internal readonly sent: Sent? = none,
   internal readonly answer: Answer? = none,
+
+  // The first packet since a key was last removed.
+  internal readonly removal_serial: Size? = none,
 }
   claim if @phase.state == :connecting { @heard is not none }
   claim if @phase.timed_out { @phase.state == :down }
@@ -73,6 +77,7 @@ pub type Link {
   claim if @sent is some(sent) { sent.packet.stamp.serial == @next_serial - 1 }
   claim if @answer is some(answer) { answer.serial <= @next_serial }
   claim if @signer?.keyring.unconfirmed_serial is some(serial) { serial <= @next_serial }
+  claim if @removal_serial is some(serial) { serial <= @next_serial }
 
   // Within one attempt, the state only moves forward.
   claim if @sent is some(sent) and @phase.attempt_serial < @next_serial {
@@ -93,7 +98,7 @@ pub type Link {
   claim every pub method except [receive] { @answer == old @answer }
   claim every pub method except [tick] { @sent == old @sent }
   claim every pub method except [receive, set_rates] { @rates == old @rates }
-  claim every pub method except [receive, set_key] { @signer == old @signer }
+  claim every pub method except [receive, set_key, remove_key] { @signer == old @signer }
 
   // An end is signed or unsigned for life, under the same names.
   claim every pub method {
@@ -306,6 +311,21 @@ pub fn Link.set_key(edit self, key: [u8], now: MonotonicTime) -> List<Change> fa
   changes
 }
 
+// Removes the key that has this fingerprint, or the newer if two do, and tells the peer at once.
+pub fn Link.remove_key(edit self, fingerprint: Fingerprint, now: MonotonicTime) -> List<Change>
+    fails BadRemoval {
+  held = (@signer else fail :unsigned_link).keyring
+  place = held.find(fingerprint) else fail :key_not_held
+  if held.keys.size == 1 { fail :only_key }
+
+  var changes = @advance(now)
+  before = @status()
+  if edit @signer is some(signer) { signer.keyring.remove(place, @next_serial) }
+  @removal_serial = @next_serial
+  @report(edit changes, before, :key_removed)
+  changes
+}
+
 // Takes the link down on purpose. Heartbeats go on, and tell the peer that this isn't a fault.
 pub fn Link.disable(edit self, now: MonotonicTime) -> List<Change> {
   claim is_reported(old self, self, now, result)
@@ -359,7 +379,7 @@ fn Link.incoming(self) -> Pace? {
 fn Link.next_send(self) -> MonotonicTime {
   sent = @sent else return @clock
   if sent.packet.state != @state() or sent.packet.rates != @promise() { return @clock }
-  if @answer?.serial == @next_serial { return @clock }
+  if @answer?.serial == @next_serial or @removal_serial == @next_serial { return @clock }
 
   // Even if it says the same as the last one, we need a new packet for the peer to echo.
   if @phase.attempt_serial == @next_serial

@@ -34,6 +34,19 @@ BadSigning is Shown {
   }
 }
 
+// Why a key couldn't be removed.
+pub type BadRemoval = unsigned_link | key_not_held | only_key
+
+BadRemoval is Shown {
+  fn text(self) -> Text {
+    match self {
+      :unsigned_link => "a link that was made unsigned has no keys"
+      :key_not_held => "this end holds no key with that fingerprint"
+      :only_key => "an end's only key can't be removed"
+    }
+  }
+}
+
 // The bytes aren't marked `secret`. That would slow unsigned links too, by wiping what they free,
 // and would stop their callers from copying a Link as they do now.
 pub type Key { bytes: [u8; key_size], pub readonly fingerprint: Fingerprint }
@@ -79,7 +92,7 @@ pub type Keyring {
   // Oldest first.
   pub readonly keys: List<Key>,
 
-  // The first packet since the newest key was last stated, until the peer confirms that key.
+  // The first packet since the newest key last became so, until the peer confirms that key.
   pub readonly unconfirmed_serial: Size? = none,
 }
   claim 1 <= @keys.size <= max_keys
@@ -105,6 +118,11 @@ pub fn Keyring.fingerprints(self) -> List<Fingerprint> { @keys.map(key => key.fi
 
 pub fn Keyring.is_newest(self, key: Key) -> Bool { @newest().is_same(key) }
 
+// If two keys share the fingerprint, this is the newer one's place.
+pub fn Keyring.find(self, fingerprint: Fingerprint) -> Size? {
+  @keys.find_last_where(key => key.fingerprint == fingerprint)
+}
+
 pub fn Keyring.has_room_for(self, key: Key) -> Bool {
   @keys.size < max_keys or @keys.any(held => held.is_same(key))
 }
@@ -118,6 +136,15 @@ pub fn Keyring.propose(edit self, take key: Key, next_serial: Size) {
   if @keys.find_where(held => held.is_same(key)) is some(place) { _ = @keys.remove(place) }
   @keys.push(key)
   @unconfirmed_serial = next_serial
+}
+
+// If the newest key goes, the one before it is as if it had just been stated.
+pub fn Keyring.remove(edit self, place: Size, next_serial: Size) {
+  proved require place < @keys.size and @keys.size > 1
+
+  _ = @keys.remove(place)
+  if place == @keys.size { @unconfirmed_serial = next_serial }
+  if @keys.size == 1 { @unconfirmed_serial = none }
 }
 
 pub fn Keyring.confirm(edit self) {

@@ -47,6 +47,7 @@ pub table Diagnosis   | description: Str {
   peer_stated_rates   | "the peer stated new rates"
   key_proposed        | "we stated a key"
   key_confirmed       | "the peer confirmed our newest key, so we dropped the others"
+  key_removed         | "we removed a key"
 }
 
 Diagnosis is Shown {

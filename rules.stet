@@ -93,6 +93,7 @@ spec fn fits_its_diagnosis(change: Change) -> Bool {
     :peer_stated_rates =>
       states.0 == states.1 and change.before.unconfirmed == change.after.unconfirmed
     :key_proposed => states.0 == states.1 and change.after.keys.size > 1
+    :key_removed => states.0 == states.1 and change.after.keys.size == change.before.keys.size - 1
     :key_confirmed =>
       states.0 == states.1 and change.before.keys.size > 1 and change.after.keys.size == 1
   }
@@ -134,7 +135,7 @@ spec fn gives_rates(link: Link, packet: Packet) -> Bool {
 }
 
 // Whether our state or our rates differ from what we last told the peer, or we've gone down or
-// stated new rates or a key since.
+// stated new rates, or stated or removed a key, since.
 internal spec fn Link.has_news(self) -> Bool { @has_news_since(@sent) }
 
 spec fn Link.has_news_since(self, last: Sent?) -> Bool {
@@ -144,6 +145,7 @@ spec fn Link.has_news_since(self, last: Sent?) -> Bool {
     or packet.stamp.serial < @phase.attempt_serial
     or (@rates.unconfirmed_serial is some(first) and packet.stamp.serial < first)
     or (@signer?.keyring.unconfirmed_serial is some(first) and packet.stamp.serial < first)
+    or (@removal_serial is some(first) and packet.stamp.serial < first)
 }
 
 // Whether a packet has earned an answer since we last sent one.

@@ -1,5 +1,6 @@
 // Helpers for tests that pass packets between two ends by hand.
-import heartbeats { Change, Diagnosis, Interval, Link, Rates }
+import heartbeats { Change, Diagnosis, Fingerprint, Interval, Link, Rates }
+import sha256
 
 pub fn at(elapsed: Duration) -> MonotonicTime { MonotonicTime.distant_past() + 1h + elapsed }
 
@@ -9,6 +10,11 @@ pub fn rates_of(interval: Interval) -> Rates {
 
 // The key whose bytes all have this value.
 pub fn key(value: u8) -> [u8; 32] { [value; 32] }
+
+pub fn fingerprint(value: u8) -> Fingerprint {
+  hash = sha256.sha256(key(value))
+  Fingerprint { bytes: [hash[0], hash[1], hash[2], hash[3]] }
+}
 
 pub fn fingerprints(link: Link) -> List<Text> { link.status().keys.map(each => "{each}") }
 

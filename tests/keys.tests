@@ -9,7 +9,7 @@ const a = 0
 const b = 1
 
 // A is at 100ms, and both ends are up with key 1.
-fn up_until(time: Duration, latency: Duration = 1ms, b_interval: Interval = 100ms) -> Network {
+pub fn up_until(time: Duration, latency: Duration = 1ms, b_interval: Interval = 100ms) -> Network {
   weather = Weather { latency, has_jitter: false }
   var network = Network.new(1, weather, rates_of(100ms), rates_of(b_interval), is_signed: true)
   network.run_until(time)
@@ -18,7 +18,7 @@ fn up_until(time: Duration, latency: Duration = 1ms, b_interval: Interval = 100m
   network
 }
 
-fn state_key(edit network: Network, time: Duration, end: Int, value: u8) {
+pub fn state_key(edit network: Network, time: Duration, end: Int, value: u8) {
   network.run_until(time)
   expect network.set_key(end, value)
 }

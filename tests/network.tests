@@ -3,9 +3,9 @@
 // It keeps its own record of who was really sent what, and on every call checks the reports against
 // that. It reads a packet's rates from the documented layout, and not with the package's decoder.
 // A Witness at each end checks every deadline, every diagnosis and the gap before every packet.
-import heartbeats { Change, Diagnosis, Link, Rates, Status }
+import heartbeats { BadRemoval, Change, Diagnosis, Link, Rates, Status }
 import random
-import ./helpers { at, key, send }
+import ./helpers { at, fingerprint, key, send }
 import ./witness { Sending, Witness }
 
 pub data Weather {
@@ -158,6 +158,21 @@ pub fn Network.set_key(edit self, end: Int, value: u8) -> Bool {
   @ends[end].witness.set_key(value, @now, @packet_count, changes)
   @record(end, changes)
   true
+}
+
+// Returns the reason if the removal is refused.
+pub fn Network.remove_key(edit self, end: Int, value: u8) -> BadRemoval? {
+  objection = @ends[end].witness.objection(value)
+  changes = @ends[end].link.remove_key(fingerprint(value), @now) catch problem {
+    expect problem == objection
+    @record(end, [])
+    return problem
+  }
+
+  expect objection is none
+  @ends[end].witness.remove_key(value, @now, @packet_count, changes)
+  @record(end, changes)
+  none
 }
 
 // The keys that an end holds, oldest first. `record` checks that its status lists just these.

@@ -2,7 +2,7 @@
 // should give up, and what it should report. It knows what the owners did and who sent each packet
 // when. It never reads a packet, and uses none of the package's arithmetic.
 import codec
-import heartbeats { Change, Diagnosis, Link, Pace, Rates, State }
+import heartbeats { BadRemoval, Change, Diagnosis, Link, Pace, Rates, State }
 import sha256
 import ./helpers { diagnoses, fingerprints, key }
 
@@ -48,7 +48,7 @@ pub type Witness {
   // How many packets had been sent when the last of those was stated.
   stated_since: Int = 0,
 
-  // The keys that this end holds, and how many packets had been sent when the last was stated.
+  // The keys that this end holds, and how many packets had been sent when the last became so.
   pub readonly keys: List<u8>,
   key_since: Int = 0,
   heard: Hearing? = none,
@@ -59,7 +59,7 @@ pub type Witness {
   left: Hearing? = none,
   is_left_run_over: Bool = false,
 
-  // Whether the state, the stated rates or the newest key have changed since the last packet, even
+  // Whether the state, the stated rates or the keys have changed since the last packet, even
   // if changed back.
   has_changed: Bool = false,
 
@@ -188,6 +188,26 @@ pub fn Witness.set_key(
   @keys = @keys.filter(held => held != value) + [value]
   @has_changed = true
   @key_since = packet_count
+}
+
+// Why a removal should be refused, if it should.
+pub fn Witness.objection(self, value: u8) -> BadRemoval? {
+  if @keys.is_empty() { return :unsigned_link }
+  if not @keys.has(value) { return :key_not_held }
+  if @keys == [value] { :only_key } else { none }
+}
+
+pub fn Witness.remove_key(
+  edit self,
+  value: u8,
+  now: MonotonicTime,
+  packet_count: Int,
+  changes: [Change],
+) {
+  expect diagnoses(@pass_time(now, changes)) == [:key_removed]
+  if value == @keys.last() { @key_since = packet_count }
+  @keys.retain(held => held != value)
+  @has_changed = true
 }
 
 // Whether a packet should get past the check of its signatures.

@@ -12,6 +12,7 @@ part rules
 import ./handshake { Evidence, Move, Phase, next_move }
 import ./keyring { Key, is_key_proposal }
 import ./negotiation { Negotiation, is_proposal }
+import ./reliance { Reliance }
 import ./report
 import ./signing { Arrival, Signer }
 import ./timing { agree, jittered }
@@ -57,6 +58,7 @@ pub type Link {
   internal readonly phase: Phase = Phase {},
   internal readonly rates: Negotiation,
   internal readonly signer: Signer? = none,
+  internal readonly reliance: Reliance = Reliance.new(),
 
   // The latest time that any call has passed in.
   internal readonly clock: MonotonicTime,
@@ -226,6 +228,7 @@ pub fn Link.tick(edit self, now: MonotonicTime, random: u64) -> Tick {
   if @clock < @next_send() { return Tick { changes, packet: none } }
 
   packet = @next_packet()
+  if @signer is some(signer) { @reliance.send(signer, @next_serial) }
   @next_serial += 1
   @sent = Sent { packet, at: @clock, random }
   Tick { changes, packet: @encode(packet) }
@@ -267,6 +270,13 @@ pub fn Link.receive(edit self, bytes: [u8], now: MonotonicTime) -> List<Change> 
 
   before = @status()
   diagnosis = @accept(packet, arrival.shares_newest_key)
+  if @signer is some(signer) {
+    // Before we're up, we can't know which key the peer was made with, or what it has removed.
+    has_confirmed = signer.keyring.keys.size < before.keys.size
+    if has_confirmed or before.state != :up { @reliance.reset(signer) }
+    @reliance.hear(signer, bytes, arrival.shares_newest_key)
+  }
+
   @report(edit changes, before, diagnosis)
   changes
 }
@@ -312,11 +322,15 @@ pub fn Link.set_key(edit self, key: [u8], now: MonotonicTime) -> List<Change> fa
 }
 
 // Removes the key that has this fingerprint, or the newer if two do, and tells the peer at once.
+// While the link is connecting or up, a key that the peer may be counting on is refused.
 pub fn Link.remove_key(edit self, fingerprint: Fingerprint, now: MonotonicTime) -> List<Change>
     fails BadRemoval {
   held = (@signer else fail :unsigned_link).keyring
   place = held.find(fingerprint) else fail :key_not_held
   if held.keys.size == 1 { fail :only_key }
+
+  is_live = @deadline() is some(deadline) and max(@clock, now) < deadline
+  if is_live and @reliance.has(held.keys[place]) { fail :key_in_use }
 
   var changes = @advance(now)
   before = @status()

@@ -35,7 +35,7 @@ BadSigning is Shown {
 }
 
 // Why a key couldn't be removed.
-pub type BadRemoval = unsigned_link | key_not_held | only_key
+pub type BadRemoval = unsigned_link | key_not_held | only_key | key_in_use
 
 BadRemoval is Shown {
   fn text(self) -> Text {
@@ -43,6 +43,8 @@ BadRemoval is Shown {
       :unsigned_link => "a link that was made unsigned has no keys"
       :key_not_held => "this end holds no key with that fingerprint"
       :only_key => "an end's only key can't be removed"
+      :key_in_use =>
+        "the peer may be counting on that key, so the link would have to be disabled first"
     }
   }
 }
@@ -80,7 +82,7 @@ pub fn Key.verifies(self, message: [u8], signature: [u8]) -> Bool {
   sha256.verify(@bytes, message, signature)
 }
 
-fn Key.is_same(self, other: Key) -> Bool {
+pub fn Key.is_same(self, other: Key) -> Bool {
   claim result == (self == other)
 
   sha256.constant_time_eq(@bytes, other.bytes)

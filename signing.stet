@@ -20,7 +20,7 @@ const version: u8 = 2
 const heartbeat_at = 2
 const newest_at = heartbeat_at + wire.packet_size
 const signature_size = 32
-const older_at = newest_at + signature_size
+pub const older_at = newest_at + signature_size
 
 pub const max_packet_size = newest_at + max_keys * signature_size
 
@@ -123,11 +123,17 @@ pub fn Signer.decode(self, bytes: [u8]) -> Arrival fails BadPacket {
 
   if not has_layout(bytes) { fail :bad_signature }
   shares_newest_key = @is_peers_newest(@keyring.newest(), bytes)
-  is_signed = shares_newest_key
-    or @keyring.keys.any(key => @is_peers_newest(key, bytes) or @is_peers_older(key, bytes))
-
+  is_signed = shares_newest_key or @keyring.keys.any(key => @is_peers_key(key, bytes))
   if not is_signed { fail :bad_signature }
   Arrival { packet: wire.decode(bytes[heartbeat_at..newest_at]), shares_newest_key }
+}
+
+// Whether a packet that passed did so by a signature that covers all of its others. If not, anyone
+// may have damaged one of them, so we can't conclude that the peer lacks a key.
+pub fn Signer.is_undamaged(self, bytes: [u8]) -> Bool {
+  proved require is_laid_out(bytes)
+
+  bytes[1] == 1 or (bytes[1] == 2 and not @keyring.keys.any(key => @is_peers_newest(key, bytes)))
 }
 
 fn has_layout(bytes: [u8]) -> Bool {
@@ -135,7 +141,13 @@ fn has_layout(bytes: [u8]) -> Bool {
     and bytes.size == newest_at + Int(bytes[1]) * signature_size
 }
 
-fn Signer.is_peers_newest(self, key: Key, bytes: [u8]) -> Bool {
+pub fn Signer.is_peers_key(self, key: Key, bytes: [u8]) -> Bool {
+  proved require is_laid_out(bytes)
+
+  @is_peers_newest(key, bytes) or @is_peers_older(key, bytes)
+}
+
+pub fn Signer.is_peers_newest(self, key: Key, bytes: [u8]) -> Bool {
   proved require bytes.size >= older_at
 
   claim result == is_signed_at(bytes, 0, key, @peer_name, @name)

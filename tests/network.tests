@@ -162,7 +162,7 @@ pub fn Network.set_key(edit self, end: Int, value: u8) -> Bool {
 
 // Returns the reason if the removal is refused.
 pub fn Network.remove_key(edit self, end: Int, value: u8) -> BadRemoval? {
-  objection = @ends[end].witness.objection(value)
+  objection = @ends[end].witness.objection(value, @now)
   changes = @ends[end].link.remove_key(fingerprint(value), @now) catch problem {
     expect problem == objection
     @record(end, [])

@@ -128,3 +128,128 @@ test "of two keys with the same fingerprint, the newer is removed" {
   expect link.receive(send(edit with_newer, 0s), at(0s)) fails :bad_signature
   expect helpers.carry(edit with_older, edit link, 0s) == [:peer_heard]
 }
+
+fn expect_no_alarm(edit network: Network) {
+  network.run(5s)
+  for end in network.ends {
+    expect end.changes.all(change => change.after.state == :up) and end.refused == 0
+  }
+}
+
+// Brings the link back up after a restart, and forgets the reports of that.
+fn recover(edit network: Network) {
+  network.run(1s)
+  expect network.is_settled()
+  for edit end in network.ends { end.changes.clear() }
+}
+
+test "the key that a live link runs on is refused, wherever it is in the list" {
+  var network = up_until(2s)
+  for value in [u8(2), 3, 1].first_items(each(1..=3)) { state_key(edit network, 2s, a, value) }
+  before = copy network.ends[a].link
+  expect network.remove_key(a, 1) == :key_in_use
+  expect network.ends[a].link == before
+  expect_no_alarm(edit network)
+}
+
+test "a connecting end keeps its key too, since the peer may be up already" {
+  var ours = Link.new_signed(1, rates_of(100ms), at(0s), key(1), "a", "b")
+  var theirs = Link.new_signed(2, rates_of(100ms), at(0s), key(1), "b", "a")
+  _ = ours.set_key(key(2), at(0s))
+  expect helpers.carry(edit theirs, edit ours, 0s) == [:peer_heard]
+  expect helpers.carry(edit ours, edit theirs, 0s) == [:both_ways_confirmed]
+  expect ours.remove_key(fingerprint(1), at(0s)) fails :key_in_use
+  expect diagnoses(ours.remove_key(fingerprint(2), at(0s))) == [:key_removed]
+
+  // The link is down as of its deadline, even if nobody has ticked it.
+  _ = ours.set_key(key(2), at(0s))
+  expect ours.remove_key(fingerprint(1), at(300ms - 1us)) fails :key_in_use
+  expect diagnoses(ours.remove_key(fingerprint(1), at(300ms))) == [:silence, :key_removed]
+}
+
+test "a disabled end may remove the key that the link ran on" {
+  var network = up_until(2s)
+  state_key(edit network, 2s, a, 2)
+  network.set_enabled(a, false)
+  remove_key(edit network, 3s, a, 1)
+  network.set_enabled(a, true)
+  expect not network.comes_up_within(1s)
+  expect network.set_key(b, 2) and network.comes_up_within(200ms)
+}
+
+test "a key that the peer may have just confirmed is refused, once the packet for that has left" {
+  var network = up_until(2s, latency: 10ms)
+  state_key(edit network, 2s, b, 2)
+  state_key(edit network, 3s, a, 2)
+  expect network.remove_key(a, 2) is none
+
+  state_key(edit network, 4s, a, 2)
+  network.run(each(0ms, 10ms))
+  if each(false, true) { expect network.set_key(a, 3) }
+  expect network.remove_key(a, 2) == :key_in_use
+  expect_no_alarm(edit network)
+}
+
+test "the old key may go once the peer has shown that it dropped it" {
+  var network = up_until(2s)
+  state_key(edit network, 2s, b, 2)
+  state_key(edit network, 3s, a, 2)
+  state_key(edit network, 3001ms, a, 3)
+  expect network.keys(b) == [2] and network.remove_key(a, 1) == :key_in_use
+  remove_key(edit network, 4s, a, 1)
+  expect network.keys(a) == [2, 3] and network.remove_key(a, 2) == :key_in_use
+  expect_no_alarm(edit network)
+}
+
+test "two owners can't each remove a different one of the two keys that they share" {
+  var network = up_until(2s)
+  for value in [u8(2), 3] { state_key(edit network, 2s, a, value) }
+  for value in [u8(2), 4] { state_key(edit network, 2s, b, value) }
+  remove_key(edit network, 3s, a, 2)
+  expect network.remove_key(b, 1) == :key_in_use
+  expect_no_alarm(edit network)
+}
+
+test "after a restart, the key in use is the one that the new run has" {
+  var network = up_until(2s)
+  for value in [u8(2), 3, 4] { state_key(edit network, 2s, a, value) }
+  restarted = each(a, b)
+  network.restart(restarted, rates_of(100ms), key_value: if restarted == a { 3 } else { 2 })
+  if restarted == a {
+    for value in [u8(1), 2, 4] { expect network.set_key(a, value) }
+  }
+
+  if each(false, true) { expect network.set_key(b, 5) }
+  recover(edit network)
+  common = network.keys(b)[0]
+  for value in [u8(1), 2, 3, 4] { _ = network.remove_key(a, value) }
+  expect network.keys(a) == [common]
+  expect_no_alarm(edit network)
+}
+
+// NOTES.md puts this to the owner.
+test "a key from before the exchange is kept until the peer's packets can't be hiding it" {
+  var network = up_until(2s)
+  state_key(edit network, 2s, a, 2)
+  network.restart(b, rates_of(100ms))
+  for value in [u8(3), 4] { expect network.set_key(b, value) }
+  recover(edit network)
+  expect network.remove_key(a, 2) == :key_in_use
+  expect network.set_key(a, 5) and network.remove_key(a, 5) is none
+
+  remove_key(edit network, 4s, b, 4)
+  remove_key(edit network, 4001ms, a, 2)
+  expect_no_alarm(edit network)
+}
+
+test "damage to a signature can't get a key in use removed" {
+  var ours = Link.new_signed(1, rates_of(1s), at(0s), key(1), "a", "b")
+  var theirs = Link.new_signed(2, rates_of(1s), at(0s), key(1), "b", "a")
+  for value in [u8(2), 3] { _ = ours.set_key(key(value), at(0s)) }
+  for value in [u8(2), 4].first_items(each(1, 2)) { _ = theirs.set_key(key(value), at(0s)) }
+
+  // Key 1's signature is the first of the older ones.
+  expect helpers.deliver(edit ours, helpers.with_bit_flipped(send(edit theirs, 0s), 86 * 8), 0s)
+    == [:peer_heard]
+  expect ours.remove_key(fingerprint(1), at(0s)) fails :key_in_use
+}

@@ -51,6 +51,9 @@ pub type Witness {
   // The keys that this end holds, and how many packets had been sent when the last became so.
   pub readonly keys: List<u8>,
   key_since: Int = 0,
+
+  // Those that the peer may be counting on, as far as this end could know.
+  keys_in_use: List<u8> = [],
   heard: Hearing? = none,
   sent: Sending? = none,
 
@@ -150,6 +153,10 @@ pub fn Witness.send(edit self, order: Int) -> Sending {
     keys: @keys,
   }
 
+  if @keys.last() is some(newest) and newest == @heard?.packet.keys.last() {
+    @keys_in_use.push_unique(newest)
+  }
+
   @sent = packet
   @has_changed = false
   @owes_answer = false
@@ -191,10 +198,11 @@ pub fn Witness.set_key(
 }
 
 // Why a removal should be refused, if it should.
-pub fn Witness.objection(self, value: u8) -> BadRemoval? {
+pub fn Witness.objection(self, value: u8, now: MonotonicTime) -> BadRemoval? {
   if @keys.is_empty() { return :unsigned_link }
   if not @keys.has(value) { return :key_not_held }
-  if @keys == [value] { :only_key } else { none }
+  if @keys == [value] { return :only_key }
+  if now < (try @deadline()) and @keys_in_use.has(value) { :key_in_use } else { none }
 }
 
 pub fn Witness.remove_key(
@@ -246,6 +254,7 @@ pub fn Witness.receive(
     return
   }
 
+  was_up = @state == :up
   fault = @fault(packet)
   is_confirmation = @open_rates.size > 1 and packet.heard >= @stated_since
   confirms_key =
@@ -279,6 +288,10 @@ pub fn Witness.receive(
   @heard = Hearing { packet, at: now, packet_count }
   if is_confirmation { @open_rates = [@stated()] }
   if confirms_key { @keys = copy @keys.last_items(1) }
+  if confirms_key or not was_up { @keys_in_use = @keys }
+  if packet.keys.size == 1 or (packet.keys is [_, newest] and not @keys.has(newest)) {
+    @keys_in_use.retain(value => packet.keys.has(value))
+  }
 }
 
 fn Witness.is_heard_by(self, packet: Sending) -> Bool {

@@ -1,0 +1,50 @@
+// Which of our keys the peer may be counting on. Removing one of those could leave a live link with
+// no key in common, and removing any other can't.
+//
+// That the peer holds another of our keys isn't enough, since its owner may be removing that one
+// just now. So both ends keep the key that they came up with or last confirmed, and each keeps any
+// that the other may have confirmed since.
+import ./keyring { Key }
+import ./signing { Signer, older_at }
+
+pub type Reliance {
+  pub readonly keys: List<Key> = [],
+
+  // The peer's last accepted packet, as far as its newest key's signature. We may state that key
+  // later, and could be the first to know that both ends have it.
+  pub readonly heard: List<u8> = [],
+
+  // Whether that was our newest key too, when we last accepted or sent a packet.
+  pub readonly shares_newest_key: Bool = false,
+}
+
+pub fn Reliance.new() -> Reliance { Reliance {} }
+
+pub fn Reliance.has(self, key: Key) -> Bool { @keys.any(needed => needed.is_same(key)) }
+
+// For when any key that we hold may be the one that the link runs on.
+pub fn Reliance.reset(edit self, signer: Signer) { @keys = signer.keyring.keys }
+
+// Takes note of a packet that we've accepted.
+pub fn Reliance.hear(edit self, signer: Signer, bytes: [u8], shares_newest_key: Bool) {
+  proved require signing.is_laid_out(bytes)
+
+  @heard.clear()
+  @heard.extend(bytes[..older_at])
+  @shares_newest_key = shares_newest_key
+  if @keys.size > 1 and signer.is_undamaged(bytes) {
+    @keys = signer.keyring.keys.filter(key => signer.is_peers_key(key, bytes))
+  }
+}
+
+// Takes note of a packet that we send. If it has the same newest key as the one that it echoes, the
+// peer may confirm that key and drop the rest, before we hear of it.
+pub fn Reliance.send(edit self, signer: Signer, serial: Size) {
+  first = signer.keyring.unconfirmed_serial else return
+  newest = signer.keyring.newest()
+  if serial == first {
+    @shares_newest_key = @heard.size == older_at and signer.is_peers_newest(newest, @heard)
+  }
+
+  if @shares_newest_key and not @has(newest) { @keys.push(newest) }
+}

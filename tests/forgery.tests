@@ -3,7 +3,7 @@
 // holds. Whatever it makes has to fail, or do just what the packet that it was made from does.
 import heartbeats { Link }
 import sha256
-import ./helpers { key, rates_of }
+import ./helpers { fingerprint, key, rates_of }
 import ./network { Network, Weather, names }
 
 type Side = Int where 0 <= it <= 1
@@ -48,6 +48,11 @@ fn Draft.tamper(edit self, tampering: Tampering, target: Side, held: [u8]) {
 
 fn Draft.bytes(self) -> List<u8> { @front + @signatures.flat_map(each => copy each) }
 
+fn can_remove(take link: Link, value: u8, now: MonotonicTime) -> Bool {
+  _ = link.remove_key(fingerprint(value), now) catch _ { return false }
+  true
+}
+
 fn expect_harmless(link: Link, forged: [u8], genuine: [u8], now: MonotonicTime) {
   var tried = copy link, truth = copy link
   changes = tried.receive(forged, now) catch _ { none }
@@ -55,6 +60,9 @@ fn expect_harmless(link: Link, forged: [u8], genuine: [u8], now: MonotonicTime) 
   expect tried.status() == truth.status() and tried.deadline() == truth.deadline()
   expect tried.next_tick() == truth.next_tick()
   expect tried.tick(now + 90ms, 0) == truth.tick(now + 90ms, 0)
+  for value in u8(1)..=4 {
+    expect can_remove(tried, value, now) == can_remove(truth, value, now)
+  }
 }
 
 test "without a key that we hold, a packet can only be lost or passed on" (

@@ -113,6 +113,68 @@ test "changing keys sets off no alarm, whichever keys are stated and in whatever
   }
 }
 
+type KeyEdit = state(KeyValue) | remove(KeyValue) | remove_all
+
+// Many edits are closer together than a packet's trip, so that the owners act at the same time.
+table Pause | time: Duration {
+  instant   | 0ms
+  short     | 3ms
+  trip      | 25ms
+  long      | 400ms
+}
+
+type KeyEdits = List<(Side, KeyEdit, Pause)> where it.size <= 30
+
+fn edit_keys(edit network: Network, end: Side, key_edit: KeyEdit) {
+  match key_edit {
+    :state(value) => _ = network.set_key(end, value)
+    :remove(value) => _ = network.remove_key(end, value)
+    :remove_all => for value in network.keys(end) { _ = network.remove_key(end, value) }
+  }
+}
+
+// At the end, both owners remove all that they may, at the same instant.
+fn expect_edits_are_harmless(edit network: Network, edits: KeyEdits) {
+  for edit end in network.ends { end.changes.clear() }
+  for (end, key_edit, pause) in edits {
+    edit_keys(edit network, end, key_edit)
+    network.run(pause.time)
+  }
+
+  for end in 0..2 { edit_keys(edit network, end, :remove_all) }
+  network.run(6s)
+  for end in 0..2 { expect state_changes(network, end) == [] }
+}
+
+test "removing keys sets off no alarm, whichever are stated and removed and in whatever order" (
+  seed: u64,
+  first: Setting,
+  second: Setting,
+  edits: KeyEdits,
+) {
+  weather = just_healthy(each(1, 20, 200))
+  var network = Network.new(seed, weather, first.rates(), second.rates(), is_signed: true)
+  expect network.comes_up_within(15s)
+  expect_edits_are_harmless(edit network, edits)
+}
+
+test "a key that's mistyped on a link that's up can be removed, whatever either owner does" (
+  seed: u64,
+  setting: Setting,
+  edits: KeyEdits,
+) {
+  typo = u8(9)
+  var network =
+    Network.new(seed, just_healthy(20), setting.rates(), setting.rates(), is_signed: true)
+  expect network.comes_up_within(15s)
+  for (end, key_edit, pause) in edits {
+    _ = network.set_key(0, typo)
+    edit_keys(edit network, end, key_edit)
+    network.run(pause.time)
+    if network.keys(0).has(typo) { expect network.remove_key(0, typo) is none }
+  }
+}
+
 type Trouble =
   | set_rates(Side, Setting)
   | restart(Side, Setting)
@@ -211,4 +273,43 @@ test "the reports stay true through any trouble and any keys, and a common key m
   network.run(12s)
   expect network.is_settled()
   expect network.keys(0) == [last_key] and network.keys(1) == [last_key]
+}
+
+type Upheaval = trouble(Trouble) | restart_with(Side, KeyValue)
+type Upheavals = List<(Upheaval, Side, KeyEdit, Pause)> where it.size <= 15
+
+// Keys are removed in every state here, so the ends may come back on any key that they share.
+test "a link that comes back from any trouble still lets no removal set off an alarm" (
+  seed: u64,
+  setting: Setting,
+  upheavals: Upheavals,
+  edits: KeyEdits,
+) {
+  storm = Weather { variation: 100ms, loss: 0.2, duplication: 0.3 }
+  var network = Network.new(seed, storm, setting.rates(), setting.rates(), is_signed: true)
+  for (upheaval, end, key_edit, pause) in upheavals {
+    match upheaval {
+      :trouble(trouble) => cause(edit network, trouble)
+      :restart_with(side, value) => network.restart(side, setting.rates(), value)
+    }
+
+    edit_keys(edit network, end, key_edit)
+    network.run(pause.time)
+  }
+
+  network.weather = Weather { latency: 10ms }
+  for end in 0..2 {
+    network.ends[end].is_cut = false
+    network.set_enabled(end, true)
+  }
+
+  network.run(8s)
+  if not network.keys(0).any(value => network.keys(1).has(value)) {
+    edit_keys(edit network, 0, :remove_all)
+    expect network.set_key(0, network.keys(1)[0])
+  }
+
+  network.run(8s)
+  expect network.is_settled()
+  expect_edits_are_harmless(edit network, edits)
 }

@@ -10,7 +10,7 @@ must only panic explicitly
 part rules
 
 import ./handshake { Evidence, Move, Phase, next_move }
-import ./keyring { Key, is_key_proposal }
+import ./keyring { Key, is_key_proposal, is_key_removal }
 import ./negotiation { Negotiation, is_proposal }
 import ./reliance { Reliance }
 import ./report
@@ -101,6 +101,13 @@ pub type Link {
   claim every pub method except [tick] { @sent == old @sent }
   claim every pub method except [receive, set_rates] { @rates == old @rates }
   claim every pub method except [receive, set_key, remove_key] { @signer == old @signer }
+
+  claim every pub method except [receive, tick] { @reliance == old @reliance }
+
+  // A key that's gone only comes back if it's stated.
+  claim every pub method except [set_key] {
+    every key in @keys() { (old self).keys().has(key) }
+  }
 
   // An end is signed or unsigned for life, under the same names.
   claim every pub method {
@@ -325,6 +332,12 @@ pub fn Link.set_key(edit self, key: [u8], now: MonotonicTime) -> List<Change> fa
 // While the link is connecting or up, a key that the peer may be counting on is refused.
 pub fn Link.remove_key(edit self, fingerprint: Fingerprint, now: MonotonicTime) -> List<Change>
     fails BadRemoval {
+  claim succeeds == ((old self).objection(fingerprint, now) is none)
+  claim if (old self).objection(fingerprint, now) is some(reason) { fails reason }
+  claim if fails { identical(self, old self) }
+  claim if succeeds { is_reported(old self, self, now, result) }
+  claim if succeeds { removes_key(old self, self, fingerprint, result) }
+
   held = (@signer else fail :unsigned_link).keyring
   place = held.find(fingerprint) else fail :key_not_held
   if held.keys.size == 1 { fail :only_key }

@@ -112,6 +112,21 @@ pub spec fn is_key_proposal(before: Keyring, after: Keyring, key: Key, serial: I
     and first == serial
 }
 
+// The key in this place is gone, and the others stay in their order. If it was the newest, the one
+// before it has to be confirmed from this packet on, unless it's alone.
+pub spec fn is_key_removal(before: Keyring, after: Keyring, place: Int, serial: Int) -> Bool {
+  0 <= place < before.keys.size
+    and after.keys == before.keys[..place] + before.keys[place + 1..]
+    and not after.keys.has(before.keys[place])
+    and if after.unconfirmed_serial is some(first) {
+      if place == before.keys.size - 1 {
+        first == serial
+      } else {
+        first == before.unconfirmed_serial
+      }
+    }
+}
+
 pub fn Keyring.new(take key: Key) -> Keyring { Keyring { keys: [key] } }
 
 pub fn Keyring.newest(self) -> read Key { @keys[@keys.size - 1] }
@@ -143,6 +158,8 @@ pub fn Keyring.propose(edit self, take key: Key, next_serial: Size) {
 // If the newest key goes, the one before it is as if it had just been stated.
 pub fn Keyring.remove(edit self, place: Size, next_serial: Size) {
   proved require place < @keys.size and @keys.size > 1
+
+  claim is_key_removal(old self, self, place, next_serial)
 
   _ = @keys.remove(place)
   if place == @keys.size { @unconfirmed_serial = next_serial }

@@ -128,8 +128,8 @@ fn pass(edit from: Link, edit to: Link, now: MonotonicTime, random: u64) {
 }
 
 // What an owner sees of its link. A packet is extra if it leaves in the first 75% of an interval,
-// though no change of our state or rates, and no key that we stated, was reported since the last
-// one.
+// though no change of our state or rates, and no key that we stated or removed, was reported since
+// the last one.
 pub data Watch { link: Link, has_changed: Bool = true, extras: Int = 0 }
 
 // Starting from any state, and whatever arrives, a link sends no more than one extra packet for
@@ -160,6 +160,7 @@ fn make_call(edit watch: Watch, now: MonotonicTime, call: Call) {
     :receive(bytes) => watch.note(watch.link.receive(bytes, now) catch _ { [] })
     :set_rates(rates) => watch.note(watch.link.set_rates(rates, now))
     :set_key(key) => watch.note(watch.link.set_key(key, now) catch _ { [] })
+    :remove_key(fingerprint) => watch.note(watch.link.remove_key(fingerprint, now) catch _ { [] })
     :disable => watch.note(watch.link.disable(now))
     :enable => watch.note(watch.link.enable(now))
   }
@@ -185,7 +186,8 @@ fn Watch.note(edit self, changes: [Change]) {
 }
 
 fn is_news(change: Change) -> Bool {
-  change.diagnosis == :key_proposed or our_side(change.before) != our_side(change.after)
+  change.diagnosis is :key_proposed | :key_removed
+    or our_side(change.before) != our_side(change.after)
 }
 
 fn our_side(status: Status) -> Status { Status { ..status, incoming: none, keys: [] } }

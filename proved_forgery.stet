@@ -20,10 +20,24 @@ pub proof fn names_are_bound(first: (Name, Name), second: (Name, Name), signed: 
 pub fn is_harmless(link: Link, forged: [u8], genuine: [u8], now: MonotonicTime) -> Bool {
   claim if link.signer is some(signer) and borrows_signatures(signer, forged, genuine) { result }
 
+  proof if link.signer is some(signer)
+      and borrows_signatures(signer, forged, genuine)
+      and signer.is_from_peer(forged) {
+    agree(signer, forged, genuine)
+  }
+
   var tried = copy link, truth = copy link
   changes = tried.receive(forged, now) catch _ { return tried == link }
   true_changes = truth.receive(genuine, now) catch _ { return false }
   changes == true_changes and tried == truth
+}
+
+// All that a link takes from such bytes is the same as in the true packet.
+proof fn agree(signer: Signer, forged: [u8], genuine: [u8]) {
+  require borrows_signatures(signer, forged, genuine) and signer.is_from_peer(forged)
+
+  claim forged[..86] == genuine[..86]
+  claim if signer.covers_all(forged) or signer.covers_all(genuine) { forged == genuine }
 }
 
 // Each signature in `forged` that's good under a key that we hold is of something that the same key

@@ -5,7 +5,7 @@
 // rates that it stated, and goes by that and not by the link's own record.
 must only panic explicitly
 
-import ./heartbeats { Link, Rates }
+import ./heartbeats { Fingerprint, Link, Rates }
 import ./negotiation { is_safe }
 
 pub type Call =
@@ -13,6 +13,7 @@ pub type Call =
   | receive(List<u8>)
   | set_rates(Rates)
   | set_key(List<u8>)
+  | remove_key(Fingerprint)
   | disable
   | enable
 
@@ -67,6 +68,7 @@ fn make_call(edit owner: Owner, now: MonotonicTime, call: Call) {
       owner.open_rates.push(rates)
     }
     :set_key(key) => _ = owner.link.set_key(key, now) catch _ {}
+    :remove_key(fingerprint) => _ = owner.link.remove_key(fingerprint, now) catch _ {}
     :disable => _ = owner.link.disable(now)
     :enable => _ = owner.link.enable(now)
   }

@@ -307,8 +307,46 @@ spec fn proposes_key(before: Link, after: Link, key: [u8], changes: [Change]) ->
     }
 }
 
+// Whether the key in this place has the fingerprint, and no newer one does.
+spec fn Link.is_named(self, place: Int, fingerprint: Fingerprint) -> Bool {
+  keys = @keys()
+  0 <= place < keys.size
+    and keys[place].fingerprint == fingerprint
+    and every later in place + 1..keys.size { keys[later].fingerprint != fingerprint }
+}
+
+// Why a removal is refused, if it is.
+spec fn Link.objection(self, fingerprint: Fingerprint, now: MonotonicTime) -> BadRemoval? {
+  if @signer is none { return :unsigned_link }
+  if every key in @keys() { key.fingerprint != fingerprint } { return :key_not_held }
+  if @keys().size == 1 { return :only_key }
+
+  is_in_use = any place, key in @keys() {
+    @is_named(place, fingerprint) and @reliance.keys.has(key)
+  }
+
+  if is_in_use and @is_timing(max(@clock, now)) { :key_in_use } else { none }
+}
+
+// A removal takes just the key that was named, is reported, and is news.
+spec fn removes_key(
+  before: Link,
+  after: Link,
+  fingerprint: Fingerprint,
+  changes: [Change],
+) -> Bool {
+  was = before.signer?.keyring else return false
+  now = after.signer?.keyring else return false
+  changes.last()?.diagnosis == :key_removed
+    and changes.all(change => change.diagnosis is :silence | :key_removed)
+    and after.has_news()
+    and any place in 0..was.keys.size {
+      before.is_named(place, fingerprint) and is_key_removal(was, now, place, before.next_serial)
+    }
+}
+
 // We drop our older keys as soon as an accepted packet has our newest for its own newest, and
-// echoes one that we sent since we last stated that key. We never drop a key otherwise.
+// echoes one that we sent since that key last became our newest. No other packet drops a key.
 spec fn confirms_key_by_echo(before: Link, after: Link, bytes: [u8]) -> Bool {
   signer = before.signer else return after.signer is none
   is_confirmed = signer.keyring.unconfirmed_serial is some(serial)

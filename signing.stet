@@ -74,6 +74,14 @@ pub spec fn Signer.shares_newest_key(self, bytes: [u8]) -> Bool {
   is_signed_at(bytes, 0, @keyring.newest(), @peer_name, @name)
 }
 
+// Whether only the last signature could get these bytes accepted, and it signs all before it.
+pub spec fn Signer.covers_all(self, bytes: [u8]) -> Bool {
+  is_laid_out(bytes)
+    and (bytes[1] == 1
+      or bytes[1] == 2
+        and every key in @keyring.keys { not is_signed_at(bytes, 0, key, @peer_name, @name) })
+}
+
 pub fn Signer.new(key: [u8], name: [u8], peer_name: [u8]) -> Signer fails BadSigning {
   keyring = Keyring.new(Key.new(key))
 
@@ -133,6 +141,8 @@ pub fn Signer.decode(self, bytes: [u8]) -> Arrival fails BadPacket {
 pub fn Signer.is_undamaged(self, bytes: [u8]) -> Bool {
   proved require is_laid_out(bytes)
 
+  claim result == @covers_all(bytes)
+
   bytes[1] == 1 or (bytes[1] == 2 and not @keyring.keys.any(key => @is_peers_newest(key, bytes)))
 }
 
@@ -143,6 +153,9 @@ fn has_layout(bytes: [u8]) -> Bool {
 
 pub fn Signer.is_peers_key(self, key: Key, bytes: [u8]) -> Bool {
   proved require is_laid_out(bytes)
+
+  claim result
+    == any place in 0..Int(bytes[1]) { is_signed_at(bytes, place, key, @peer_name, @name) }
 
   @is_peers_newest(key, bytes) or @is_peers_older(key, bytes)
 }

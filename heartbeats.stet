@@ -80,6 +80,7 @@ pub type Link {
   claim if @answer is some(answer) { answer.serial <= @next_serial }
   claim if @signer?.keyring.unconfirmed_serial is some(serial) { serial <= @next_serial }
   claim if @removal_serial is some(serial) { serial <= @next_serial }
+  claim if @signer is some(signer) { @reliance.is_current(signer, @next_serial) }
 
   // Within one attempt, the state only moves forward.
   claim if @sent is some(sent) and @phase.attempt_serial < @next_serial {
@@ -228,6 +229,8 @@ pub fn Link.tick(edit self, now: MonotonicTime, random: u64) -> Tick {
 
   claim if result.packet is some(bytes) and @signer is some(signer) { signer.has_signed(bytes) }
 
+  claim relies_on_offer(old self, self, result.packet is not none)
+
   // A caller that goes by `next_tick` misses nothing, and is never woken for nothing.
   claim (@clock >= (old self).next_tick()) == (result.packet is not none or result.changes.size > 0)
 
@@ -261,6 +264,7 @@ pub fn Link.receive(edit self, bytes: [u8], now: MonotonicTime) -> List<Change> 
   claim if succeeds { names_cause(old self, self, wire.decode(heartbeat), result) }
   claim if succeeds { confirms_by_echo(old self, self) }
   claim if succeeds { confirms_key_by_echo(old self, self, bytes) }
+  claim if succeeds { relies_on_shared_keys(old self, self, bytes) }
   claim if succeeds and @heard == old @heard and (old self).is_timing(@clock) {
     @status() == (old self).status() and @deadline() == (old self).deadline() and result.is_empty()
   }

@@ -7,7 +7,7 @@ must only panic explicitly
 
 part proved_keys
 
-import ./heartbeats { Link, Rates }
+import ./heartbeats { Fingerprint, Link, Rates }
 import ./keyring { Key }
 import ./negotiation { is_safe }
 import ./signing { Name, Signer, is_signed_at }
@@ -18,6 +18,7 @@ pub type Action =
   | receive(Size)
   | set_rates(Rates)
   | set_key(List<u8>)
+  | remove_key(Fingerprint)
   | disable
   | enable
 
@@ -158,6 +159,7 @@ fn act(edit end: End, peer: End, step: Step) {
       deliver(edit end, peer, step.now, serial)
     }
     :set_key(key) => set_key(edit end, peer, step.now, key)
+    :remove_key(fingerprint) => remove_key(edit end, peer, step.now, fingerprint)
     :set_rates(rates) => _ = end.link.set_rates(rates, step.now)
     :disable => _ = end.link.disable(step.now)
     :enable => _ = end.link.enable(step.now)
@@ -199,11 +201,11 @@ fn deliver(edit end: End, peer: End, now: MonotonicTime, serial: Size) {
     if end.link.signer is none or not is_old { fail problem }
   }
 
-  // If it has dropped any keys, it has kept the one that was newest in this packet.
+  // If it has dropped any keys, both ends now keep the one that was newest in this packet.
   prove if end.link.signer != old end.link.signer {
     peer.signers[serial] is some(signer)
-      and end.link.keys().has(signer.keyring.newest())
-      and keeps_newest(peer, serial, signer)
+      and keeps(end, last_heard(peer), signer.keyring.newest())
+      and keeps(peer, serial, signer.keyring.newest())
   }
 }
 

@@ -1,5 +1,5 @@
-// Why no changes of key, by either owner and in any order, make an end refuse a packet that it
-// would have accepted.
+// Why no keys that are stated or removed, by either owner and in any order, make an end refuse a
+// packet that it would have accepted.
 part of proved
 
 // What a signed end is made with.
@@ -35,16 +35,34 @@ fn set_key(edit end: End, peer: End, now: MonotonicTime, key: [u8]) {
   _ = end.link.set_key(key, now) catch _ {}
 }
 
+// An end that's down or disabled may remove any key, even the last that the peer has too. So here
+// an owner only tries while its end is connecting or up.
+fn remove_key(edit end: End, peer: End, now: MonotonicTime, fingerprint: Fingerprint) {
+  proved require is_in_step(end, peer) and is_in_step(peer, end)
+
+  claim is_in_step(end, peer)
+  claim is_in_step(peer, end)
+
+  deadline = end.link.deadline() else return
+  if max(end.link.clock, now) < deadline {
+    _ = end.link.remove_key(fingerprint, now) catch _ {}
+  }
+}
+
 // The invariant, for the packets that go in one direction.
 spec fn are_keys_in_step(sender: End, receiver: End) -> Bool {
   sender.datagrams.size == sender.packets.size
     and sender.signers.size == sender.packets.size
     and sender.link.signer?.name == receiver.link.signer?.peer_name
-    and (if sender.link.signer is some(signer) { shares_key(signer, receiver) })
+    and (if sender.link.signer is not none { keep_one_key(sender, receiver) })
+    and remembers_newest(sender, receiver)
     and every serial, packet in sender.packets {
       is_recorded(sender, serial, packet)
-        and if serial > last_heard(receiver) and sender.signers[serial] is some(signer) {
-          shares_key(signer, receiver) and keeps_newest(sender, serial, signer)
+        and if sender.signers[serial] is some(signer) {
+          offers_newest(sender, serial, signer)
+            and if serial > last_heard(receiver) and may_confirm(receiver, packet, signer) {
+              keeps(sender, serial, signer.keyring.newest())
+            }
         }
     }
 }
@@ -61,19 +79,42 @@ spec fn is_recorded(sender: End, serial: Int, packet: Packet) -> Bool {
     and if signer is some(then) { then.has_signed(bytes) }
 }
 
-spec fn shares_key(signer: Signer, receiver: End) -> Bool {
-  any key in signer.keyring.keys { receiver.link.keys().has(key) }
+// The end holds this key, would refuse to remove it, and has signed each later packet with it.
+spec fn keeps(end: End, serial: Int, key: Key) -> Bool {
+  end.link.keys().has(key)
+    and (end.link.heard is none or end.link.reliance.keys.has(key))
+    and every later, signer in end.signers {
+      if later > serial and signer is some(then) { then.keyring.keys.has(key) }
+    }
 }
 
-// A packet that the receiver has yet to accept may make it drop all but that packet's newest key.
-// So the sender still holds that key, and has signed with it ever since. It can't have confirmed
-// another, since that takes an echo of a later packet.
-spec fn keeps_newest(sender: End, serial: Int, signer: Signer) -> Bool {
-  key = signer.keyring.newest()
+// There's a key that both ends keep, and that signs every packet which either has yet to accept.
+spec fn keep_one_key(end: End, peer: End) -> Bool {
+  any key in end.link.keys() {
+    keeps(end, last_heard(peer), key) and keeps(peer, last_heard(end), key)
+  }
+}
+
+// Whether this packet would make the receiver drop all but the packet's newest key.
+spec fn may_confirm(receiver: End, packet: Packet, signer: Signer) -> Bool {
+  receiver.link.signer?.keyring is some(ours)
+    and ours.unconfirmed_serial is some(first)
+    and echoed(packet) >= first
+    and ours.newest() == signer.keyring.newest()
+}
+
+// Each packet whose echo could confirm our newest key had that key for its newest.
+spec fn offers_newest(sender: End, serial: Int, signer: Signer) -> Bool {
   now = sender.link.signer?.keyring else return false
-  now.keys.has(key)
-    and (if now.unconfirmed_serial is some(first) and serial >= first { key == now.newest() })
-    and every later, other in sender.signers {
-      if later >= serial and other is some(then) { then.keyring.keys.has(key) }
-    }
+  if now.unconfirmed_serial is some(first) and serial >= first {
+    signer.keyring.newest() == now.newest()
+  }
+}
+
+// The receiver can still tell which key was newest in the last packet that it accepted.
+spec fn remembers_newest(sender: End, receiver: End) -> Bool {
+  signer = sender.signers.get(last_heard(receiver)) else return true
+  if signer is some(then) {
+    is_signed_at(receiver.link.reliance.heard, 0, then.keyring.newest(), then.name, then.peer_name)
+  }
 }

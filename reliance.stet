@@ -17,6 +17,14 @@ pub type Reliance {
   // Whether that was our newest key too, when we last accepted or sent a packet.
   pub readonly shares_newest_key: Bool = false,
 }
+  claim @heard.size == 0 or @heard.size == older_at
+
+// Whether `shares_newest_key` is right. It needn't be until the first packet with a new key.
+pub spec fn Reliance.is_current(self, signer: Signer, next_serial: Int) -> Bool {
+  if signer.keyring.unconfirmed_serial is some(first) and first < next_serial {
+    @shares_newest_key == signer.shares_newest_key(@heard)
+  }
+}
 
 pub fn Reliance.new() -> Reliance { Reliance {} }
 
@@ -29,11 +37,27 @@ pub fn Reliance.reset(edit self, signer: Signer) { @keys = signer.keyring.keys }
 pub fn Reliance.hear(edit self, signer: Signer, bytes: [u8], shares_newest_key: Bool) {
   proved require signing.is_laid_out(bytes)
 
+  claim @heard == bytes[..86] and @shares_newest_key == shares_newest_key
+  claim if (old @keys).size > 1 and signer.covers_all(bytes) {
+    every key in signer.keyring.keys { @keys.has(key) == signer.is_signed_with(key, bytes) }
+  } else {
+    @keys == old @keys
+  }
+
   @heard.clear()
   @heard.extend(bytes[..older_at])
   @shares_newest_key = shares_newest_key
   if @keys.size > 1 and signer.is_undamaged(bytes) {
-    @keys = signer.keyring.keys.filter(key => signer.is_peers_key(key, bytes))
+    @keys.clear()
+    held = signer.keyring.keys
+    for at, key in held {
+      invariant every each in @keys { signer.is_signed_with(each, bytes) }
+      invariant every each in held[..at] {
+        if signer.is_signed_with(each, bytes) { @keys.has(each) }
+      }
+
+      if signer.is_peers_key(key, bytes) { @keys.push(key) }
+    }
   }
 }
 

@@ -362,3 +362,33 @@ spec fn confirms_key_by_echo(before: Link, after: Link, bytes: [u8]) -> Bool {
     after.signer == before.signer
   }
 }
+
+// A packet whose newest key was the peer's newest too, in the packet that it echoes, puts that key
+// in use. A tick changes the keys in use in no other way.
+spec fn relies_on_offer(before: Link, after: Link, is_sending: Bool) -> Bool {
+  was = before.reliance
+  now = after.reliance
+  now.heard == was.heard
+    and if is_sending
+        and before.signer is some(signer)
+        and signer.keyring.keys.size > 1
+        and signer.shares_newest_key(was.heard)
+        and not was.keys.has(signer.keyring.newest()) {
+          now.keys == was.keys + [signer.keyring.newest()]
+        } else {
+          now.keys == was.keys
+        }
+}
+
+// A key that signed an accepted packet stays in use for as long as we hold it. It comes into use if
+// we weren't up, or if the packet confirms it.
+spec fn relies_on_shared_keys(before: Link, after: Link, bytes: [u8]) -> Bool {
+  if after.heard == before.heard { return after.reliance == before.reliance }
+  signer = after.signer else return true
+  is_afresh = before.state() != :up or after.keys().size < before.keys().size
+  after.reliance.heard == bytes.slice(0, 86) and every key in after.keys() {
+    if (is_afresh or before.reliance.keys.has(key)) and signer.is_signed_with(key, bytes) {
+      after.reliance.keys.has(key)
+    }
+  }
+}

@@ -69,6 +69,12 @@ pub spec fn Signer.is_from_peer(self, bytes: [u8]) -> Bool {
   }
 }
 
+// The same, for one key.
+pub spec fn Signer.is_signed_with(self, key: Key, bytes: [u8]) -> Bool {
+  is_laid_out(bytes)
+    and any place in 0..Int(bytes[1]) { is_signed_at(bytes, place, key, @peer_name, @name) }
+}
+
 // Whether our newest key signed these bytes as the peer's newest.
 pub spec fn Signer.shares_newest_key(self, bytes: [u8]) -> Bool {
   is_signed_at(bytes, 0, @keyring.newest(), @peer_name, @name)
@@ -154,8 +160,7 @@ fn has_layout(bytes: [u8]) -> Bool {
 pub fn Signer.is_peers_key(self, key: Key, bytes: [u8]) -> Bool {
   proved require is_laid_out(bytes)
 
-  claim result
-    == any place in 0..Int(bytes[1]) { is_signed_at(bytes, place, key, @peer_name, @name) }
+  claim result == @is_signed_with(key, bytes)
 
   @is_peers_newest(key, bytes) or @is_peers_older(key, bytes)
 }

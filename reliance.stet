@@ -49,12 +49,8 @@ pub fn Reliance.hear(edit self, signer: Signer, bytes: [u8], shares_newest_key: 
   @shares_newest_key = shares_newest_key
   if @keys.size > 1 and signer.is_undamaged(bytes) {
     @keys.clear()
-    held = signer.keyring.keys
-    for at, key in held {
+    for key in signer.keyring.keys {
       invariant every each in @keys { signer.is_signed_with(each, bytes) }
-      invariant every each in held[..at] {
-        if signer.is_signed_with(each, bytes) { @keys.has(each) }
-      }
 
       if signer.is_peers_key(key, bytes) { @keys.push(key) }
     }

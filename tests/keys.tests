@@ -203,6 +203,14 @@ test "no packet, status, change or failure holds any four bytes of a key" {
   var shown = changes.map(change => "{change.before} {change.after} {change.diagnosis}").join(" ")
   _ = link.receive(packet, at(0s)) catch problem { shown.add("{problem}") }
   _ = link.set_key(secrets[0][..31], at(0s)) catch problem { shown.add("{problem}") }
+  for named in link.status().keys {
+    removal = link.remove_key(named, at(0s)) catch problem {
+      shown.add("{problem}")
+      continue
+    }
+
+    for change in removal { shown.add("{change.after} {change.diagnosis}") }
+  }
 
   for whole in secrets {
     for piece in whole.chunks(4) {

@@ -61,9 +61,10 @@ To have them sign, make a key with `head -c 32 /dev/urandom > tmp/key`, and give
 | `receive(bytes, now)` | Takes a packet, and returns any changes. Fails with `BadPacket` on garbage, and on a signed link, on any packet that the peer didn't sign for us. |
 | `set_rates(rates, now)` | States new rates, and returns any changes. |
 | `set_key(key, now)` | States a key, and returns any changes. Fails with `BadSigning` on a fifth key, a key of the wrong size or an unsigned link. |
+| `remove_key(fingerprint, now)` | Removes a key, and returns any changes. Fails with `BadRemoval`: `key_not_held`, `only_key`, `unsigned_link`, or `key_in_use` if a live link may depend on it. |
 | `disable(now)`, `enable(now)` | Takes the link down on purpose and tells the peer, or undoes that. |
 | `state()` | `:down`, `:connecting`, `:up` or `:disabled`. |
-| `status()` | The state, the `outgoing` and `incoming` pace, any unconfirmed rates, and the fingerprints of the `keys` held, oldest first. Each pace has a `detection_time()`. |
+| `status()` | The state, the `outgoing` and `incoming` pace, any unconfirmed rates, and the fingerprints of the `keys` held, oldest first. Each pace has a `detection_time()`. A status prints as one line. |
 | `deadline()` | When the link goes down if nothing more is heard. |
 
 A `Change` has a time, the status before and after, and a diagnosis. One packet makes at most one
@@ -75,7 +76,7 @@ change. The diagnosis for the state outranks the key's, which outranks the rates
 | up | `both_ways_confirmed` |
 | down | `silence`, `peer_cannot_hear_us`, `peer_restarted`, `peer_disabled`, `peer_went_down`, `enabled` |
 | disabled | `disabled` |
-| the same | `rates_proposed`, `rates_confirmed`, `peer_stated_rates`, `key_proposed`, `key_confirmed` |
+| the same | `rates_proposed`, `rates_confirmed`, `peer_stated_rates`, `key_proposed`, `key_confirmed`, `key_removed` |
 
 ## Signing
 An end is signed or unsigned for life. A key is exactly 32 bytes, which should be random. The two
@@ -98,18 +99,36 @@ A fingerprint is the first four bytes of a key's SHA-256, and prints as hex, suc
    away. Until then it's still good, so a key that has leaked can still be used to forge.
 
 If the ends don't confirm, compare the last fingerprints that they list. A mistyped key leaves the
-link up on the old one, so just state the right one. To withdraw a change, state the old key again.
-An end with four keys takes no fifth. To make room, have both owners state one that both ends hold.
+link up on the old one, but is good until it's gone, and takes one of the four places. So:
+1. Find its fingerprint in `status().keys`, and call `remove_key` with that. The end reports
+   `key_removed`.
+2. State the right key, unless it's now the newest.
+
+To withdraw a change, state the old key again.
 
 If an end has stated the new key and restarts before step 4, make it with the old key, and state the
 new one straight away. The peer may hold just one of the two, and could hold either.
+
+### Removing a key
+The key goes at once, and the others keep their order. If two share the fingerprint, the newer goes.
+If it was the newest, the one before it is confirmed as if it had just been stated, unless it's left
+alone. A removed key may be stated again.
+
+While the link is connecting or up, a key that the peer may be counting on is refused as
+`key_in_use`, since removing it could bring the link down. That's the key that the link runs on, and
+any that the peer may have just confirmed. If the link came up while both ends held several keys, it
+can be any of ours from then, even a mistyped one. NOTES.md has the exact terms.
+
+An end that's down or disabled may remove any key but its last. So to force a removal, as of a key
+that has leaked, `disable`, remove it and `enable`. The link then stays down until the two ends hold
+a key in common.
 
 ## What to expect
 - Each direction's interval is the longer of the sender's `send_interval` and the receiver's
   `receive_interval`. Its detection time is that interval times the sender's `misses`. A packet that
   arrives exactly at the deadline is too late.
-- Heartbeats leave after 75% to 90% of the interval. A new state, new rates, a stated key or a new
-  pace that the peer asked for go out at once.
+- Heartbeats leave after 75% to 90% of the interval. A new state, new rates, a stated or removed
+  key or a new pace that the peer asked for go out at once.
 - A link that's connecting or up answers a packet from an unknown id with an early heartbeat, at most
   once in its own `send_interval`. So a peer that restarts doesn't wait by its old run's rates. If
   nothing is lost or straggles in, the link is back within that interval, plus two of the new run's
@@ -133,7 +152,7 @@ new one straight away. The peer may hold just one of the two, and could hold eit
   or disabled may take it while it holds a key that signed it. It acts on it as on any other packet,
   and so may even confirm a key that the peer's present run doesn't have.
 - Stet marks its SHA-256 and HMAC as experimental, since no cryptographer has read them, and none has
-  read the signed layout either. A key that's dropped isn't wiped from memory.
+  read the signed layout either. A key that's dropped or removed isn't wiped from memory.
 - Don't use a fixed id. If both ends restart with their old ids while packets are in flight, they can
   ignore each other until one has sent as many packets as its old run did.
 - A new run may report silence once, if it's timing by a late copy of an old packet.
@@ -161,14 +180,15 @@ proved_rates.stet and proved_answers.stet):
   packet changes its status or its deadline.
 - A packet earns an answer just when the end doesn't accept it, would have if it were down, and no
   packet has earned one within its own send interval.
-- After any packet that it sends, it sends at most one early packet that follows no stated key and no
-  change of its state or rates, plus one for each of its own send intervals that passes. If that
-  interval changes, the shortest counts.
+- After any packet that it sends, it sends at most one early packet that follows no stated or
+  removed key and no change of its state or rates, plus one for each of its own send intervals that
+  passes. If that interval changes, the shortest counts.
 - Every packet reads back as it was written. `receive` fails for just those bytes that have a wrong
   size, version, state or flag, or rates out of range, or on a signed link no good signature, and then
   changes nothing.
 
-For one signed end (the same files, keyring.stet, signing.stet and proved_forgery.stet):
+For one signed end (the same files, keyring.stet, signing.stet, reliance.stet and
+proved_forgery.stet):
 - It's made, and takes a stated key, just when the key and the names are within the limits above. A
   key that's refused changes nothing. It stays signed, under the same names.
 - Each packet that it sends is signed for its peer with every key that it holds. A signature is good
@@ -177,14 +197,19 @@ For one signed end (the same files, keyring.stet, signing.stet and proved_forger
 - Bytes whose good signatures all come from one of the peer's packets either fail, or do exactly what
   that packet does.
 - A stated key becomes the newest, is reported and is news, unless it was the newest already.
-- It drops its other keys just when an accepted packet is signed with its newest key in the newest's
-  place, and echoes one that it sent since that key was last stated. That's reported as
-  `key_confirmed`, unless the state moves too.
+- A packet makes it drop its other keys just when it's accepted, is signed with its newest key in the
+  newest's place, and echoes one that it sent since that key last became the newest. That's reported
+  as `key_confirmed`, unless the state moves too.
+- A removal takes just the newest key that has the fingerprint, leaves the others in order, is
+  reported and is news. No call but `set_key` brings a key back, so until then the removed key signs
+  none of its packets and gets none accepted.
+- A removal is refused, with the reason, just if the end is unsigned, the key isn't held or is the
+  only one, or the link is connecting or up and has noted the key as in use. That changes nothing.
 - Its status lists the fingerprints of the keys that it holds, oldest first.
 
 For two ends with different ids that don't restart, both signed or both not, with any changes of rate
 or key, on a network that loses, repeats, delays and reorders packets in any way (proved.stet and
-proved_keys.stet):
+proved_keys.stet). Either owner may try any removal, at any time that its end is connecting or up:
 - Neither ever goes by a longer sending interval than the other expects.
 - The interval that each expects comes from the two owners' stated rates, and nothing else.
 - If one is up, the other really has accepted a packet that it sent since it last went down.
@@ -211,6 +236,7 @@ For an unsigned end that's connecting or up, when its peer restarts with a new i
 Where the proofs stop:
 - Those for two ends assume that no packet is forged or damaged, and that no id is used again.
 - They allow an end that's down or disabled to take a straggler for its peer (see Limits).
+- They leave out removals by an end that's down or disabled, which can leave no key in common.
 - They don't make the caller tick on time or send the packets.
 - Times stop at `MonotonicTime.distant_future()`, and the exact timing stops with them.
 - Two things are assumed of HMAC-SHA-256: that nobody can make a key's signature without the key, and
@@ -221,9 +247,13 @@ Where the proofs stop:
   from restarts.
 - How soon it's back after any other restart, and after just one end took a straggler for its peer.
 - That signed ends recover from restarts, and just as soon as unsigned ones, with any key that's held.
-- That no packet, status, change or failure holds a key.
-- That changing rates or keys sets off no alarm in real time, while delays vary by under a tenth
-  of the interval and fewer packets in a row are lost than the allowed misses.
+- That no more keys are noted as in use than NOTES.md says, so that a key which is mistyped on a link
+  that's up can be removed.
+- That removals are still safe once a link is back from restarts, or from removals while it was down.
+- That no packet, status, change or failure holds a key, and that another package can print a status
+  (test/outside.sh).
+- That changing rates, or stating or removing keys, sets off no alarm in real time, while delays vary
+  by under a tenth of the interval and fewer packets in a row are lost than the allowed misses.
 - That no end gives up on a running peer after a restart, while no packet is lost or repeated.
 - That what one end's packet says and what the other concludes add up to the real cause, for the
   diagnoses other than `peer_restarted`.

@@ -84,9 +84,10 @@
   report the current run as a restart. Both ends may even do so at once, and then wait by those rates.
 - **One straggler can be enough for that wait,** if a new run takes it while its peer is still timing
   the old run. On a signed link, a recording of a real packet is a straggler too.
-- **A dead run's packet may confirm a key.** Say both ends have stated a new key, and the peer restarts
-  with just the old one. If its old run's confirming packet then arrives, we drop the old key, and the
-  link stays down until an owner states a common key. That packet is a straggler, so rule 9 stands.
+- **A dead run's packet may confirm a key.** Say both ends have stated a new key, and the peer
+  restarts with just the old one. If its old run's confirming packet then arrives, we drop the old
+  key, and the link stays down until an owner states a common key. That packet is a straggler, so
+  rule 9 stands.
 - **A restart may take a third agreed interval in one rare case.** The new run's first packet earns
   no answer, because another packet just did, and the new run starts connecting on a `down` packet of
   ours that was still in flight. Then it takes one heartbeat to earn an answer, one to show the

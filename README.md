@@ -167,7 +167,8 @@ proved_rates.stet and proved_answers.stet):
   shortest send interval and the longest receive interval. Each direction's agreed interval is the
   longer of that and what the last accepted packet said.
 - Its deadline is exactly the agreed interval times the misses after the last accepted packet. The
-  first call at or after the deadline reports silence, as of the deadline, and no other call does.
+  first call that succeeds at or after the deadline reports silence, as of the deadline, and no other
+  call does.
 - A tick sends news and answers at once. Otherwise it sends nothing in the first 75% of an interval,
   and always sends after 90%, each rounded down to a microsecond. A tick sends or reports something
   just when the time from `next_tick` has come.
@@ -180,9 +181,8 @@ proved_rates.stet and proved_answers.stet):
   packet changes its status or its deadline.
 - A packet earns an answer just when the end doesn't accept it, would have if it were down, and no
   packet has earned one within its own send interval.
-- After any packet that it sends, it sends at most one early packet that follows no stated or
-  removed key and no change of its state or rates, plus one for each of its own send intervals that
-  passes. If that interval changes, the shortest counts.
+- Apart from news of its own state, rates or keys, it sends at most one early packet, plus one for
+  each of its own send intervals that passes. If that interval changes, the shortest counts.
 - Every packet reads back as it was written. `receive` fails for just those bytes that have a wrong
   size, version, state or flag, or rates out of range, or on a signed link no good signature, and then
   changes nothing.
@@ -205,17 +205,19 @@ proved_forgery.stet):
   none of its packets and gets none accepted.
 - A removal is refused, with the reason, just if the end is unsigned, the key isn't held or is the
   only one, or the link is connecting or up and has noted the key as in use. That changes nothing.
+  Noting the right keys is another matter: see "Where the proofs stop".
 - Its status lists the fingerprints of the keys that it holds, oldest first.
 
-For two ends with different ids that don't restart, both signed or both not, with any changes of rate
-or key, on a network that loses, repeats, delays and reorders packets in any way (proved.stet and
-proved_keys.stet). Either owner may try any removal, at any time that its end is connecting or up:
+For two ends with different ids that don't restart (proved.stet and proved_keys.stet). Both are
+unsigned, or both were made with the same key and each other's names. The owners may state any rates
+and keys at any time, but only try to remove a key while their own end is connecting or up. The
+network may lose, repeat, delay and reorder packets in any way:
 - Neither ever goes by a longer sending interval than the other expects.
 - The interval that each expects comes from the two owners' stated rates, and nothing else.
 - If one is up, the other really has accepted a packet that it sent since it last went down.
 - A duplicate or an overtaken packet is never accepted, and every other packet is. So no change of
-  keys costs a packet. Signed ends that start with one key always have a key in common.
-- If their first three packets get through with no delay, both are up.
+  keys costs a packet, and signed ends always have a key in common.
+- Two new ends are both up after three packets, if they take turns and nothing is lost or delayed.
 
 On that network, for two unsigned ends that may restart, with a new id each time
 (proved_restarts.stet):
@@ -236,13 +238,16 @@ For an unsigned end that's connecting or up, when its peer restarts with a new i
 Where the proofs stop:
 - Those for two ends assume that no packet is forged or damaged, and that no id is used again.
 - They allow an end that's down or disabled to take a straggler for its peer (see Limits).
-- They leave out removals by an end that's down or disabled, which can leave no key in common.
+- They don't cover a signed link once an end has restarted, or has removed a key while down or
+  disabled. Either can leave no key in common. And in rare cases, a link that has come up since then
+  lets you remove the key that it runs on, and goes down (bug 1 in REVIEWS.md).
 - They don't make the caller tick on time or send the packets.
 - Times stop at `MonotonicTime.distant_future()`, and the exact timing stops with them.
 - Two things are assumed of HMAC-SHA-256: that nobody can make a key's signature without the key, and
   that the two ends' newest keys, if they differ, never give one packet the same signature.
 
 ## What's only tested
+- That a signed end starts with the rates that it was made with.
 - That a link comes up despite delay and loss, settles on new rates, and recovers from trouble and
   from restarts.
 - How soon it's back after any other restart, and after just one end took a straggler for its peer.
@@ -250,6 +255,7 @@ Where the proofs stop:
 - That no more keys are noted as in use than NOTES.md says, so that a key which is mistyped on a link
   that's up can be removed.
 - That removals are still safe once a link is back from restarts, or from removals while it was down.
+  These tests, and those of which keys are in use, miss bug 1 in REVIEWS.md.
 - That no packet, status, change or failure holds a key, and that another package can print a status
   (test/outside.sh).
 - That changing rates, or stating or removing keys, sets off no alarm in real time, while delays vary

@@ -2,6 +2,7 @@
 import random
 import ./helpers { rates_of }
 import ./mesh { Mesh }
+import ./recovery { Brisk, agreed_interval }
 
 const a = 0
 const b = 1
@@ -37,5 +38,69 @@ test "the link comes back after an upgrade at both ends, whichever run each pack
     for stopped in old_runs { mesh.runs[stopped].is_running = false }
     mesh.run(2s)
     mesh.expect_stays_up(new_runs, 1s)
+  }
+}
+
+// Each side has three runs. The even places are one side's, and the odd ones the other's.
+type Generation = Int where 0 <= it <= 2
+type Place = Int where 0 <= it <= 5
+
+type Shuffle =
+  | join(Generation, Generation)
+  | send_to(Place, Generation)
+  | scatter(Bool)
+  | disable_briefly(Place)
+
+type Shuffles = List<(Shuffle, u8)> where it.size <= 8
+
+fn shuffle_paths(edit mesh: Mesh, shuffle: Shuffle) {
+  match shuffle {
+    :join(first, second) => for generation in 0..3 {
+      mesh.join((first + generation) % 3 * 2, (second + generation) % 3 * 2 + 1)
+    }
+    :send_to(place, generation) => mesh.runs[place].route = :to(generation * 2 + 1 - place % 2)
+    :scatter(reaches_all) => for edit run in mesh.runs {
+      run.route = if reaches_all { :to_all } else { :to_any }
+    }
+    :disable_briefly(place) => {
+      _ = mesh.runs[place].link.disable(mesh.now)
+      _ = mesh.runs[place].link.enable(mesh.now)
+    }
+  }
+}
+
+// The limit is README.md's. Every pair of runs is tried as the two that are left.
+test "any two runs come up in time once they're alone, however they overlapped with others" (
+  seed: u64,
+  settings: [Brisk; 6],
+  latency_ms: u8,
+  shuffles: Shuffles,
+) {
+  latency = 1ms * (1 + Int(latency_ms) / 4)
+  rates = settings.map(setting => setting.rates())
+  var overlap = Mesh.new(seed, is_signed: false, latency)
+  for place in 0..6 { _ = overlap.start(place % 2, rates[place]) }
+  shuffle_paths(edit overlap, :join(0, 0))
+  for (shuffle, pause) in shuffles {
+    overlap.run(10ms * Int(pause))
+    shuffle_paths(edit overlap, shuffle)
+  }
+
+  overlap.run(1s)
+  for ours in [0, 2, 4] {
+    for theirs in [1, 3, 5] {
+      var mesh = copy overlap, old_wait = 0s
+      for place, edit run in mesh.runs {
+        if place == ours or place == theirs { continue }
+        run.is_running = false
+        for each in rates {
+          old_wait = max(old_wait, agreed_interval(rates[place], each) * rates[place].misses)
+        }
+      }
+
+      mesh.join(ours, theirs)
+      mesh.run(old_wait + agreed_interval(rates[ours], rates[theirs]) * 2 + latency * 6)
+      mesh.expect_stays_up([ours, theirs], 2s)
+    }
   }
 }

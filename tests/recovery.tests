@@ -4,22 +4,22 @@ import heartbeats { Interval, Rates }
 import ./helpers { at, rates_of }
 import ./network { Network, Weather }
 
-table Speed | interval: Duration {
+pub table Speed | interval: Duration {
   fast      | 20ms
   medium    | 130ms
   slow      | 1s
   hourly    | 1h
 }
 
-type FewMisses = Int where 1 <= it <= 4
-data Setting { send: Speed, receive: Speed, misses: FewMisses }
+pub type FewMisses = Int where 1 <= it <= 4
+pub data Setting { send: Speed, receive: Speed, misses: FewMisses }
 
-fn Setting.rates(self) -> Rates {
+pub fn Setting.rates(self) -> Rates {
   Rates { send_interval: @send.interval, receive_interval: @receive.interval, misses: @misses }
 }
 
 // The runs that stay are never hourly, so waiting by a dead run's rates would show.
-type Brisk = Setting where it.send != :hourly and it.receive != :hourly
+pub type Brisk = Setting where it.send != :hourly and it.receive != :hourly
 type Side = Int where 0 <= it <= 1
 type Event = restart(Setting) | straggler(Setting) | set_cut(Side, Bool) | disable_briefly(Side)
 type Past = List<(Event, u8)> where it.size <= 8
@@ -42,7 +42,7 @@ fn live_through(edit network: Network, past: Past) {
 }
 
 // The longer of the two directions' intervals.
-fn agreed_interval(ours: Rates, peer: Rates) -> Interval {
+pub fn agreed_interval(ours: Rates, peer: Rates) -> Interval {
   max(
     max(ours.send_interval, peer.receive_interval),
     max(peer.send_interval, ours.receive_interval),

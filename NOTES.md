@@ -35,11 +35,13 @@
 13. Once I've removed a key, it signs none of my packets and gets none accepted, unless I state it
     again.
 14. A removal takes only the key that I named.
+15. Two healthy ends come up by themselves on a path that loses and replays nothing, whatever runs
+    came before and however they overlapped. Signed ends need a key in common.
 
 ## Other rules
 - While we're connecting or up, a packet earns an answer if we don't accept it, but would have if we
-  were down. So garbage, our own packets, the present peer's duplicates and overtaken packets, and
-  those that we know to be old earn none.
+  were disabled. So garbage, our own packets, the present peer's duplicates and overtaken packets,
+  and those that we know to be old or from a run that's over earn none.
 - An answer is one ordinary packet, which still echoes the last one that we accepted. It's due at
   once, and the next heartbeat is timed from it. If news is due too, one packet serves for both.
 - A packet earns no answer if less than our own send interval has passed since the last packet that
@@ -48,7 +50,7 @@
 - A restart is reported once the new peer echoes a packet that we sent after last hearing the old
   one. If the old peer's deadline comes first, the diagnosis is `silence`.
 - An end remembers the last two ids that it has heard. The older is over once the newer echoes a
-  packet that we sent after last hearing the older.
+  packet that we sent after last hearing the older. An end that's down still takes its later packets.
 - A diagnosis says how things stood when the peer sent its packet. `peer_cannot_hear_us` means that
   the peer timed out, or that it has turned to a straggler of ours.
 - After the peer falls silent, we keep to the last receive interval that it stated. Our packets give
@@ -82,6 +84,7 @@
 - **The exchange keeps its three steps.** So an end that's down or disabled may take an unknown
   straggler for its peer, which is the exception to rule 6. It then goes by that run's rates, and may
   report the current run as a restart. Both ends may even do so at once, and then wait by those rates.
+- **An end that's down may listen again to a run that it took to be over,** as to any straggler.
 - **One straggler can be enough for that wait,** if a new run takes it while its peer is still timing
   the old run. On a signed link, a recording of a real packet is a straggler too.
 - **A dead run's packet may confirm a key.** Say both ends have stated a new key, and the peer

@@ -134,6 +134,10 @@ a key in common.
   nothing is lost or straggles in, the link is back within that interval, plus two of the new run's
   agreed intervals (three in one rare case, which NOTES.md describes), plus the packets' trips. On a
   signed link, the peer may restart with any key that we hold.
+- Old and new runs may overlap, at either end or both, though the link can flap while they do. Once
+  one run is left at each end, and nothing is lost or replayed, they come up by themselves. That takes
+  at most the longest detection time of a run that stopped, plus two of their own agreed intervals,
+  plus six trips. With everything at 100ms and three misses, that's half a second and the trips.
 - An interval is from 2us to about 142 years, and misses from 1 to 255. `Rates` panics on any other,
   so check settings with `Interval.of` and `Misses.of`.
 - Times are monotonic. One that's earlier than a time already passed in counts as that later time.
@@ -145,9 +149,10 @@ a key in common.
 
 ## Limits
 - An end that's down or disabled can take a straggler for its peer, if it's from a run that the end
-  never heard, has forgotten or doesn't yet know to be over. It turns back soon after it hears the
-  real peer, unless the peer is timing a dead run too, as when both take stragglers at once. Then they
-  wait until one gives up on its dead run: three hours, if both were hourly with three misses.
+  never heard, has forgotten or doesn't yet know to be over. One that's down can also take a later
+  packet of a run that's over. It turns back soon after it hears the real peer, unless the peer is
+  timing a dead run too, as when both take stragglers at once. Then they wait until one gives up on
+  its dead run: three hours, if both were hourly with three misses.
 - Signing doesn't stop that. A recording of a real packet is still a straggler, so an end that's down
   or disabled may take it while it holds a key that signed it. It acts on it as on any other packet,
   and so may even confirm a key that the peer's present run doesn't have.
@@ -179,8 +184,8 @@ proved_rates.stet and proved_answers.stet):
 - It accepts the peer's later packets, and any whose echo shows a restart. It accepts another id
   without that echo only while it's down or disabled, and doesn't know the packet to be old. No other
   packet changes its status or its deadline.
-- A packet earns an answer just when the end doesn't accept it, would have if it were down, and no
-  packet has earned one within its own send interval.
+- A packet earns an answer just when the end doesn't accept it, would have if it were disabled, and
+  no packet has earned one within its own send interval.
 - Apart from news of its own state, rates or keys, it sends at most one early packet, plus one for
   each of its own send intervals that passes. If that interval changes, the shortest counts.
 - Every packet reads back as it was written. `receive` fails for just those bytes that have a wrong
@@ -225,7 +230,8 @@ On that network, for two unsigned ends that may restart, with a new id each time
 - A link that's connecting or up is neither changed nor kept alive by a packet that was sent before
   the last one it accepted, whichever of the peer's runs sent it.
 - In any state, an end ignores the duplicates and overtaken packets of the last two runs that it has
-  heard. If it reported a restart between the two, it ignores every packet of the older one.
+  heard. If it reported a restart between the two, it ignores every packet of the older one, unless
+  it's down.
 - An end that's down or disabled always accepts a later packet of the peer's current run.
 - `peer_restarted` is only reported for a later packet, from another of the peer's runs.
 
@@ -241,6 +247,7 @@ Where the proofs stop:
 - They don't cover a signed link once an end has restarted, or has removed a key while down or
   disabled. Either can leave no key in common. And in rare cases, a link that has come up since then
   lets you remove the key that it runs on, and goes down (bug 1 in REVIEWS.md).
+- They have one run of each end at a time.
 - They don't make the caller tick on time or send the packets.
 - Times stop at `MonotonicTime.distant_future()`, and the exact timing stops with them.
 - Two things are assumed of HMAC-SHA-256: that nobody can make a key's signature without the key, and
@@ -251,6 +258,7 @@ Where the proofs stop:
 - That a link comes up despite delay and loss, settles on new rates, and recovers from trouble and
   from restarts.
 - How soon it's back after any other restart, and after just one end took a straggler for its peer.
+- That the link comes up after runs have overlapped, and how soon.
 - That signed ends recover from restarts, and just as soon as unsigned ones, with any key that's held.
 - That no more keys are noted as in use than NOTES.md says, so that a key which is mistyped on a link
   that's up can be removed.

@@ -42,7 +42,8 @@ pub data Tick { changes: List<Change>, packet: List<u8>? }
 internal data Heard { packet: Packet, at: MonotonicTime, next_serial: Size }
 
 // The peer that we heard before the present one, as we last heard it. It's over once another has
-// shown that it outlived it. Until then, the present one may be the straggler.
+// shown that it outlived it. Until then, the present one may be the straggler. If the two were
+// alive together, even one that's over may be the one that's left.
 internal data Former { stamp: Stamp, next_serial: Size, is_over: Bool = false }
 
 // The last packet that was sent. Its random number is kept in place of a due time, so that the next
@@ -472,11 +473,12 @@ fn Link.is_news(self, packet: Packet) -> Bool {
   not @phase.is_live() and @may_be_new_peer(packet.stamp)
 }
 
-// Whether a packet is from neither us nor the present peer, and isn't known to be old.
+// Whether a packet is from neither us nor the present peer, and isn't known to be old. While we're
+// down, that can be from a run that we took to be over, since its successor may have stopped first.
 fn Link.may_be_new_peer(self, stamp: Stamp) -> Bool {
   if stamp.sender == @id or stamp.sender == @heard?.packet.stamp.sender { return false }
   if @former is some(former) and stamp.sender == former.stamp.sender {
-    return not former.is_over and follows(stamp, former.stamp)
+    return (not former.is_over or @state() == :down) and follows(stamp, former.stamp)
   }
 
   true

@@ -123,7 +123,7 @@ fn deliver(edit end: End, peer: End, now: MonotonicTime, position: Size) -> List
   }
 
   // In any state, a straggler from a run that it knows is neither accepted nor answered.
-  claim if is_known_straggler(old end, peer, position) {
+  claim if is_known_straggler(old end, peer, now, position) {
     end.link.heard == old end.link.heard and end.link.answer == old end.link.answer
   }
 
@@ -143,17 +143,18 @@ fn deliver(edit end: End, peer: End, now: MonotonicTime, position: Size) -> List
   changes
 }
 
-// It's a duplicate or an overtaken packet from one of the last two runs that the end has heard, or
-// any packet at all from the run whose restart it reported.
-spec fn is_known_straggler(end: End, peer: End, position: Size) -> Bool {
+// It's a duplicate or an overtaken packet from one of the last two runs that the end has heard, or,
+// unless the end is down, any packet at all from the run whose restart it reported.
+spec fn is_known_straggler(end: End, peer: End, now: MonotonicTime, position: Size) -> Bool {
   sender = packet_at(peer, position)?.stamp.sender
   if end.heard is some(last) and sender == packet_at(peer, last)?.stamp.sender {
     return position <= last
   }
 
+  is_down = end.link.state_at(max(end.link.clock, now)) == :down
   end.left is some(left)
     and sender == packet_at(peer, left)?.stamp.sender
-    and (position <= left or end.saw_restart)
+    and (position <= left or (end.saw_restart and not is_down))
 }
 
 spec fn is_fresh(end: End, peer: End, position: Size) -> Bool {

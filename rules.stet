@@ -151,11 +151,11 @@ spec fn Link.has_news_since(self, last: Sent?) -> Bool {
 // Whether a packet has earned an answer since we last sent one.
 internal spec fn Link.owes_answer(self) -> Bool { @answer?.serial == @next_serial }
 
-// A packet earns an answer if we don't accept it, but would have if we were down, unless another
-// earned one less than our own send interval ago.
+// A packet earns an answer if we don't accept it, but would have if we were disabled, unless
+// another earned one less than our own send interval ago.
 spec fn answers_only_strangers(before: Link, after: Link, packet: Packet) -> Bool {
-  is_stranger = not deserves_hearing(before, before.is_timing(after.clock), packet)
-    and deserves_hearing(before, false, packet)
+  is_stranger = not deserves_hearing(before, before.state_at(after.clock), packet)
+    and deserves_hearing(before, :disabled, packet)
 
   is_too_soon = before.answer is some(last)
     and after.clock - last.earned_at < before.rates.in_force.send_interval
@@ -169,7 +169,7 @@ spec fn answers_only_strangers(before: Link, after: Link, packet: Packet) -> Boo
 
 // A packet is either accepted, or does nothing but let time pass and perhaps earn an answer.
 spec fn takes_only_news(before: Link, after: Link, packet: Packet, changes: [Change]) -> Bool {
-  if deserves_hearing(before, before.is_timing(after.clock), packet) {
+  if deserves_hearing(before, before.state_at(after.clock), packet) {
     after.heard == Heard { packet, at: after.clock, next_serial: before.next_serial }
   } else {
     after.heard == before.heard
@@ -180,8 +180,9 @@ spec fn takes_only_news(before: Link, after: Link, packet: Packet, changes: [Cha
 
 // The peer's later packets are accepted. So is any that echoes one which we sent after last hearing
 // the peer, since that shows a restart. Without that echo, another id only gets a hearing while
-// we're timing nobody, and not if we know that the packet is old.
-spec fn deserves_hearing(link: Link, is_timing: Bool, packet: Packet) -> Bool {
+// we're timing nobody, and not if we know that the packet is old. Unless we're down, that includes
+// any from a run that's over.
+spec fn deserves_hearing(link: Link, state: State, packet: Packet) -> Bool {
   if packet.stamp.sender == link.id { return false }
   last = link.heard else return true
   shows_restart = packet.echo is some(echo)
@@ -193,9 +194,9 @@ spec fn deserves_hearing(link: Link, is_timing: Bool, packet: Packet) -> Bool {
   } else {
     is_old = link.former is some(former)
       and packet.stamp.sender == former.stamp.sender
-      and (former.is_over or packet.stamp.serial <= former.stamp.serial)
+      and ((former.is_over and state != :down) or packet.stamp.serial <= former.stamp.serial)
 
-    shows_restart or not (is_timing or is_old)
+    shows_restart or (state is :down | :disabled and not is_old)
   }
 }
 
@@ -204,10 +205,15 @@ spec fn Link.is_timing(self, now: MonotonicTime) -> Bool {
   @deadline() is some(deadline) and now < deadline
 }
 
+// The state that we'd be in at this time, if nothing more were heard.
+internal spec fn Link.state_at(self, now: MonotonicTime) -> State {
+  if @deadline() is some(deadline) and now >= deadline { :down } else { @state() }
+}
+
 // An accepted packet moves the state just when it shows a cause, and the diagnosis names that
 // cause.
 spec fn names_cause(before: Link, after: Link, packet: Packet, changes: [Change]) -> Bool {
-  if not deserves_hearing(before, before.is_timing(after.clock), packet) { return true }
+  if not deserves_hearing(before, before.state_at(after.clock), packet) { return true }
   if cause_shown(before, after.clock, packet) is some(cause) {
     return changes.last()?.diagnosis == cause
       and changes.all(change => change.diagnosis == :silence or change.diagnosis == cause)

@@ -81,7 +81,9 @@ fn Mesh.tick(edit self, place: Int) {
   tick = @runs[place].link.tick(@now, 0)
   @runs[place].changes.extend(tick.changes)
   bytes = tick.packet else return
-  for to in @receivers(place) { @flights.push_back(Flight { to, arrives: @now + @latency, bytes }) }
+  for to in @receivers(place) {
+    @flights.push_back(Flight { to, arrives: @now + @latency, bytes })
+  }
 }
 
 fn Mesh.receivers(edit self, sender: Int) -> List<Int> {
@@ -105,5 +107,7 @@ pub fn Mesh.expect_stays_up(edit self, places: [Int], duration: Duration) {
   }
 
   @run(duration)
-  for place in places { expect @runs[place].changes.map(change => change.diagnosis) == [] }
+  for place in places {
+    expect @runs[place].changes.map(change => change.diagnosis) == []
+  }
 }

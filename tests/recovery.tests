@@ -5,10 +5,10 @@ import ./helpers { at, rates_of }
 import ./network { Network, Weather }
 
 pub table Speed | interval: Duration {
-  fast      | 20ms
-  medium    | 130ms
-  slow      | 1s
-  hourly    | 1h
+  fast          | 20ms
+  medium        | 130ms
+  slow          | 1s
+  hourly        | 1h
 }
 
 pub type FewMisses = Int where 1 <= it <= 4

@@ -1,4 +1,4 @@
-import heartbeats { Link, Rates }
+import heartbeats { Link, Rates, State }
 import ./helpers { at, carry, deliver, diagnoses, new_ends, rates_of, send, up_ends }
 
 test "a restart is diagnosed, and the link comes back, even if the peer reuses its id" {
@@ -109,7 +109,7 @@ test "a new peer doesn't give up on an end that still sends at the old one's slo
   expect ends.b.deadline() == at(10_210ms)
 }
 
-test "a run that was replaced doesn't come back while the link is down" {
+test "a run that was replaced only comes back by a later packet, while the link is down" {
   var ends = new_ends(rates_of(100ms), rates_of(1h))
   first = send(edit ends.b, 0s)
   _ = ends.b.set_rates(rates_of(2h), at(0s))
@@ -119,8 +119,24 @@ test "a run that was replaced doesn't come back while the link is down" {
   ends.b = Link.new(3, rates_of(100ms), at(1ms))
   _ = carry(edit ends.a, edit ends.b, 1ms)
   expect carry(edit ends.b, edit ends.a, 2ms) == [:peer_restarted]
-  expect deliver(edit ends.a, each(first, delayed), 3ms) == []
-  expect ends.a.status().outgoing.interval == 100ms
+  expect deliver(edit ends.a, first, 3ms) == []
+  expect diagnoses((copy ends.a).receive(delayed, at(3ms))) == [:peer_heard]
+
+  state = each(State.disabled, :connecting, :up)
+  match state {
+    :connecting => _ = carry(edit ends.b, edit ends.a, 77ms)
+    :up => {
+      _ = carry(edit ends.a, edit ends.b, 77ms)
+      _ = carry(edit ends.b, edit ends.a, 77ms)
+    }
+    else => _ = ends.a.disable(at(77ms))
+  }
+
+  // It doesn't even earn an answer.
+  _ = send(edit ends.a, 77ms)
+  expect deliver(edit ends.a, each(first, delayed), 77ms) == []
+  expect ends.a.state() == state and ends.a.status().outgoing.interval == 100ms
+  expect ends.a.next_tick() == at(152ms)
 }
 
 test "an overtaken answer from a run that's over doesn't bring the link up" {

@@ -246,7 +246,7 @@ pub fn Witness.receive(
   if not @is_news(packet, @state) {
     expect rest == []
     is_too_soon = @earned_at is some(last) and now - last < @own_interval()
-    if @is_news(packet, :down) and not is_too_soon {
+    if @is_news(packet, :disabled) and not is_too_soon {
       @earned_at = now
       @owes_answer = true
     }
@@ -316,7 +316,7 @@ fn Witness.is_news(self, packet: Sending, state: State) -> Bool {
   heard = @heard else return true
   if packet.run == heard.packet.run { return packet.order > heard.packet.order }
   if @left is some(left) and packet.run == left.packet.run {
-    if @is_left_run_over or packet.order <= left.packet.order { return false }
+    if (@is_left_run_over and state != :down) or packet.order <= left.packet.order { return false }
   }
 
   if state is :down | :disabled { return true }

@@ -253,3 +253,45 @@ test "damage to a signature can't get a key in use removed" {
     == [:peer_heard]
   expect ours.remove_key(fingerprint(1), at(0s)) fails :key_in_use
 }
+
+// Both ends start with key 1, and each packet takes 40ms.
+fn slow_start() -> Network {
+  weather = Weather { latency: 40ms, has_jitter: false }
+  Network.new(1, weather, rates_of(100ms), rates_of(100ms), is_signed: true)
+}
+
+fn expect_runs_on_key_2(edit network: Network) {
+  network.run_until(9s)
+  recover(edit network)
+  expect network.keys(b) == [2]
+  expect network.remove_key(a, 2) == :key_in_use
+  expect network.remove_key(a, 1) is none
+  expect_no_alarm(edit network)
+}
+
+test "the key in use is the one that's shared, after removals during the exchange" {
+  var network = slow_start()
+  expect network.set_key(a, 2)
+  remove_key(edit network, 10ms, a, 1)
+  state_key(edit network, 20ms, a, 1)
+  state_key(edit network, 45ms, b, 2)
+  remove_key(edit network, 55ms, b, 1)
+  network.run_until(1s)
+  expect network.keys(a) == [2, 1]
+  expect_runs_on_key_2(edit network)
+}
+
+test "the key in use is the one that's shared, after the peer's forced removal went unseen" {
+  var network = slow_start()
+  network.run_until(20ms)
+  for value in [u8(2), 3] { expect network.set_key(a, value) }
+  network.run_until(50ms)
+  network.ends[b].is_cut = true
+  expect network.set_key(b, 2)
+  network.set_enabled(b, false)
+  expect network.remove_key(b, 1) is none
+  network.set_enabled(b, true)
+  network.run(0s)
+  network.ends[b].is_cut = false
+  expect_runs_on_key_2(edit network)
+}

@@ -1,12 +1,7 @@
 # Notes
 
 ## Open questions about the spec
-- **May an owner remove a key that a live link depends on?** The ticket allows a removal in any
-  state, but rule 11 forbids an alarm, and the ticket doesn't name it. So rule 11 stands: while
-  we're connecting or up, a key that the peer may be counting on is refused, as `key_in_use`. To be
-  rid of one anyway, as after a leak, disable the link first. Keys that the peer doesn't hold are
-  refused too in one case, where the only way to tell is by signatures that anyone could have damaged
-  (rule 10). "Other rules" has the exact terms.
+None.
 
 ## Rules that must always hold
 1. My link is reported up only after the peer has shown that it hears me.
@@ -37,6 +32,8 @@
 14. A removal takes only the key that I named.
 15. Two healthy ends come up by themselves on a path that loses and replays nothing, whatever runs
     came before and however they overlapped. Signed ends need a key in common.
+16. No removal by an end that's connecting or up takes a healthy link down, however the link came
+    up. A link isn't healthy while the peer has restarted or forced a key out, and we've yet to hear.
 
 ## Other rules
 - While we're connecting or up, a packet earns an answer if we don't accept it, but would have if we
@@ -65,15 +62,20 @@
 - If two keys share a fingerprint and the newer is in use, the removal is refused. It never falls to
   the older.
 - A key is in use only while we're connecting or up, and the deadline hasn't come. Then these are:
-  - Each key that we held when we last accepted a packet without being up, as in the exchange. The
-    peer may have been made with any of them, or have removed the others while it was down.
+  - Every key, from when we start or force one out until the peer has caught up. A removal is forced
+    if we're down or disabled. The peer has caught up once it echoes a packet that we sent since. If
+    we've never forced one out, it's enough that a packet shows it to have the key we were made with.
+  - Each key that we held when we last accepted a packet while either end wasn't up, as in the
+    exchange, or before the peer had caught up. The peer may have been made with any of them, or have
+    removed the others while it was down.
   - Each key that we've since sent as our newest, while it was the newest in the peer's last accepted
     packet too. The peer may have confirmed it, and dropped the rest.
 - A key stops being in use when we drop it, or when an accepted packet shows that the peer lacks it.
   Only a packet that can't have been damaged unnoticed shows that: one with a single signature, or
-  with two, if we don't hold its newest key. So a mistyped key is refused only if we already held it
-  during the exchange, and each packet of the peer's since had three or more keys, or two of which we
-  hold the newest.
+  with two, if we don't hold its newest key. The key that signed such a packet is then the one in use.
+  So once the peer has caught up, a mistyped key is refused only if we already held it during the
+  exchange, and each packet of the peer's since had three or more keys, or two of which we hold the
+  newest.
 - On a signed link, bytes that begin with the signed version fail as `bad_signature`, whatever is
   wrong with them. A well-formed unsigned heartbeat fails as `unsigned`, and other garbage fails as
   it does on an unsigned link.
@@ -87,6 +89,8 @@
 - **An end that's down may listen again to a run that it took to be over,** as to any straggler.
 - **One straggler can be enough for that wait,** if a new run takes it while its peer is still timing
   the old run. On a signed link, a recording of a real packet is a straggler too.
+- **A link that's connecting or up refuses to remove a key that the peer may be counting on,** even
+  a mistyped one. Disabling forces the removal.
 - **A dead run's packet may confirm a key.** Say both ends have stated a new key, and the peer
   restarts with just the old one. If its old run's confirming packet then arrives, we drop the old
   key, and the link stays down until an owner states a common key. That packet is a straggler, so

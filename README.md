@@ -117,7 +117,8 @@ alone. A removed key may be stated again.
 While the link is connecting or up, a key that the peer may be counting on is refused as
 `key_in_use`, since removing it could bring the link down. That's the key that the link runs on, and
 any that the peer may have just confirmed. If the link came up while both ends held several keys, it
-can be any of ours from then, even a mistyped one. NOTES.md has the exact terms.
+can be any of ours from then, even a mistyped one. After a start or a forced removal, it can be any key
+at all, until the peer shows that it has heard us. NOTES.md has the exact terms.
 
 An end that's down or disabled may remove any key but its last. So to force a removal, as of a key
 that has leaked, `disable`, remove it and `enable`. The link then stays down until the two ends hold
@@ -245,8 +246,7 @@ Where the proofs stop:
 - Those for two ends assume that no packet is forged or damaged, and that no id is used again.
 - They allow an end that's down or disabled to take a straggler for its peer (see Limits).
 - They don't cover a signed link once an end has restarted, or has removed a key while down or
-  disabled. Either can leave no key in common. And in rare cases, a link that has come up since then
-  lets you remove the key that it runs on, and goes down (bug 1 in REVIEWS.md).
+  disabled. Either can leave no key in common.
 - They have one run of each end at a time.
 - They don't make the caller tick on time or send the packets.
 - Times stop at `MonotonicTime.distant_future()`, and the exact timing stops with them.
@@ -262,8 +262,8 @@ Where the proofs stop:
 - That signed ends recover from restarts, and just as soon as unsigned ones, with any key that's held.
 - That no more keys are noted as in use than NOTES.md says, so that a key which is mistyped on a link
   that's up can be removed.
-- That removals are still safe once a link is back from restarts, or from removals while it was down.
-  These tests, and those of which keys are in use, miss bug 1 in REVIEWS.md.
+- That removals are still safe once a link is back from restarts, or from removals while it was down,
+  and between ends that were made with different keys.
 - That no packet, status, change or failure holds a key, and that another package can print a status
   (test/outside.sh).
 - That changing rates, or stating or removing keys, sets off no alarm in real time, while delays vary

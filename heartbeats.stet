@@ -104,7 +104,7 @@ pub type Link {
   claim every pub method except [receive, set_rates] { @rates == old @rates }
   claim every pub method except [receive, set_key, remove_key] { @signer == old @signer }
 
-  claim every pub method except [receive, tick] { @reliance == old @reliance }
+  claim every pub method except [receive, tick, remove_key] { @reliance == old @reliance }
 
   // A key that's gone only comes back if it's stated.
   claim every pub method except [set_key] {
@@ -150,7 +150,8 @@ pub fn Link.new_signed(
       and only.has_bytes(key)
   }
 
-  Link { ..Link.new(id, rates, now), signer: Signer.new(key, name, peer_name) }
+  signer = Signer.new(key, name, peer_name)
+  Link { ..Link.new(id, rates, now), reliance: Reliance.new(signer.keyring.newest()), signer }
 }
 
 pub fn Link.state(self) -> State { @phase.state }
@@ -283,9 +284,15 @@ pub fn Link.receive(edit self, bytes: [u8], now: MonotonicTime) -> List<Change> 
   before = @status()
   diagnosis = @accept(packet, arrival.shares_newest_key)
   if @signer is some(signer) {
-    // Before we're up, we can't know which key the peer was made with, or what it has removed.
+    // Until both ends are up, we can't know which key the peer was made with, or what it has
+    // removed. It may have been down and come back, though we stayed up.
+    is_steady = before.state == :up and packet.state == :up and @reliance.unechoed_serial is none
     has_confirmed = signer.keyring.keys.size < before.keys.size
-    if has_confirmed or before.state != :up { @reliance.reset(signer) }
+    if has_confirmed or not is_steady { @reliance.reset(signer) }
+    if @reliance.unechoed_serial is some(serial) and @is_echoed(packet, serial) {
+      @reliance.catch_up()
+    }
+
     @reliance.hear(signer, bytes, arrival.shares_newest_key)
   }
 
@@ -342,18 +349,20 @@ pub fn Link.remove_key(edit self, fingerprint: Fingerprint, now: MonotonicTime) 
   claim if fails { identical(self, old self) }
   claim if succeeds { is_reported(old self, self, now, result) }
   claim if succeeds { removes_key(old self, self, fingerprint, result) }
+  claim if succeeds { relies_on_all_if_forced(old self, self) }
 
   held = (@signer else fail :unsigned_link).keyring
   place = held.find(fingerprint) else fail :key_not_held
   if held.keys.size == 1 { fail :only_key }
 
   is_live = @deadline() is some(deadline) and max(@clock, now) < deadline
-  if is_live and @reliance.has(held.keys[place]) { fail :key_in_use }
+  if is_live and @reliance.is_in_use(held.keys[place]) { fail :key_in_use }
 
   var changes = @advance(now)
   before = @status()
   if edit @signer is some(signer) { signer.keyring.remove(place, @next_serial) }
   @removal_serial = @next_serial
+  if not is_live { @reliance.force(@next_serial) }
   @report(edit changes, before, :key_removed)
   changes
 }

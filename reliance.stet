@@ -4,6 +4,10 @@
 // That the peer holds another of our keys isn't enough, since its owner may be removing that one
 // just now. So both ends keep the key that they came up with or last confirmed, and each keeps any
 // that the other may have confirmed since.
+//
+// Two ends only take the same key for the one that they came up with if it signs all the packets
+// that either may yet go by. An end that has just started, or has removed a key while its link
+// wasn't live, can't count on that. So it keeps every key until the peer has caught up.
 import ./keyring { Key }
 import ./signing { Signer, older_at }
 
@@ -16,6 +20,13 @@ pub type Reliance {
 
   // Whether that was our newest key too, when we last accepted or sent a packet.
   pub readonly shares_newest_key: Bool = false,
+
+  // Our first packet since we started or last forced a key out, until the peer has caught up.
+  pub readonly unechoed_serial: Size? = 0,
+
+  // The key that we were made with, unless we've forced any out. A peer that has it has caught up,
+  // even with no echo.
+  first_key: Key? = none,
 }
   claim @heard.size == 0 or @heard.size == older_at
 
@@ -26,9 +37,20 @@ pub spec fn Reliance.is_current(self, signer: Signer, next_serial: Int) -> Bool 
   }
 }
 
-pub fn Reliance.new() -> Reliance { Reliance {} }
+pub fn Reliance.new(take first_key: Key? = none) -> Reliance { Reliance { first_key } }
 
-pub fn Reliance.has(self, key: Key) -> Bool { @keys.any(needed => needed.is_same(key)) }
+pub fn Reliance.is_in_use(self, key: Key) -> Bool { @unechoed_serial is not none or @has(key) }
+
+fn Reliance.has(self, key: Key) -> Bool { @keys.any(needed => needed.is_same(key)) }
+
+// Takes note that a key was removed while we were down or disabled.
+pub fn Reliance.force(edit self, next_serial: Size) {
+  @unechoed_serial = next_serial
+  @first_key = none
+}
+
+// Takes note that the peer has echoed `unechoed_serial`, or a later packet.
+pub fn Reliance.catch_up(edit self) { @unechoed_serial = none }
 
 // For when any key that we hold may be the one that the link runs on.
 pub fn Reliance.reset(edit self, signer: Signer) { @keys = signer.keyring.keys }
@@ -38,7 +60,7 @@ pub fn Reliance.hear(edit self, signer: Signer, bytes: [u8], shares_newest_key: 
   proved require signing.is_laid_out(bytes)
 
   claim @heard == bytes[..86] and @shares_newest_key == shares_newest_key
-  claim if (old @keys).size > 1 and signer.covers_all(bytes) {
+  claim if signer.keyring.keys.size > 1 and signer.covers_all(bytes) {
     every key in signer.keyring.keys { @keys.has(key) == signer.is_signed_with(key, bytes) }
   } else {
     @keys == old @keys
@@ -47,13 +69,17 @@ pub fn Reliance.hear(edit self, signer: Signer, bytes: [u8], shares_newest_key: 
   @heard.clear()
   @heard.extend(bytes[..older_at])
   @shares_newest_key = shares_newest_key
-  if @keys.size > 1 and signer.is_undamaged(bytes) {
+  if signer.keyring.keys.size > 1 and signer.is_undamaged(bytes) {
     @keys.clear()
     for key in signer.keyring.keys {
       invariant every each in @keys { signer.is_signed_with(each, bytes) }
 
       if signer.is_peers_key(key, bytes) { @keys.push(key) }
     }
+  }
+
+  if @unechoed_serial is not none and @first_key is some(first) and @keys is [only] {
+    if only.is_same(first) { @catch_up() }
   }
 }
 

@@ -327,11 +327,22 @@ spec fn Link.objection(self, fingerprint: Fingerprint, now: MonotonicTime) -> Ba
   if every key in @keys() { key.fingerprint != fingerprint } { return :key_not_held }
   if @keys().size == 1 { return :only_key }
 
-  is_in_use = any place, key in @keys() {
-    @is_named(place, fingerprint) and @reliance.keys.has(key)
-  }
+  is_in_use = any place, key in @keys() { @is_named(place, fingerprint) and @relies_on(key) }
 
   if is_in_use and @is_timing(max(@clock, now)) { :key_in_use } else { none }
+}
+
+internal spec fn Link.relies_on(self, key: Key) -> Bool {
+  @reliance.unechoed_serial is not none or @reliance.keys.has(key)
+}
+
+// After a removal while we're down or disabled, every key is in use until the peer has heard of it.
+// A removal on a live link leaves the same keys in use.
+spec fn relies_on_all_if_forced(before: Link, after: Link) -> Bool {
+  after.reliance.keys == before.reliance.keys
+    and after.reliance.heard == before.reliance.heard
+    and after.reliance.unechoed_serial
+      == if after.phase.is_live() { before.reliance.unechoed_serial } else { before.next_serial }
 }
 
 // A removal takes just the key that was named, is reported, and is news.
@@ -375,6 +386,7 @@ spec fn relies_on_offer(before: Link, after: Link, is_sending: Bool) -> Bool {
   was = before.reliance
   now = after.reliance
   now.heard == was.heard
+    and now.unechoed_serial == was.unechoed_serial
     and if is_sending
         and before.signer is some(signer)
         and signer.keyring.keys.size > 1
@@ -387,11 +399,16 @@ spec fn relies_on_offer(before: Link, after: Link, is_sending: Bool) -> Bool {
 }
 
 // A key that signed an accepted packet stays in use for as long as we hold it. It comes into use if
-// we weren't up, or if the packet confirms it.
+// either end wasn't up, if the peer had yet to catch up with our keys, or if the packet confirms
+// it.
 spec fn relies_on_shared_keys(before: Link, after: Link, bytes: [u8]) -> Bool {
   if after.heard == before.heard { return after.reliance == before.reliance }
   signer = after.signer else return true
-  is_afresh = before.state() != :up or after.keys().size < before.keys().size
+  is_afresh = before.state() != :up
+    or after.heard?.packet.state != :up
+    or before.reliance.unechoed_serial is not none
+    or after.keys().size < before.keys().size
+
   after.reliance.heard == bytes.slice(0, 86) and every key in after.keys() {
     if (is_afresh or before.reliance.keys.has(key)) and signer.is_signed_with(key, bytes) {
       after.reliance.keys.has(key)

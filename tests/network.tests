@@ -110,7 +110,7 @@ fn Network.heartbeat_in(self, bytes: [u8]) -> List<u8> {
 fn Network.start(edit self, end: Int, rates: Rates, key_value: u8) -> End {
   link = @new_link(end, rates, key_value, @now)
   @run_count += 1
-  witness = Witness.new(@run_count, rates, @first_keys(key_value), @now)
+  witness = Witness.new(@run_count, rates, @first_keys(key_value), @now, @packet_count)
   End { reported: link.status(), witness, link, rates, run: @run_count, down_since: @packet_count }
 }
 
@@ -125,7 +125,7 @@ pub fn Network.restart(edit self, end: Int, rates: Rates, key_value: u8 = 1) {
 pub fn Network.new_straggler(edit self, rates: Rates, to: Int = 0) -> Flight {
   var link = @new_link(1 - to, rates, 1, at(0s))
   @run_count += 1
-  var witness = Witness.new(-@run_count, rates, @first_keys(1), at(0s))
+  var witness = Witness.new(-@run_count, rates, @first_keys(1), at(0s), 0)
   Flight {
     to,
     arrives: @now,

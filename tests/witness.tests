@@ -54,6 +54,11 @@ pub type Witness {
 
   // Those that the peer may be counting on, as far as this end could know.
   keys_in_use: List<u8> = [],
+
+  // How many packets had been sent when this run started or last forced a key out, until the peer
+  // has caught up. And the key that it was made with, unless it has forced any out.
+  unechoed_since: Int?,
+  first_key: u8?,
   heard: Hearing? = none,
   sent: Sending? = none,
 
@@ -71,8 +76,21 @@ pub type Witness {
   owes_answer: Bool = false,
 }
 
-pub fn Witness.new(run: Int, rates: Rates, keys: [u8], now: MonotonicTime) -> Witness {
-  Witness { run, now, open_rates: [rates], keys }
+pub fn Witness.new(
+  run: Int,
+  rates: Rates,
+  keys: [u8],
+  now: MonotonicTime,
+  packet_count: Int,
+) -> Witness {
+  Witness {
+    run,
+    now,
+    open_rates: [rates],
+    keys,
+    unechoed_since: packet_count,
+    first_key: keys.first(),
+  }
 }
 
 // The run that this end goes by.
@@ -202,7 +220,8 @@ pub fn Witness.objection(self, value: u8, now: MonotonicTime) -> BadRemoval? {
   if @keys.is_empty() { return :unsigned_link }
   if not @keys.has(value) { return :key_not_held }
   if @keys == [value] { return :only_key }
-  if now < (try @deadline()) and @keys_in_use.has(value) { :key_in_use } else { none }
+  is_in_use = @unechoed_since is not none or @keys_in_use.has(value)
+  if now < (try @deadline()) and is_in_use { :key_in_use } else { none }
 }
 
 pub fn Witness.remove_key(
@@ -216,6 +235,10 @@ pub fn Witness.remove_key(
   if value == @keys.last() { @key_since = packet_count }
   @keys.retain(held => held != value)
   @has_changed = true
+  if @state is :down | :disabled {
+    @unechoed_since = packet_count
+    @first_key = none
+  }
 }
 
 // Whether a packet should get past the check of its signatures.
@@ -288,10 +311,16 @@ pub fn Witness.receive(
   @heard = Hearing { packet, at: now, packet_count }
   if is_confirmation { @open_rates = [@stated()] }
   if confirms_key { @keys = copy @keys.last_items(1) }
-  if confirms_key or not was_up { @keys_in_use = @keys }
-  if packet.keys.size == 1 or (packet.keys is [_, newest] and not @keys.has(newest)) {
-    @keys_in_use.retain(value => packet.keys.has(value))
+  if confirms_key or not was_up or packet.state != :up or @unechoed_since is not none {
+    @keys_in_use = @keys
   }
+
+  if packet.keys.size == 1 or (packet.keys is [_, newest] and not @keys.has(newest)) {
+    @keys_in_use = @keys.filter(value => packet.keys.has(value))
+  }
+
+  is_echoed = @unechoed_since is some(count) and packet.heard >= count
+  if is_echoed or (@first_key is some(first) and @keys_in_use == [first]) { @unechoed_since = none }
 }
 
 fn Witness.is_heard_by(self, packet: Sending) -> Bool {

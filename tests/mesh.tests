@@ -6,7 +6,7 @@ import ./helpers { at, key }
 import ./network { names }
 
 // Which of the other side's runs get each packet. A run is named by its place in `Mesh.runs`.
-pub type Route = to(Int) | to_any | to_all
+pub type Route = to(Int) | to_any | to_all | nowhere
 
 pub data Run {
   side: Int,
@@ -14,6 +14,7 @@ pub data Run {
   route: Route = :to_all,
   is_running: Bool = true,
   changes: List<Change> = [],
+  last_packet: List<u8> = [],
 }
 
 data Flight { to: Int, arrives: MonotonicTime, bytes: List<u8> }
@@ -72,15 +73,19 @@ pub fn Mesh.run(edit self, duration: Duration) {
   }
 }
 
-fn Mesh.deliver(edit self, place: Int, bytes: [u8]) {
+// The two sides may have no key in common.
+pub fn Mesh.deliver(edit self, place: Int, bytes: [u8]) {
   edit run = @runs[place]
-  if run.is_running { run.changes.append(run.link.receive(bytes, @now)) }
+  if run.is_running {
+    run.changes.append(run.link.receive(bytes, @now) catch :bad_signature { [] })
+  }
 }
 
 fn Mesh.tick(edit self, place: Int) {
   tick = @runs[place].link.tick(@now, 0)
   @runs[place].changes.extend(tick.changes)
   bytes = tick.packet else return
+  @runs[place].last_packet = bytes
   for to in @receivers(place) {
     @flights.push_back(Flight { to, arrives: @now + @latency, bytes })
   }
@@ -96,6 +101,7 @@ fn Mesh.receivers(edit self, sender: Int) -> List<Int> {
     :to(place) => [place]
     :to_any => if @rng.choice(others) is some(place) { [place] } else { [] }
     :to_all => others
+    :nowhere => []
   }
 }
 

@@ -1,5 +1,5 @@
 // Someone has key 1, and forges packets with it. Then the owners turn to key 2.
-import heartbeats { Pace }
+import heartbeats { Pace, State }
 import sha256
 import ./helpers { fingerprint, key, rates_of }
 import ./mesh { Mesh }
@@ -66,5 +66,86 @@ test "a forged serial number at each end is no obstacle once the leaked key is r
   mesh.run_until(5s)
   for end in [a, b] { replace_leaked_key(edit mesh, end) }
   mesh.run_until(6s)
+  expect_mended(edit mesh)
+}
+
+type Side = Int where 0 <= it <= 1
+
+// The first is the real peer's.
+type Sender = u64 where 0 <= it <= 2
+
+table Lead | serials: u64 {
+  next     | 1
+  near     | 4
+  far      | 1_000_000_000
+  furthest | 18_446_744_073_000_000_000
+}
+
+table Speed | interval: Duration {
+  fastest   | 2us
+  usual     | 100ms
+  hourly    | 1h
+  slowest   | 4_503_599_627_370_496us
+}
+
+data Forgery {
+  sender: Sender,
+  lead: Lead,
+  state: State,
+  speed: Speed,
+
+  // Whether it echoes the target's last packet, which can pass for a restart.
+  has_fresh_echo: Bool,
+
+  // Whether key 1's signature is among others that the target can't check.
+  is_padded: Bool,
+}
+
+fn forge(edit mesh: Mesh, target: Side, forgery: Forgery) {
+  serial = mesh.runs[1 - target].last_packet.load_be64(14) + forgery.lead.serials
+  var heartbeat = altered(mesh, target, serial, forgery.speed.interval)
+  heartbeat[1] = forgery.state.code
+  if forgery.sender > 0 { heartbeat.store_be64(4, 100 + forgery.sender) }
+  if forgery.has_fresh_echo {
+    heartbeat[20..36].copy_from(mesh.runs[target].last_packet[6..22])
+  }
+
+  mesh.deliver(target, signed(heartbeat, target, if forgery.is_padded { [8, 1, 9] } else { [1] }))
+}
+
+// What each end is sent, at about the same time, and the pause after that.
+type Forgeries = List<(Forgery?, Forgery?, u8)> where it.size <= 4
+
+fn forge_all(edit mesh: Mesh, forgeries: Forgeries) {
+  for (for_a, for_b, pause_ms) in forgeries {
+    if for_a is some(forgery) { forge(edit mesh, a, forgery) }
+    if for_b is some(forgery) { forge(edit mesh, b, forgery) }
+    mesh.run(1ms * Int(pause_ms))
+  }
+}
+
+// If the path was broken while the owners acted, the ends may take as long again to find each
+// other.
+test "whatever was forged, the link is up soon after both owners have removed the key" (
+  before: Forgeries,
+  between: Forgeries,
+) {
+  var mesh = new_pair()
+  mesh.run_until(200ms)
+  forge_all(edit mesh, before)
+
+  start = mesh.now
+  is_cut = each(false, true)
+  if is_cut {
+    for edit run in mesh.runs { run.route = :nowhere }
+  }
+
+  replace_leaked_key(edit mesh, a)
+  mesh.run(each(0s, 5s))
+  forge_all(edit mesh, between)
+  replace_leaked_key(edit mesh, b)
+
+  mesh.join(a, b)
+  mesh.run(500ms + if is_cut { mesh.now - start } else { 0s })
   expect_mended(edit mesh)
 }

@@ -1,7 +1,15 @@
 # Notes
 
 ## Open questions about the spec
-None.
+- **How fast may an end send once it has removed the key behind the pace that it goes by?** A forged
+  request for hourly heartbeats looks just like a real one. Rule 7 says to obey it, and rule 17 that
+  it mustn't keep the link down. So we keep the pace, but repeat the removal's news at gaps that grow
+  ("Other rules"). A peer that really is slow gets a few extra packets, and after a loss the link
+  comes back late. Forgetting the pace would mend that, but would flood such a peer.
+- **May a removal undo a forgery while both ends stay up?** A leaked key that isn't in use can be
+  removed without disabling. If both ends are then going by forgeries with several signatures, each
+  takes the other's packets for overtaken ones, and rule 6 says to ignore those. Rule 6 stands, so
+  they stay up, unheard, until a forged deadline comes or either owner disables and enables.
 
 ## Rules that must always hold
 1. My link is reported up only after the peer has shown that it hears me.
@@ -34,6 +42,7 @@ None.
     came before and however they overlapped. Signed ends need a key in common.
 16. No removal by an end that's connecting or up takes a healthy link down, however the link came
     up. A link isn't healthy while the peer has restarted or forced a key out, and we've yet to hear.
+17. Once both owners have removed a leaked key, nothing that was forged with it keeps the link down.
 
 ## Other rules
 - While we're connecting or up, a packet earns an answer if we don't accept it, but would have if we
@@ -76,6 +85,14 @@ None.
   So once the peer has caught up, a mistyped key is refused only if we already held it during the
   exchange, and each packet of the peer's since had three or more keys, or two of which we hold the
   newest.
+- After a removal, we doubt the last accepted packet if we don't hold the key that signed it as the
+  peer's newest. The doubt ends when we accept another. Until then:
+  - Any packet with the peer's id that we don't accept earns an answer, in any state, even a duplicate.
+  - While we're down or disabled, we accept one that echoes a packet which we never sent.
+  - While we're down or disabled, each heartbeat's interval is at most the time from the removal to
+    the last packet, or our own send interval if that's longer. These repeats count as news (rule 7).
+- When a key is removed or dropped, we forget the older of the two ids, unless we hold the key that
+  signed its last packet as the newest.
 - On a signed link, bytes that begin with the signed version fail as `bad_signature`, whatever is
   wrong with them. A well-formed unsigned heartbeat fails as `unsigned`, and other garbage fails as
   it does on an unsigned link.

@@ -120,9 +120,17 @@ any that the peer may have just confirmed. If the link came up while both ends h
 can be any of ours from then, even a mistyped one. After a start or a forced removal, it can be any key
 at all, until the peer shows that it has heard us. NOTES.md has the exact terms.
 
-An end that's down or disabled may remove any key but its last. So to force a removal, as of a key
-that has leaked, `disable`, remove it and `enable`. The link then stays down until the two ends hold
-a key in common.
+An end that's down or disabled may remove any key but its last. So to force a removal, `disable`,
+remove it and `enable`. The link then stays down until the two ends hold a key in common.
+
+### If a key leaks
+Each owner states a new key, calls `disable`, removes the leaked one if it's still held, and calls
+`enable`. Disable even if the key isn't in use, since a link that's up may be going by a forgery.
+
+Once both have done so, the link comes up, whatever was forged with the old key. If packets were lost
+meanwhile, that may take as long again as has passed since the first removal. An end can't tell
+whether the pace that it was last asked for was forged, so until it hears the peer it repeats its news,
+at gaps that grow from its own `send_interval` to that pace.
 
 ## What to expect
 - Each direction's interval is the longer of the sender's `send_interval` and the receiver's

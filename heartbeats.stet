@@ -44,7 +44,14 @@ internal data Heard { packet: Packet, at: MonotonicTime, next_serial: Size }
 // The peer that we heard before the present one, as we last heard it. It's over once another has
 // shown that it outlived it. Until then, the present one may be the straggler. If the two were
 // alive together, even one that's over may be the one that's left.
-internal data Former { stamp: Stamp, next_serial: Size, is_over: Bool = false }
+internal data Former {
+  stamp: Stamp,
+  next_serial: Size,
+  is_over: Bool = false,
+
+  // On a signed link, that packet as far as its newest key's signature.
+  front: List<u8>,
+}
 
 // The last packet that was sent. Its random number is kept in place of a due time, so that the next
 // one moves if the interval changes.
@@ -71,6 +78,10 @@ pub type Link {
 
   // The first packet since a key was last removed.
   internal readonly removal_serial: Size? = none,
+
+  // When a removal left us unable to tell `heard` from a forgery, until we accept another packet.
+  // It's probably genuine, so we still ignore what it overtook, but we no longer count on it.
+  internal readonly doubted_at: MonotonicTime? = none,
 }
   claim if @phase.state == :connecting { @heard is not none }
   claim if @phase.timed_out { @phase.state == :down }
@@ -81,6 +92,7 @@ pub type Link {
   claim if @answer is some(answer) { answer.serial <= @next_serial }
   claim if @signer?.keyring.unconfirmed_serial is some(serial) { serial <= @next_serial }
   claim if @removal_serial is some(serial) { serial <= @next_serial }
+  claim if @doubted_at is not none { @signer is not none }
   claim if @signer is some(signer) { @reliance.is_current(signer, @next_serial) }
 
   // Within one attempt, the state only moves forward.
@@ -98,7 +110,11 @@ pub type Link {
   }
 
   claim every pub method { slows_only_by_consent(old self, self) }
-  claim every pub method except [receive] { @heard == old @heard and @former == old @former }
+  claim every pub method except [receive] { @heard == old @heard }
+  claim every pub method except [receive, remove_key] {
+    @former == old @former and @doubted_at == old @doubted_at
+  }
+
   claim every pub method except [receive] { @answer == old @answer }
   claim every pub method except [tick] { @sent == old @sent }
   claim every pub method except [receive, set_rates] { @rates == old @rates }
@@ -267,6 +283,7 @@ pub fn Link.receive(edit self, bytes: [u8], now: MonotonicTime) -> List<Change> 
   claim if succeeds { confirms_by_echo(old self, self) }
   claim if succeeds { confirms_key_by_echo(old self, self, bytes) }
   claim if succeeds { relies_on_shared_keys(old self, self, bytes) }
+  claim @doubted_at == if @heard == old @heard { old @doubted_at } else { none }
   claim if succeeds and @heard == old @heard and (old self).is_timing(@clock) {
     @status() == (old self).status() and @deadline() == (old self).deadline() and result.is_empty()
   }
@@ -294,6 +311,7 @@ pub fn Link.receive(edit self, bytes: [u8], now: MonotonicTime) -> List<Change> 
     }
 
     @reliance.hear(signer, bytes, arrival.shares_newest_key)
+    if has_confirmed { @forget_doubtful_former() }
   }
 
   @report(edit changes, before, diagnosis)
@@ -350,6 +368,7 @@ pub fn Link.remove_key(edit self, fingerprint: Fingerprint, now: MonotonicTime) 
   claim if succeeds { is_reported(old self, self, now, result) }
   claim if succeeds { removes_key(old self, self, fingerprint, result) }
   claim if succeeds { relies_on_all_if_forced(old self, self) }
+  claim if succeeds { doubts_unvouched(old self, self) }
 
   held = (@signer else fail :unsigned_link).keyring
   place = held.find(fingerprint) else fail :key_not_held
@@ -363,6 +382,10 @@ pub fn Link.remove_key(edit self, fingerprint: Fingerprint, now: MonotonicTime) 
   if edit @signer is some(signer) { signer.keyring.remove(place, @next_serial) }
   @removal_serial = @next_serial
   if not is_live { @reliance.force(@next_serial) }
+
+  // The key may have leaked.
+  @doubted_at = if @heard is none or @vouches_for(@reliance.heard) { none } else { @clock }
+  @forget_doubtful_former()
   @report(edit changes, before, :key_removed)
   changes
 }
@@ -404,6 +427,15 @@ fn Link.decode(self, bytes: [u8]) -> Arrival fails BadPacket {
   }
 }
 
+fn Link.vouches_for(self, front: [u8]) -> Bool {
+  @signer is some(signer) and signer.vouches_for(front)
+}
+
+// For when a key has gone. A forger who had it could have given the real peer's id any number.
+fn Link.forget_doubtful_former(edit self) {
+  if @former is some(former) and not @vouches_for(former.front) { @former = none }
+}
+
 fn Link.unconfirmed_key_serial(self) -> Size? { @signer?.keyring.unconfirmed_serial }
 
 fn Link.outgoing(self) -> Pace {
@@ -429,7 +461,18 @@ fn Link.next_send(self) -> MonotonicTime {
     return @clock
   }
 
-  sent.at + jittered(@outgoing().interval, sent.random)
+  sent.at + jittered(@interval_after(sent), sent.random)
+}
+
+// The interval that times the next heartbeat.
+fn Link.interval_after(self, sent: Sent) -> Interval {
+  interval = @outgoing().interval
+  if @phase.is_live() { return interval }
+
+  // A forger may have slowed both ends down, and our news of the removal may be lost. So we repeat
+  // it, at gaps that grow so as not to flood a peer which really is that slow.
+  since = @doubted_at else return interval
+  min(interval, max(@rates.in_force.send_interval, sent.at - since))
 }
 
 fn Link.next_packet(self) -> Packet {
@@ -479,7 +522,21 @@ fn Link.is_news(self, packet: Packet) -> Bool {
 
   // With no link to protect, we listen to anyone else. If not, two ends that each remembered a dead
   // peer would ignore each other forever.
-  not @phase.is_live() and @may_be_new_peer(packet.stamp)
+  not @phase.is_live() and (@may_be_new_peer(packet.stamp) or @shows_forgery(packet))
+}
+
+// Whether a packet is from the present peer, and may only look overtaken because of a forgery.
+fn Link.may_be_shut_out(self, stamp: Stamp) -> Bool {
+  @doubted_at is not none and stamp.sender == @heard?.packet.stamp.sender
+}
+
+// Whether such a packet echoes one that we never sent. Then the peer is going by a forgery, and
+// won't echo a real packet of ours until we've taken one of its own.
+fn Link.shows_forgery(self, packet: Packet) -> Bool {
+  @may_be_shut_out(packet.stamp)
+    and packet.echo is some(echo)
+    and echo.sender == @id
+    and echo.serial >= @next_serial
 }
 
 // Whether a packet is from neither us nor the present peer, and isn't known to be old. While we're
@@ -493,11 +550,11 @@ fn Link.may_be_new_peer(self, stamp: Stamp) -> Bool {
   true
 }
 
-// Whether to answer a packet that we didn't accept. A new run needs a packet of ours to echo, and
-// our next heartbeat may be far off, since a dead run set its pace. So the limit on answers goes by
-// our own interval alone.
+// Whether to answer a packet that we didn't accept. A new run, or a peer that a forgery has shut
+// out, needs a packet of ours to echo. Our next heartbeat may be far off, since a dead run or the
+// forger set its pace. So the limit on answers goes by our own interval alone.
 fn Link.earns_answer(self, packet: Packet) -> Bool {
-  if not @may_be_new_peer(packet.stamp) { return false }
+  if not (@may_be_new_peer(packet.stamp) or @may_be_shut_out(packet.stamp)) { return false }
   last = @answer else return true
   @clock - last.earned_at >= @rates.in_force.send_interval
 }
@@ -523,8 +580,9 @@ fn Link.evidence(self, packet: Packet) -> Evidence {
 // Acts on a packet, and returns the diagnosis for whatever that changed.
 fn Link.accept(edit self, packet: Packet, shares_newest_key: Bool) -> Diagnosis {
   move = next_move(@state(), @evidence(packet))
-  @former = @former_after(packet)
+  @remember_former(packet)
   @heard = Heard { packet, at: @clock, next_serial: @next_serial }
+  @doubted_at = none
   if move is some(step) { @phase = @phase.after(step, @next_serial) }
 
   confirms_rates = @rates.unconfirmed_serial is some(serial) and @is_echoed(packet, serial)
@@ -540,16 +598,16 @@ fn Link.accept(edit self, packet: Packet, shares_newest_key: Bool) -> Diagnosis 
   if confirms_rates { :rates_confirmed } else { :peer_stated_rates }
 }
 
-// What we'll know of the peer before the present one, once we've accepted this packet.
-fn Link.former_after(self, packet: Packet) -> Former? {
-  heard = try @heard
-  former = if packet.stamp.sender == heard.packet.stamp.sender {
-    try @former
-  } else {
-    Former { stamp: heard.packet.stamp, next_serial: heard.next_serial }
+// Notes what a packet that we're accepting shows of the peer before its sender.
+fn Link.remember_former(edit self, packet: Packet) {
+  heard = @heard else return
+  stamp = heard.packet.stamp
+  if packet.stamp.sender != stamp.sender {
+    @former = Former { stamp, next_serial: heard.next_serial, front: @reliance.heard }
   }
 
-  Former { ..former, is_over: former.is_over or @is_echoed(packet, former.next_serial) }
+  is_outlived = @former?.next_serial is some(serial) and @is_echoed(packet, serial)
+  if is_outlived and edit @former is some(former) { former.is_over = true }
 }
 
 fn Link.make_move(edit self, edit changes: List<Change>, move: Move) {

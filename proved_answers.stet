@@ -2,7 +2,7 @@
 // proofs.
 must only panic explicitly
 
-import ./heartbeats { Change, Link, Status }
+import ./heartbeats { Change, Link, Sent, Status }
 import ./proved { Start }
 import ./proved_rates { Call }
 
@@ -167,7 +167,7 @@ fn make_call(edit watch: Watch, now: MonotonicTime, call: Call) {
 }
 
 fn Watch.tick(edit self, now: MonotonicTime, random: u64) {
-  last_sent = @link.sent?.at
+  last_sent = @link.sent
   tick = @link.tick(now, random)
   @note(tick.changes)
   if tick.packet is none { return }
@@ -176,9 +176,16 @@ fn Watch.tick(edit self, now: MonotonicTime, random: u64) {
   @has_changed = false
 }
 
-fn is_early(link: Link, last_sent: MonotonicTime) -> Bool {
+fn is_early(link: Link, last: Sent) -> Bool {
+  var interval: Duration = link.status().outgoing.interval
+
+  // The news of a removal is repeated, at gaps that grow.
+  if link.state() is :down | :disabled and link.doubted_at is some(since) {
+    interval = min(interval, max(last.at - since, link.rates.in_force.send_interval))
+  }
+
   link.clock < MonotonicTime.distant_future()
-    and (link.clock - last_sent).micros() < link.status().outgoing.interval.micros() * 3 / 4
+    and (link.clock - last.at).micros() < interval.micros() * 3 / 4
 }
 
 fn Watch.note(edit self, changes: [Change]) {

@@ -111,8 +111,19 @@ spec fn keeps_pace(before: Link, after: Link, is_sending: Bool) -> Bool {
   if after.clock == MonotonicTime.distant_future() { return true }
 
   waited = (after.clock - last.at).micros()
-  interval = after.status().outgoing.interval.micros()
+  interval = after.heartbeat_micros(last)
   if is_sending { waited >= interval * 3 / 4 } else { waited < interval * 9 / 10 }
+}
+
+// Heartbeats keep to the agreed interval. But an end that's down or disabled, and doubts the packet
+// that it goes by, waits no longer than it had been in doubt, or than its own interval.
+internal spec fn Link.heartbeat_micros(self, last: Sent) -> Int {
+  agreed = @status().outgoing.interval.micros()
+  if @state() is :down | :disabled and @doubted_at is some(since) {
+    min(agreed, max((last.at - since).micros(), @rates.in_force.send_interval.micros()))
+  } else {
+    agreed
+  }
 }
 
 // A packet has the next number, echoes the last one that we accepted, and says how things stand.
@@ -154,8 +165,10 @@ internal spec fn Link.owes_answer(self) -> Bool { @answer?.serial == @next_seria
 // A packet earns an answer if we don't accept it, but would have if we were disabled, unless
 // another earned one less than our own send interval ago.
 spec fn answers_only_strangers(before: Link, after: Link, packet: Packet) -> Bool {
+  is_doubted =
+    before.doubted_at is not none and packet.stamp.sender == before.heard?.packet.stamp.sender
   is_stranger = not deserves_hearing(before, before.state_at(after.clock), packet)
-    and deserves_hearing(before, :disabled, packet)
+    and (deserves_hearing(before, :disabled, packet) or is_doubted)
 
   is_too_soon = before.answer is some(last)
     and after.clock - last.earned_at < before.rates.in_force.send_interval
@@ -190,7 +203,14 @@ spec fn deserves_hearing(link: Link, state: State, packet: Packet) -> Bool {
     and last.next_serial <= echo.serial < link.next_serial
 
   if packet.stamp.sender == last.packet.stamp.sender {
-    shows_restart or packet.stamp.serial > last.packet.stamp.serial
+    shows_forgery = link.doubted_at is not none
+      and packet.echo is some(echo)
+      and echo.sender == link.id
+      and echo.serial >= link.next_serial
+
+    shows_restart
+      or packet.stamp.serial > last.packet.stamp.serial
+      or (state is :down | :disabled and shows_forgery)
   } else {
     is_old = link.former is some(former)
       and packet.stamp.sender == former.stamp.sender
@@ -343,6 +363,16 @@ spec fn relies_on_all_if_forced(before: Link, after: Link) -> Bool {
     and after.reliance.heard == before.reliance.heard
     and after.reliance.unechoed_serial
       == if after.phase.is_live() { before.reliance.unechoed_serial } else { before.next_serial }
+}
+
+// A removal puts the last accepted packet in doubt, and makes us forget the former peer, just if we
+// don't now hold the key that signed its packet as the newest.
+spec fn doubts_unvouched(before: Link, after: Link) -> Bool {
+  signer = after.signer else return false
+  is_doubted = before.heard is not none and not signer.holds_newest_of(before.reliance.heard)
+  is_kept = before.former is some(former) and signer.holds_newest_of(former.front)
+  after.doubted_at == (if is_doubted { after.clock } else { none })
+    and after.former == if is_kept { before.former } else { none }
 }
 
 // A removal takes just the key that was named, is reported, and is news.

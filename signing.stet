@@ -80,6 +80,11 @@ pub spec fn Signer.shares_newest_key(self, bytes: [u8]) -> Bool {
   is_signed_at(bytes, 0, @keyring.newest(), @peer_name, @name)
 }
 
+// The same, for any key that we hold.
+pub spec fn Signer.holds_newest_of(self, bytes: [u8]) -> Bool {
+  any key in @keyring.keys { is_signed_at(bytes, 0, key, @peer_name, @name) }
+}
+
 // Whether only the last signature could get these bytes accepted, and it signs all before it.
 pub spec fn Signer.covers_all(self, bytes: [u8]) -> Bool {
   is_laid_out(bytes)
@@ -149,7 +154,7 @@ pub fn Signer.is_undamaged(self, bytes: [u8]) -> Bool {
 
   claim result == @covers_all(bytes)
 
-  bytes[1] == 1 or (bytes[1] == 2 and not @keyring.keys.any(key => @is_peers_newest(key, bytes)))
+  bytes[1] == 1 or (bytes[1] == 2 and not @vouches_for(bytes))
 }
 
 fn has_layout(bytes: [u8]) -> Bool {
@@ -163,6 +168,14 @@ pub fn Signer.is_peers_key(self, key: Key, bytes: [u8]) -> Bool {
   claim result == @is_signed_with(key, bytes)
 
   @is_peers_newest(key, bytes) or @is_peers_older(key, bytes)
+}
+
+// Whether we hold the key that signed a packet as the peer's newest. That's the one signature which
+// nobody can damage unnoticed, so `front` need only go that far.
+pub fn Signer.vouches_for(self, front: [u8]) -> Bool {
+  claim result == @holds_newest_of(front)
+
+  front.size >= older_at and @keyring.keys.any(key => @is_peers_newest(key, front))
 }
 
 pub fn Signer.is_peers_newest(self, key: Key, bytes: [u8]) -> Bool {

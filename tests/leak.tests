@@ -149,3 +149,27 @@ test "whatever was forged, the link is up soon after both owners have removed th
   mesh.run(500ms + if is_cut { mesh.now - start } else { 0s })
   expect_mended(edit mesh)
 }
+
+test "a forgery is no obstacle either if the key wasn't in use, and one owner didn't disable" {
+  var mesh = new_pair()
+  mesh.run_until(1s)
+  for end in [a, b] {
+    for value in [2, u8(3 + end)] { _ = mesh.runs[end].link.set_key(key(value), mesh.now) }
+  }
+
+  mesh.run_until(2s)
+  for end in [a, b] {
+    mesh.deliver(end, signed(altered(mesh, end, 1_000_000_000, 1h), end, [8, 2, 9]))
+  }
+
+  for end in each([a, b], [b, a]) {
+    mesh.run(1s)
+    if end == b { _ = mesh.runs[end].link.disable(mesh.now) }
+    _ = mesh.runs[end].link.remove_key(fingerprint(2), mesh.now)
+    _ = mesh.runs[end].link.enable(mesh.now)
+  }
+
+  mesh.run(500ms)
+  for run in mesh.runs { expect run.link.status().outgoing.interval == 100ms }
+  mesh.expect_stays_up([a, b], 2s)
+}

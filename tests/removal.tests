@@ -295,3 +295,47 @@ test "the key in use is the one that's shared, after the peer's forced removal w
   network.ends[b].is_cut = false
   expect_runs_on_key_2(edit network)
 }
+
+test "a forced removal lets no duplicate in, even if the last packet could have been forged" {
+  var network = up_until(2s)
+  state_key(edit network, 2s, b, 2)
+  network.run_until(3s)
+  if each(false, true) { expect network.set_key(b, 3) }
+  network.run_until(3010ms)
+
+  edit link = network.ends[a].link
+  _ = link.set_key(key(2), at(3010ms))
+  _ = link.disable(at(3010ms))
+  _ = link.remove_key(fingerprint(1), at(3010ms))
+  _ = link.enable(at(3010ms))
+  _ = send(edit link, 3010ms)
+  for packet in network.departures {
+    expect (link.receive(packet.bytes, at(3010ms)) catch :bad_signature { [] }) == []
+  }
+
+  expect send(edit link, 4s)[22..38] == network.last_packet(b)[6..22]
+}
+
+test "a forced removal is repeated at gaps that grow, until they reach a slow peer's own" {
+  var network = up_until(2s, b_interval: 1s)
+  network.set_enabled(a, false)
+  expect network.set_key(a, 2) and network.remove_key(a, 1) is none
+  network.run_until(5s)
+  expect sent_since(network, a, 2s).map(((time, _)) => (time - 2s).ms())
+    == [0, 75, 150, 262, 459, 803, 1406, 2156, 2906]
+}
+
+test "a removal makes an end forget the peer's former run only if that could be a forgery" {
+  var network = up_until(2s)
+  recording = copy network.departures.first_where(packet => packet.end == b)?.bytes else never
+  network.restart(b, rates_of(100ms))
+  recover(edit network)
+  for edit end in network.ends { end.is_cut = true }
+  network.run_until(4s)
+
+  removed = u8(each(1, 2))
+  expect network.set_key(a, 2) and network.remove_key(a, removed) is none
+  expect network.set_key(a, 1)
+  expect diagnoses(network.ends[a].link.receive(recording, at(4s)))
+    == if removed == 1 { [:peer_heard] } else { [] }
+}

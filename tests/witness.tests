@@ -60,6 +60,9 @@ pub type Witness {
   unechoed_since: Int?,
   first_key: u8?,
   heard: Hearing? = none,
+
+  // When a removal left this end without the newest key of the packet that it goes by.
+  doubted_at: MonotonicTime? = none,
   sent: Sending? = none,
 
   // The last packet of the run that this end went by before, and whether another run has since
@@ -106,6 +109,16 @@ fn Witness.interval(self) -> Duration {
   max(@own_interval(), @heard?.packet.rates.receive_interval else 0s)
 }
 
+// The interval that times the next heartbeat.
+fn Witness.gap(self) -> Duration {
+  sent = @sent else never
+  if @state is :down | :disabled and @doubted_at is some(since) {
+    min(@interval(), max(@own_interval(), sent.at - since))
+  } else {
+    @interval()
+  }
+}
+
 fn Witness.pace(self) -> Duration {
   max(@stated().send_interval, @heard?.packet.rates.receive_interval else 0s)
 }
@@ -127,7 +140,7 @@ fn Witness.has_news(self) -> Bool {
 fn Witness.pass_time(edit self, now: MonotonicTime, changes: [Change]) -> List<Change> {
   if now > @now {
     expect not @has_news() and not @owes_answer
-    expect (now - (@sent?.at else never)) * 10 <= @interval() * 9
+    expect (now - (@sent?.at else never)) * 10 <= @gap() * 9
   }
 
   @now = now
@@ -155,9 +168,7 @@ pub fn Witness.tick(edit self, now: MonotonicTime, changes: [Change]) {
 }
 
 pub fn Witness.send(edit self, order: Int) -> Sending {
-  if not @has_news() and not @owes_answer {
-    expect (@now - (@sent?.at else never)) * 4 >= @interval() * 3
-  }
+  if not @has_news() and not @owes_answer { expect @now - (@sent?.at else never) >= @gap() * 3 / 4 }
 
   packet = Sending {
     order,
@@ -239,6 +250,13 @@ pub fn Witness.remove_key(
     @unechoed_since = packet_count
     @first_key = none
   }
+
+  @doubted_at = if @is_doubtful(@heard) { now } else { none }
+  if @is_doubtful(@left) { @left = none }
+}
+
+fn Witness.is_doubtful(self, hearing: Hearing?) -> Bool {
+  hearing?.packet.keys.last() is some(newest) and not @keys.has(newest)
 }
 
 // Whether a packet should get past the check of its signatures.
@@ -269,7 +287,8 @@ pub fn Witness.receive(
   if not @is_news(packet, @state) {
     expect rest == []
     is_too_soon = @earned_at is some(last) and now - last < @own_interval()
-    if @is_news(packet, :disabled) and not is_too_soon {
+    is_doubted = @doubted_at is not none and packet.run == @peer_run()
+    if (@is_news(packet, :disabled) or is_doubted) and not is_too_soon {
       @earned_at = now
       @owes_answer = true
     }
@@ -310,7 +329,9 @@ pub fn Witness.receive(
 
   @heard = Hearing { packet, at: now, packet_count }
   if is_confirmation { @open_rates = [@stated()] }
+  @doubted_at = none
   if confirms_key { @keys = copy @keys.last_items(1) }
+  if confirms_key and @is_doubtful(@left) { @left = none }
   if confirms_key or not was_up or packet.state != :up or @unechoed_since is not none {
     @keys_in_use = @keys
   }

@@ -155,3 +155,24 @@ test "the wait between answers is the send interval that we go by when the packe
   _ = send(edit ends.a, 200ms)
   expect is_answered(edit ends.a, 210ms)
 }
+
+test "recordings that each ask for a new pace don't make an end that's down or disabled flood" {
+  is_disabled = each(false, true)
+  recordings = [1, 2, 3].map(seconds => {
+    var run = Link.new(u64(10 + seconds), rates_of(1s * seconds), at(0s))
+    if not is_disabled { _ = run.disable(at(0s)) }
+    send(edit run, 0s)
+  })
+
+  var link = copy up_ends().a, count = 0
+  if is_disabled { _ = link.disable(at(10ms)) }
+  _ = send(edit link, 1999ms)
+  for ms in 0..1000 {
+    now = 2s + 1ms * ms
+    _ = deliver(edit link, recordings[ms % 3], now)
+    if link.tick(at(now), 0).packet is not none { count += 1 }
+    expect link.state() == if is_disabled { :disabled } else { :down }
+  }
+
+  expect count <= 25
+}

@@ -128,8 +128,7 @@ fn pass(edit from: Link, edit to: Link, now: MonotonicTime, random: u64) {
 }
 
 // What an owner sees of its link. A packet is extra if it leaves in the first 75% of an interval,
-// though no change of our state or rates, and no key that we stated or removed, was reported since
-// the last one.
+// though no news was reported since the last one.
 pub data Watch { link: Link, has_changed: Bool = true, extras: Int = 0 }
 
 // Starting from any state, and whatever arrives, a link sends no more than one extra packet for
@@ -179,9 +178,12 @@ fn Watch.tick(edit self, now: MonotonicTime, random: u64) {
 fn is_early(link: Link, last: Sent) -> Bool {
   var interval: Duration = link.status().outgoing.interval
 
-  // The news of a removal is repeated, at gaps that grow.
-  if link.state() is :down | :disabled and link.doubted_at is some(since) {
-    interval = min(interval, max(last.at - since, link.rates.in_force.send_interval))
+  // The pace that our last packet gave may still hold, and the news of a removal is repeated. But
+  // neither excuses a packet that's early by our own interval.
+  if link.state() is :down | :disabled {
+    interval = min(interval, last.packet.rates.send_interval)
+    if link.doubted_at is some(since) { interval = min(interval, last.at - since) }
+    interval = max(interval, link.rates.in_force.send_interval)
   }
 
   link.clock < MonotonicTime.distant_future()
@@ -192,9 +194,12 @@ fn Watch.note(edit self, changes: [Change]) {
   if changes.any(is_news) { @has_changed = true }
 }
 
+// A new pace is only news on a link that's connecting or up. Anyone can ask another for one.
 fn is_news(change: Change) -> Bool {
-  change.diagnosis is :key_proposed | :key_removed
-    or our_side(change.before) != our_side(change.after)
+  change.diagnosis is :rates_proposed | :key_proposed | :key_removed
+    or change.after.state != change.before.state
+    or (change.after.state is :connecting | :up
+      and our_side(change.before) != our_side(change.after))
 }
 
 fn our_side(status: Status) -> Status { Status { ..status, incoming: none, keys: [] } }

@@ -24,7 +24,9 @@
    manage. What the peer says counts once I accept its packet. If I state a slower rate, I keep my
    old one until the peer confirms (rule 2). So until then I go by the fastest that I've stated, from
    the last confirmed rates on, and never by a faster one.
-8. Whatever arrives, it earns at most one extra packet in each of my own send intervals.
+8. While my end stays down or disabled, what arrives earns at most one extra packet in each of my own
+   send intervals, even if each packet asks for a new pace. A change of my own state, rates or keys
+   goes out at once, and so does a new pace on a link that's connecting or up.
 9. If my peer restarts with a new id, and from then on no packet is lost and none straggles in, how
    long we take to come up isn't bound to the old run's rates: it's at most one of my own send
    intervals, plus two of the new run's agreed intervals, plus the trips of the exchange. The
@@ -48,6 +50,9 @@
 - While we're connecting or up, a packet earns an answer if we don't accept it, but would have if we
   were disabled. So garbage, our own packets, the present peer's duplicates and overtaken packets,
   and those that we know to be old or from a run that's over earn none.
+- While we stay down or disabled, a packet that we accept earns an answer if our pace now differs from
+  the one that we last gave. Until we give the new one, the next heartbeat is timed by the shorter of
+  the two, since someone may be timing us by the old.
 - An answer is one ordinary packet, which still echoes the last one that we accepted. It's due at
   once, and the next heartbeat is timed from it. If news is due too, one packet serves for both.
 - A packet earns no answer if less than our own send interval has passed since the last packet that

@@ -136,8 +136,9 @@ at gaps that grow from its own `send_interval` to that pace.
 - Each direction's interval is the longer of the sender's `send_interval` and the receiver's
   `receive_interval`. Its detection time is that interval times the sender's `misses`. A packet that
   arrives exactly at the deadline is too late.
-- Heartbeats leave after 75% to 90% of the interval. A new state, new rates, a stated or removed
-  key or a new pace that the peer asked for go out at once.
+- Heartbeats leave after 75% to 90% of the interval. A new state, new rates, or a stated or removed
+  key go out at once. So does a new pace that the peer asked for, but while the end stays down or
+  disabled, at most one does in each of its own `send_interval`s. Others wait for the next heartbeat.
 - A link that's connecting or up answers a packet from an unknown id with an early heartbeat, at most
   once in its own `send_interval`. So a peer that restarts doesn't wait by its old run's rates. If
   nothing is lost or straggles in, the link is back within that interval, plus two of the new run's

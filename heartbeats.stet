@@ -95,6 +95,11 @@ pub type Link {
   claim if @doubted_at is not none { @signer is not none }
   claim if @signer is some(signer) { @reliance.is_current(signer, @next_serial) }
 
+  // Unless new rates are still to be sent, the last packet promised no more than we go by.
+  claim if @sent is some(sent) and @rates.unconfirmed_serial != @next_serial {
+    sent.packet.rates.send_interval >= @rates.stated.send_interval
+  }
+
   // Within one attempt, the state only moves forward.
   claim if @sent is some(sent) and @phase.attempt_serial < @next_serial {
     Int(sent.packet.state) <= Int(@phase.state)
@@ -275,9 +280,7 @@ pub fn Link.receive(edit self, bytes: [u8], now: MonotonicTime) -> List<Change> 
     takes_only_news(old self, self, wire.decode(heartbeat), result)
   }
 
-  claim if succeeds {
-    answers_only_strangers(old self, self, wire.decode(heartbeat))
-  }
+  claim if succeeds { limits_answers(old self, self, wire.decode(heartbeat)) }
 
   claim if succeeds { names_cause(old self, self, wire.decode(heartbeat), result) }
   claim if succeeds { confirms_by_echo(old self, self) }
@@ -294,7 +297,7 @@ pub fn Link.receive(edit self, bytes: [u8], now: MonotonicTime) -> List<Change> 
   packet = arrival.packet
   var changes = @advance(now)
   if not @is_news(packet) {
-    if @earns_answer(packet) { @answer = Answer { earned_at: @clock, serial: @next_serial } }
+    if @may_be_new_peer(packet.stamp) or @may_be_shut_out(packet.stamp) { @earn_answer() }
     return changes
   }
 
@@ -313,6 +316,9 @@ pub fn Link.receive(edit self, bytes: [u8], now: MonotonicTime) -> List<Change> 
     @reliance.hear(signer, bytes, arrival.shares_newest_key)
     if has_confirmed { @forget_doubtful_former() }
   }
+
+  // An end that stays down or disabled listens to anyone, so a new pace can't count as news.
+  if not @phase.is_live() and @state() == before.state and @has_new_pace() { @earn_answer() }
 
   @report(edit changes, before, diagnosis)
   changes
@@ -451,7 +457,7 @@ fn Link.incoming(self) -> Pace? {
 // News and answers go out at once, without waiting for the next heartbeat.
 fn Link.next_send(self) -> MonotonicTime {
   sent = @sent else return @clock
-  if sent.packet.state != @state() or sent.packet.rates != @promise() { return @clock }
+  if sent.packet.state != @state() or (@phase.is_live() and @has_new_pace()) { return @clock }
   if @answer?.serial == @next_serial or @removal_serial == @next_serial { return @clock }
 
   // Even if it says the same as the last one, we need a new packet for the peer to echo.
@@ -466,8 +472,10 @@ fn Link.next_send(self) -> MonotonicTime {
 
 // The interval that times the next heartbeat.
 fn Link.interval_after(self, sent: Sent) -> Interval {
-  interval = @outgoing().interval
-  if @phase.is_live() { return interval }
+  if @phase.is_live() { return @outgoing().interval }
+
+  // If we have yet to announce a slower pace, someone may be timing us by the last one.
+  interval = min(@outgoing().interval, sent.packet.rates.send_interval)
 
   // A forger may have slowed both ends down, and our news of the removal may be lost. So we repeat
   // it, at gaps that grow so as not to flood a peer which really is that slow.
@@ -489,6 +497,10 @@ fn Link.next_packet(self) -> Packet {
 // the peer knows nothing of what the old one asked for, and will time us by these.
 fn Link.promise(self) -> Rates {
   Rates { ..@rates.stated, send_interval: max(@rates.stated.send_interval, @outgoing().interval) }
+}
+
+fn Link.has_new_pace(self) -> Bool {
+  @sent is some(sent) and sent.packet.rates.send_interval != @promise().send_interval
 }
 
 // Every call that edits the link starts here, so a late call can't hide a deadline that has passed.
@@ -550,13 +562,12 @@ fn Link.may_be_new_peer(self, stamp: Stamp) -> Bool {
   true
 }
 
-// Whether to answer a packet that we didn't accept. A new run, or a peer that a forgery has shut
-// out, needs a packet of ours to echo. Our next heartbeat may be far off, since a dead run or the
-// forger set its pace. So the limit on answers goes by our own interval alone.
-fn Link.earns_answer(self, packet: Packet) -> Bool {
-  if not (@may_be_new_peer(packet.stamp) or @may_be_shut_out(packet.stamp)) { return false }
-  last = @answer else return true
-  @clock - last.earned_at >= @rates.in_force.send_interval
+// Makes a packet due, unless that's too soon after the last answer. A new run, or a peer that a
+// forgery has shut out, needs a packet of ours to echo. Our next heartbeat may be far off, since a
+// dead run or the forger set its pace. So the limit on answers goes by our own interval alone.
+fn Link.earn_answer(edit self) {
+  if @answer is some(last) and @clock - last.earned_at < @rates.in_force.send_interval { return }
+  @answer = Answer { earned_at: @clock, serial: @next_serial }
 }
 
 fn follows(later: Stamp, earlier: Stamp) -> Bool {

@@ -115,15 +115,16 @@ spec fn keeps_pace(before: Link, after: Link, is_sending: Bool) -> Bool {
   if is_sending { waited >= interval * 3 / 4 } else { waited < interval * 9 / 10 }
 }
 
-// Heartbeats keep to the agreed interval. But an end that's down or disabled, and doubts the packet
-// that it goes by, waits no longer than it had been in doubt, or than its own interval.
+// Heartbeats keep to the agreed interval. But an end that's down or disabled waits no longer than
+// its last packet said. If it doubts the packet that it goes by, it also waits no longer than it
+// had been in doubt, or than its own interval.
 internal spec fn Link.heartbeat_micros(self, last: Sent) -> Int {
   agreed = @status().outgoing.interval.micros()
-  if @state() is :down | :disabled and @doubted_at is some(since) {
-    min(agreed, max((last.at - since).micros(), @rates.in_force.send_interval.micros()))
-  } else {
-    agreed
-  }
+  if @state() is :connecting | :up { return agreed }
+
+  promised = min(agreed, last.packet.rates.send_interval.micros())
+  since = @doubted_at else return promised
+  min(promised, max((last.at - since).micros(), @rates.in_force.send_interval.micros()))
 }
 
 // A packet has the next number, echoes the last one that we accepted, and says how things stand.
@@ -139,20 +140,23 @@ spec fn tells_truth(link: Link, packet: Packet) -> Bool {
 // A packet has the stated rates, but doesn't promise to send faster than the peer can receive.
 spec fn gives_rates(link: Link, packet: Packet) -> Bool {
   stated = link.rates.stated
-  asked = link.heard?.packet.rates.receive_interval else 0s
-  packet.rates.send_interval == max(stated.send_interval, asked)
+  packet.rates.send_interval == pace_of(link)
     and packet.rates.receive_interval == stated.receive_interval
     and packet.rates.misses == stated.misses
 }
 
-// Whether our state or our rates differ from what we last told the peer, or we've gone down or
-// stated new rates, or stated or removed a key, since.
+spec fn pace_of(link: Link) -> Duration {
+  max(link.rates.stated.send_interval, link.heard?.packet.rates.receive_interval else 0s)
+}
+
+// Whether our state, or a live link's pace, differs from what we last told the peer, or we've gone
+// down or stated new rates, or stated or removed a key, since.
 internal spec fn Link.has_news(self) -> Bool { @has_news_since(@sent) }
 
 spec fn Link.has_news_since(self, last: Sent?) -> Bool {
   packet = last?.packet else return true
   packet.state != @state()
-    or not gives_rates(self, packet)
+    or (@state() is :connecting | :up and packet.rates.send_interval != pace_of(self))
     or packet.stamp.serial < @phase.attempt_serial
     or (@rates.unconfirmed_serial is some(first) and packet.stamp.serial < first)
     or (@signer?.keyring.unconfirmed_serial is some(first) and packet.stamp.serial < first)
@@ -162,18 +166,26 @@ spec fn Link.has_news_since(self, last: Sent?) -> Bool {
 // Whether a packet has earned an answer since we last sent one.
 internal spec fn Link.owes_answer(self) -> Bool { @answer?.serial == @next_serial }
 
-// A packet earns an answer if we don't accept it, but would have if we were disabled, unless
-// another earned one less than our own send interval ago.
-spec fn answers_only_strangers(before: Link, after: Link, packet: Packet) -> Bool {
+// A packet that we don't accept earns an answer if we would have when disabled, or if it's from a
+// peer whose last packet we doubt. One that we accept earns it if we stay down or disabled, with a
+// pace that we have yet to give. But none does within our own send interval of another.
+spec fn limits_answers(before: Link, after: Link, packet: Packet) -> Bool {
   is_doubted =
     before.doubted_at is not none and packet.stamp.sender == before.heard?.packet.stamp.sender
-  is_stranger = not deserves_hearing(before, before.state_at(after.clock), packet)
-    and (deserves_hearing(before, :disabled, packet) or is_doubted)
+  state = before.state_at(after.clock)
+  is_deserving = if deserves_hearing(before, state, packet) {
+    state is :down | :disabled
+      and after.state() == state
+      and before.sent is some(sent)
+      and sent.packet.rates.send_interval != pace_of(after)
+  } else {
+    deserves_hearing(before, :disabled, packet) or is_doubted
+  }
 
   is_too_soon = before.answer is some(last)
-    and after.clock - last.earned_at < before.rates.in_force.send_interval
+    and after.clock - last.earned_at < after.rates.in_force.send_interval
 
-  if is_stranger and not is_too_soon {
+  if is_deserving and not is_too_soon {
     after.owes_answer() and after.answer?.earned_at == after.clock
   } else {
     after.answer == before.answer

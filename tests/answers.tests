@@ -1,4 +1,5 @@
-// A link that's connecting or up answers a packet from an id that it doesn't know.
+// A link that's connecting or up answers a packet from an id that it doesn't know. One that's down
+// or disabled answers a request for a new pace.
 import heartbeats { Interval, Link }
 import ./helpers { at, carry, deliver, rates_of, send, up_ends }
 import ./network { Network, Weather }
@@ -175,4 +176,40 @@ test "recordings that each ask for a new pace don't make an end that's down or d
   }
 
   expect count <= 25
+}
+
+// Gives a disabled link the first packet of a run that asks for this pace.
+fn ask_pace(edit link: Link, id: u64, interval: Interval, time: Duration) {
+  var run = Link.new(id, rates_of(interval), at(0s))
+  expect deliver(edit link, send(edit run, 0s), time) == [:peer_stated_rates]
+}
+
+test "a disabled end gives one new pace at once, and the next when its last packet promised" {
+  var link = copy up_ends().a
+  _ = link.disable(at(0s))
+  _ = send(edit link, 0s)
+  ask_pace(edit link, 11, 1s, 10ms)
+  _ = send(edit link, 10ms)
+
+  ask_pace(edit link, 12, 1h, 110ms - 1us)
+  expect link.next_tick() == at(760ms)
+  ask_pace(edit link, 13, 200ms, 110ms - 1us)
+  expect link.next_tick() == at(160ms)
+
+  // Our own news doesn't wait.
+  var changed = copy link
+  _ = changed.set_rates(rates_of(150ms), at(110ms - 1us))
+  expect changed.next_tick() == at(110ms - 1us)
+
+  ask_pace(edit link, 14, 1h, 110ms)
+  expect link.next_tick() == at(110ms)
+}
+
+test "a link that's up gives every new pace at once" {
+  var ends = up_ends()
+  for seconds in 1..=3 {
+    _ = ends.b.set_rates(rates_of(1s * seconds), at(1ms))
+    _ = carry(edit ends.b, edit ends.a, 1ms)
+    expect send(edit ends.a, 1ms).load_be64(36) == u64(seconds * 1_000_000)
+  }
 }

@@ -99,6 +99,8 @@ pub fn Witness.new(
 // The run that this end goes by.
 pub fn Witness.peer_run(self) -> Int? { @heard?.packet.run }
 
+fn Witness.is_live(self) -> Bool { @state is :connecting | :up }
+
 fn Witness.stated(self) -> Rates { @open_rates.last() else never }
 
 fn Witness.own_interval(self) -> Duration {
@@ -112,11 +114,10 @@ fn Witness.interval(self) -> Duration {
 // The interval that times the next heartbeat.
 fn Witness.gap(self) -> Duration {
   sent = @sent else never
-  if @state is :down | :disabled and @doubted_at is some(since) {
-    min(@interval(), max(@own_interval(), sent.at - since))
-  } else {
-    @interval()
-  }
+  if @is_live() { return @interval() }
+  promised = min(@interval(), sent.pace)
+  since = @doubted_at else return promised
+  min(promised, max(@own_interval(), sent.at - since))
 }
 
 fn Witness.pace(self) -> Duration {
@@ -132,7 +133,7 @@ fn Witness.deadline(self) -> MonotonicTime? {
 
 fn Witness.has_news(self) -> Bool {
   sent = @sent else return true
-  @has_changed or sent.pace != @pace()
+  @has_changed or (@is_live() and sent.pace != @pace())
 }
 
 // Starts each call. Checks that nothing is overdue and that silence is reported just when it should
@@ -286,17 +287,12 @@ pub fn Witness.receive(
   rest = @pass_time(now, changes)
   if not @is_news(packet, @state) {
     expect rest == []
-    is_too_soon = @earned_at is some(last) and now - last < @own_interval()
     is_doubted = @doubted_at is not none and packet.run == @peer_run()
-    if (@is_news(packet, :disabled) or is_doubted) and not is_too_soon {
-      @earned_at = now
-      @owes_answer = true
-    }
-
+    if @is_news(packet, :disabled) or is_doubted { @earn_answer() }
     return
   }
 
-  was_up = @state == :up
+  earlier_state = @state
   fault = @fault(packet)
   is_confirmation = @open_rates.size > 1 and packet.heard >= @stated_since
   confirms_key =
@@ -332,7 +328,7 @@ pub fn Witness.receive(
   @doubted_at = none
   if confirms_key { @keys = copy @keys.last_items(1) }
   if confirms_key and @is_doubtful(@left) { @left = none }
-  if confirms_key or not was_up or packet.state != :up or @unechoed_since is not none {
+  if confirms_key or earlier_state != :up or packet.state != :up or @unechoed_since is not none {
     @keys_in_use = @keys
   }
 
@@ -342,6 +338,15 @@ pub fn Witness.receive(
 
   is_echoed = @unechoed_since is some(count) and packet.heard >= count
   if is_echoed or (@first_key is some(first) and @keys_in_use == [first]) { @unechoed_since = none }
+
+  has_new_pace = @sent is some(sent) and sent.pace != @pace()
+  if has_new_pace and @state == earlier_state and not @is_live() { @earn_answer() }
+}
+
+fn Witness.earn_answer(edit self) {
+  if @earned_at is some(last) and @now - last < @own_interval() { return }
+  @earned_at = @now
+  @owes_answer = true
 }
 
 fn Witness.is_heard_by(self, packet: Sending) -> Bool {

@@ -44,6 +44,29 @@ test "an end at another port isn't taken for the peer" with fake_net {
   expect tasks.map([ours, stranger], options => printed_by(options))[0] == []
 }
 
+// What the end at port 4001 prints, if it's sent an hourly run's first packet from here.
+fn printed_after_packet_from(address: Str, port: net.Port) -> List<Text> {
+  var stranger = Link.new(7, rates_of(1h), Clock.monotonic())
+  packet = stranger.tick(Clock.monotonic(), 0).packet else never
+  tasks.map([true, false], is_ours => {
+    if is_ours {
+      return printed_by(Options { port: 4001, peer: 4002, then: none, duration: 1s })
+    }
+
+    _ = tasks.sleep(10ms)
+    fake_net.at(address)
+    _ = Udp.send(net.listen_udp(net.any_host(address), port), host, 4001, packet)
+    []
+  })[0]
+}
+
+test "an end at another address isn't taken for the peer, even if it has the port" with fake_net {
+  expect printed_after_packet_from("127.0.0.2", 4002) == []
+  expect printed_after_packet_from("127.0.0.1", 4002) == [
+    "connecting (sending every 3600s, waiting 10800s): we hear the peer, but it hasn't shown that it hears us",
+  ]
+}
+
 type StrangerMs = Int where 20 <= it <= 3_600_000
 
 test "a pair comes up and stays up, whenever and however often a stranger sends" (

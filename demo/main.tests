@@ -67,6 +67,18 @@ test "an end at another address isn't taken for the peer, even if it has the por
   ]
 }
 
+type NearbyPort = Int where 4002 <= it <= 4003
+
+test "a packet is taken just if it has both the peer's address and its port" (
+  octets: [Bool; 3],
+  port: NearbyPort,
+) with fake_net {
+  [second, third, last] = octets.map(is_changed => if is_changed { 1 } else { 0 }) else never
+  address = "127.{second}.{third}.{1 + last}"
+  is_taken = not printed_after_packet_from(address, net.Port(port)).is_empty()
+  expect is_taken == (address == "127.0.0.1" and port == 4002)
+}
+
 type StrangerMs = Int where 20 <= it <= 3_600_000
 
 test "a pair comes up and stays up, whenever and however often a stranger sends" (

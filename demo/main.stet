@@ -1,4 +1,5 @@
 // One end of a link over UDP, on this machine. Start two, each with the other's port.
+import addr
 import cli
 import heartbeats { Change, Interval, Link, Rates }
 import io
@@ -69,7 +70,8 @@ fn receive_until(socket: net.Socket, peer: net.Port, time: MonotonicTime) -> Lis
     return none
   }
 
-  if (try sender.endpoint()).port == Int(peer) { bytes } else { none }
+  source = try sender.endpoint()
+  if source.address == addr.parse(host) and source.port == Int(peer) { bytes } else { none }
 }
 
 fn run(options: Options) {

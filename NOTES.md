@@ -92,7 +92,7 @@
   newest.
 - After a removal, we doubt the last accepted packet if we don't hold the key that signed it as the
   peer's newest. The doubt ends when we accept another. Until then:
-  - Any packet with the peer's id that we don't accept earns an answer, in any state, even a duplicate.
+  - An earlier packet of the peer's earns an answer, in any state, if we don't accept it.
   - While we're down or disabled, we accept one that echoes a packet which we never sent.
   - While we're down or disabled, each heartbeat's interval is at most the time from the removal to
     the last packet, or our own send interval if that's longer. These repeats count as news (rule 7).

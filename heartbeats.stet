@@ -539,7 +539,7 @@ fn Link.is_news(self, packet: Packet) -> Bool {
 
 // Whether a packet is from the present peer, and may only look overtaken because of a forgery.
 fn Link.may_be_shut_out(self, stamp: Stamp) -> Bool {
-  @doubted_at is not none and stamp.sender == @heard?.packet.stamp.sender
+  @doubted_at is not none and @heard is some(heard) and follows(heard.packet.stamp, stamp)
 }
 
 // Whether such a packet echoes one that we never sent. Then the peer is going by a forgery, and

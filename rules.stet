@@ -166,12 +166,10 @@ spec fn Link.has_news_since(self, last: Sent?) -> Bool {
 // Whether a packet has earned an answer since we last sent one.
 internal spec fn Link.owes_answer(self) -> Bool { @answer?.serial == @next_serial }
 
-// A packet that we don't accept earns an answer if we would have when disabled, or if it's from a
-// peer whose last packet we doubt. One that we accept earns it if we stay down or disabled, with a
+// A packet that we don't accept earns an answer if we would have when disabled, or if it was
+// overtaken by one that we doubt. One that we accept earns it if we stay down or disabled, with a
 // pace that we have yet to give. But none does within our own send interval of another.
 spec fn limits_answers(before: Link, after: Link, packet: Packet) -> Bool {
-  is_doubted =
-    before.doubted_at is not none and packet.stamp.sender == before.heard?.packet.stamp.sender
   state = before.state_at(after.clock)
   is_deserving = if deserves_hearing(before, state, packet) {
     state is :down | :disabled
@@ -179,7 +177,7 @@ spec fn limits_answers(before: Link, after: Link, packet: Packet) -> Bool {
       and before.sent is some(sent)
       and sent.packet.rates.send_interval != pace_of(after)
   } else {
-    deserves_hearing(before, :disabled, packet) or is_doubted
+    deserves_hearing(before, :disabled, packet) or is_doubtfully_old(before, packet)
   }
 
   is_too_soon = before.answer is some(last)
@@ -206,7 +204,8 @@ spec fn takes_only_news(before: Link, after: Link, packet: Packet, changes: [Cha
 // The peer's later packets are accepted. So is any that echoes one which we sent after last hearing
 // the peer, since that shows a restart. Without that echo, another id only gets a hearing while
 // we're timing nobody, and not if we know that the packet is old. Unless we're down, that includes
-// any from a run that's over.
+// any from a run that's over. And while we're timing nobody, a packet that we doubt doesn't shut
+// out one whose echo shows a forgery.
 spec fn deserves_hearing(link: Link, state: State, packet: Packet) -> Bool {
   if packet.stamp.sender == link.id { return false }
   last = link.heard else return true
@@ -215,7 +214,7 @@ spec fn deserves_hearing(link: Link, state: State, packet: Packet) -> Bool {
     and last.next_serial <= echo.serial < link.next_serial
 
   if packet.stamp.sender == last.packet.stamp.sender {
-    shows_forgery = link.doubted_at is not none
+    shows_forgery = is_doubtfully_old(link, packet)
       and packet.echo is some(echo)
       and echo.sender == link.id
       and echo.serial >= link.next_serial
@@ -230,6 +229,13 @@ spec fn deserves_hearing(link: Link, state: State, packet: Packet) -> Bool {
 
     shows_restart or (state is :down | :disabled and not is_old)
   }
+}
+
+spec fn is_doubtfully_old(link: Link, packet: Packet) -> Bool {
+  link.doubted_at is not none
+    and link.heard is some(last)
+    and packet.stamp.sender == last.packet.stamp.sender
+    and packet.stamp.serial < last.packet.stamp.serial
 }
 
 // Whether we'd still be connecting or up at this time, if nothing more were heard.

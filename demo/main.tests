@@ -45,7 +45,7 @@ test "an end at another port isn't taken for the peer" with fake_net {
 }
 
 // What the end at port 4001 prints, if it's sent an hourly run's first packet from here.
-fn printed_after_packet_from(address: Str, port: net.Port) -> List<Text> {
+fn printed_after_packet_from(address: Text, port: net.Port) -> List<Text> {
   var stranger = Link.new(7, rates_of(1h), Clock.monotonic())
   packet = stranger.tick(Clock.monotonic(), 0).packet else never
   tasks.map([true, false], is_ours => {

@@ -173,3 +173,18 @@ test "a forgery is no obstacle either if the key wasn't in use, and one owner di
   for run in mesh.runs { expect run.link.status().outgoing.interval == 100ms }
   mesh.expect_stays_up([a, b], 2s)
 }
+
+test "a packet that's in doubt isn't accepted twice, even if its echo shows a forgery" {
+  var mesh = new_pair()
+  mesh.run_until(1s)
+  var heartbeat = altered(mesh, a, 1_000_000_000, 100ms)
+  heartbeat[1] = State.down.code
+  heartbeat.store_be64(28, 1_000_000_000)
+  packet = signed(heartbeat, a, [8, 1, 2])
+  mesh.deliver(a, packet)
+
+  edit link = mesh.runs[a].link
+  _ = link.set_key(key(2), mesh.now)
+  _ = link.remove_key(fingerprint(1), mesh.now)
+  expect link.state() == :down and link.receive(packet, mesh.now) == []
+}

@@ -287,7 +287,8 @@ pub fn Witness.receive(
   rest = @pass_time(now, changes)
   if not @is_news(packet, @state) {
     expect rest == []
-    is_doubted = @doubted_at is not none and packet.run == @peer_run()
+    is_doubted =
+      @doubted_at is not none and packet.run == @peer_run() and packet.order != @heard?.packet.order
     if @is_news(packet, :disabled) or is_doubted { @earn_answer() }
     return
   }

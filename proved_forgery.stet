@@ -29,6 +29,22 @@ pub fn is_harmless(link: Link, forged: [u8], genuine: [u8], now: MonotonicTime) 
   var tried = copy link, truth = copy link
   changes = tried.receive(forged, now) catch _ { return tried == link }
   true_changes = truth.receive(genuine, now) catch _ { return false }
+  prove if link.signer is some(signer) and borrows_signatures(signer, forged, genuine) {
+    signer.shares_newest_key(forged) == signer.shares_newest_key(genuine)
+  }
+
+  prove if link.signer is some(signer) and borrows_signatures(signer, forged, genuine) {
+    tried.signer == truth.signer and tried.heard == truth.heard
+  }
+
+  prove if link.signer is some(signer) and borrows_signatures(signer, forged, genuine) {
+    tried.reliance.keys == truth.reliance.keys
+  }
+
+  prove if link.signer is some(signer) and borrows_signatures(signer, forged, genuine) {
+    tried.reliance == truth.reliance
+  }
+
   changes == true_changes and tried == truth
 }
 

@@ -66,6 +66,10 @@ pub fn Reliance.hear(edit self, signer: Signer, bytes: [u8], shares_newest_key: 
     @keys == old @keys
   }
 
+  claim @first_key == old @first_key
+  claim @unechoed_serial
+    == if @first_key is some(first) and @keys == [first] { none } else { old @unechoed_serial }
+
   @heard.clear()
   @heard.extend(bytes[..older_at])
   @shares_newest_key = shares_newest_key
@@ -78,9 +82,8 @@ pub fn Reliance.hear(edit self, signer: Signer, bytes: [u8], shares_newest_key: 
     }
   }
 
-  if @unechoed_serial is not none and @first_key is some(first) and @keys is [only] {
-    if only.is_same(first) { @catch_up() }
-  }
+  if @unechoed_serial is none { return }
+  if @first_key is some(first) and @keys is [only] and only.is_same(first) { @catch_up() }
 }
 
 // Takes note of a packet that we send. If it has the same newest key as the one that it echoes, the

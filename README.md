@@ -160,12 +160,21 @@ at gaps that grow from its own `send_interval` to that pace.
 ## Limits
 - An end that's down or disabled can take a straggler for its peer, if it's from a run that the end
   never heard, has forgotten or doesn't yet know to be over. One that's down can also take a later
-  packet of a run that's over. It turns back soon after it hears the real peer, unless the peer is
-  timing a dead run too, as when both take stragglers at once. Then they wait until one gives up on
-  its dead run: three hours, if both were hourly with three misses.
+  packet of a run that's over. Once the stragglers stop, it turns back soon after it hears the real
+  peer, unless the peer is timing a dead run too, as when both take stragglers at once. Then they wait
+  until one gives up on its dead run: three hours, if both were hourly with three misses.
 - Signing doesn't stop that. A recording of a real packet is still a straggler, so an end that's down
   or disabled may take it while it holds a key that signed it. It acts on it as on any other packet,
   and so may even confirm a key that the peer's present run doesn't have.
+- Recordings that are repeated can keep a link from coming up for as long as they last, at any rates.
+  Whoever replays them needs no key, and needn't block anything. Each change of state that they cause
+  is reported, and sent to the peer at once.
+- Forcing out a new key can make the peer drop the old one. If both owners had stated the new key, a
+  packet that's already in flight may confirm it there. The link then stays down until an owner states
+  a key that the other holds.
+- If both owners remove a leaked key without disabling, two ends that are up on forged packets can stay
+  so, without hearing each other, until a forged deadline comes or either owner disables and enables.
+- The demo reports its own stall as the peer's silence, since it ticks before it reads what waited.
 - Stet marks its SHA-256 and HMAC as experimental, since no cryptographer has read them, and none has
   read the signed layout either. A key that's dropped or removed isn't wiped from memory.
 - Don't use a fixed id. If both ends restart with their old ids while packets are in flight, they can
@@ -185,19 +194,24 @@ proved_rates.stet and proved_answers.stet):
   first call that succeeds at or after the deadline reports silence, as of the deadline, and no other
   call does.
 - A tick sends news and answers at once. Otherwise it sends nothing in the first 75% of an interval,
-  and always sends after 90%, each rounded down to a microsecond. A tick sends or reports something
-  just when the time from `next_tick` has come.
+  and always sends after 90%, each rounded down to a microsecond. That's the agreed interval, unless
+  the end is down or disabled and its last packet gave a shorter one, or it's repeating the news of a
+  removal. A tick sends or reports something just when the time from `next_tick` has come.
 - The changes that a call returns lead from the old status to the new one with no gaps. Each
   diagnosis fits the states that it's between, and names what the call or the packet showed.
 - Each packet that it sends has its real state and stated rates, with the send interval raised to
   what the peer can receive, and says whether it has timed out. The next is due within that interval.
 - It accepts the peer's later packets, and any whose echo shows a restart. It accepts another id
-  without that echo only while it's down or disabled, and doesn't know the packet to be old. No other
-  packet changes its status or its deadline.
-- A packet earns an answer just when the end doesn't accept it, would have if it were disabled, and
-  no packet has earned one within its own send interval.
-- Apart from news of its own state, rates or keys, it sends at most one early packet, plus one for
-  each of its own send intervals that passes. If that interval changes, the shortest counts.
+  without that echo only while it's down or disabled, and doesn't know the packet to be old. In those
+  states, if a removal has put the last packet in doubt, it also accepts an earlier one that echoes a
+  packet which it never sent. No other packet changes its status or its deadline.
+- A packet that it doesn't accept earns an answer if it would have when disabled, or if the packet was
+  overtaken by one that's in doubt. One that it accepts earns an answer if the end stays down or
+  disabled, with a pace that it has yet to give. No other does, and none within its own send interval
+  of another.
+- Apart from news of its own state, rates or keys, or a new pace while it's connecting or up, it sends
+  at most one early packet, plus one for each of its own send intervals that passes. If that interval
+  changes, the shortest counts. A packet in the first 75% of that interval always counts as early.
 - Every packet reads back as it was written. `receive` fails for just those bytes that have a wrong
   size, version, state or flag, or rates out of range, or on a signed link no good signature, and then
   changes nothing.
@@ -221,6 +235,8 @@ proved_forgery.stet):
 - A removal is refused, with the reason, just if the end is unsigned, the key isn't held or is the
   only one, or the link is connecting or up and has noted the key as in use. That changes nothing.
   Noting the right keys is another matter: see "Where the proofs stop".
+- A removal puts the last accepted packet in doubt just if the end doesn't then hold the key that signed
+  it as the peer's newest, until it accepts another. That this mends the link is only tested.
 - Its status lists the fingerprints of the keys that it holds, oldest first.
 
 For two ends with different ids that don't restart (proved.stet and proved_keys.stet). Both are
@@ -268,6 +284,7 @@ Where the proofs stop:
   from restarts.
 - How soon it's back after any other restart, and after just one end took a straggler for its peer.
 - That the link comes up after runs have overlapped, and how soon.
+- That the link comes up once both owners have removed a leaked key, whatever was forged with it.
 - That signed ends recover from restarts, and just as soon as unsigned ones, with any key that's held.
 - That no more keys are noted as in use than NOTES.md says, so that a key which is mistyped on a link
   that's up can be removed.
@@ -285,7 +302,8 @@ Where the proofs stop:
 
 These run as plain examples, or on a simulated network with generated faults (tests/). There, every
 deadline, every gap between packets and every diagnosis is compared with what the owners really
-stated and did, through restarts too.
+stated and did, through restarts too. The tests of overlapping runs and leaked keys only check how
+the link ends up.
 
 Two things are checked at run time, and panic: a `Rates` with a number out of range, and an end's
 count of packets passing 2^56.

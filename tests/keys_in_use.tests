@@ -23,7 +23,7 @@ data Side {
   outdated: Int = 0,
 }
 
-type Act = send | receive | state_key | remove_key | disable | enable | restart
+type Act = send | receive | state_key | remove_key | force_out | disable | enable | restart
 
 // Each history draws from its own few keys, and from its own selection of these.
 const acts: List<Act> = [:send, :receive, :state_key, :remove_key, :send, :receive]
@@ -48,6 +48,15 @@ fn perform(edit sides: List<Side>, side: Int, act: Act, key_count: Int, edit rng
     return
   }
 
+  // Whatever the peer is sent next, it may never learn that this end was down.
+  if act == :force_out {
+    for step in [Act.disable, :remove_key, :enable] {
+      perform(edit sides, side, step, key_count, edit rng)
+    }
+
+    return
+  }
+
   edit ours = sides[side]
   match act {
     :send => ours.packets.push(next_packet(edit ours.link))
@@ -63,7 +72,7 @@ fn perform(edit sides: List<Side>, side: Int, act: Act, key_count: Int, edit rng
       ours.link = new_link(side, key_count, edit rng)
       ours.outdated = ours.packets.size
     }
-    :receive => never
+    :receive | :force_out => never
   }
 }
 
@@ -84,10 +93,10 @@ fn keys_left(take link: Link) -> List<heartbeats.Fingerprint> {
 
 fn expect_safe_history(edit rng: random.Rng) {
   key_count = 2 + rng.below(3)
-  choices = acts + [Act.disable, :enable, :enable, :restart].first_items(rng.below(5))
+  choices = acts + [Act.force_out, :disable, :enable, :restart].first_items(rng.below(5))
   var sides = [0, 1].map(side => Side { link: new_link(side, key_count, edit rng) })
   var has_restarted = false
-  for _ in 0..60 {
+  for _ in 0..120 {
     act = copy rng.choice(choices) else never
     perform(edit sides, rng.below(2), act, key_count, edit rng)
     has_restarted = has_restarted or act == :restart

@@ -227,7 +227,7 @@ test "after a restart, the key in use is the one that the new run has" {
   expect_no_alarm(edit network)
 }
 
-// NOTES.md puts this to the owner.
+// The owner has decided that this may happen (NOTES.md).
 test "a key from before the exchange is kept until the peer's packets can't be hiding it" {
   var network = up_until(2s)
   state_key(edit network, 2s, a, 2)
@@ -338,4 +338,49 @@ test "a removal makes an end forget the peer's former run only if that could be 
   expect network.set_key(a, 1)
   expect diagnoses(network.ends[a].link.receive(recording, at(4s)))
     == if removed == 1 { [:peer_heard] } else { [] }
+}
+
+test "a key that the peer came back on is in use, even if we stayed up and can't tell which" {
+  var ours = Link.new_signed(1, rates_of(1s), at(0s), key(1), "a", "b")
+  var theirs = Link.new_signed(2, rates_of(1s), at(0s), key(1), "b", "a")
+  _ = helpers.carry(edit ours, edit theirs, 0s)
+  _ = ours.set_key(key(2), at(0s))
+  delayed = send(edit ours, 0s)
+  expect helpers.carry(edit theirs, edit ours, 0s) == [:both_ways_confirmed]
+
+  for value in [u8(2), 3, 4] { _ = theirs.set_key(key(value), at(0s)) }
+  _ = theirs.disable(at(0s))
+  _ = theirs.remove_key(fingerprint(1), at(0s))
+  _ = theirs.enable(at(0s))
+  expect helpers.deliver(edit theirs, delayed, 0s) == [:peer_heard]
+  expect helpers.carry(edit theirs, edit ours, 0s) == []
+  expect ours.remove_key(fingerprint(2), at(0s)) fails :key_in_use
+}
+
+test "after a forced removal, every key is in use until the peer has heard of it" {
+  var ours = Link.new_signed(1, rates_of(1s), at(0s), key(1), "a", "b")
+  var theirs = Link.new_signed(2, rates_of(1s), at(0s), key(1), "b", "a")
+  _ = helpers.carry(edit ours, edit theirs, 0s)
+  _ = theirs.set_key(key(2), at(0s))
+
+  // We come up on key 2, while the peer still counts on key 1.
+  _ = ours.set_key(key(2), at(0s))
+  _ = ours.remove_key(fingerprint(1), at(0s))
+  expect helpers.carry(edit theirs, edit ours, 0s) == [:both_ways_confirmed]
+  _ = theirs.remove_key(fingerprint(2), at(0s))
+  for value in [u8(1), 3] { _ = ours.set_key(key(value), at(0s)) }
+  expect ours.remove_key(fingerprint(each(1, 2, 3)), at(0s)) fails :key_in_use
+
+  // Its echo shows which key it has, unless there are too many signatures to trust.
+  is_clear = each(false, true)
+  if not is_clear {
+    for value in [u8(4), 5] { _ = theirs.set_key(key(value), at(0s)) }
+  }
+
+  expect helpers.carry(edit ours, edit theirs, 0s) == [:both_ways_confirmed]
+  expect helpers.carry(edit theirs, edit ours, 0s) == []
+  expect ours.remove_key(fingerprint(1), at(0s)) fails :key_in_use
+  if is_clear {
+    expect diagnoses(ours.remove_key(fingerprint(2), at(0s))) == [:key_removed]
+  }
 }

@@ -117,8 +117,8 @@ alone. A removed key may be stated again.
 While the link is connecting or up, a key that the peer may be counting on is refused as
 `key_in_use`, since removing it could bring the link down. That's the key that the link runs on, and
 any that the peer may have just confirmed. If the link came up while both ends held several keys, it
-can be any of ours from then, even a mistyped one. After a start or a forced removal, it can be any key
-at all, until the peer shows that it has heard us. NOTES.md has the exact terms.
+can be any of ours from then, even a mistyped one. After a start or a forced removal, it can be any
+key at all, until the peer shows that it has heard us. NOTES.md has the exact terms.
 
 An end that's down or disabled may remove any key but its last. So to force a removal, `disable`,
 remove it and `enable`. The link then stays down until the two ends hold a key in common.
@@ -127,10 +127,10 @@ remove it and `enable`. The link then stays down until the two ends hold a key i
 Each owner states a new key, calls `disable`, removes the leaked one if it's still held, and calls
 `enable`. Disable even if the key isn't in use, since a link that's up may be going by a forgery.
 
-Once both have done so, the link comes up, whatever was forged with the old key. If packets were lost
-meanwhile, that may take as long again as has passed since the first removal. An end can't tell
-whether the pace that it was last asked for was forged, so until it hears the peer it repeats its news,
-at gaps that grow from its own `send_interval` to that pace.
+Once both have done so, the link comes up, whatever was forged with the old key. If packets were
+lost meanwhile, that may take as long again as has passed since the first removal. An end can't tell
+whether the pace that it was last asked for was forged, so until it hears the peer it repeats its
+news, at gaps that grow from its own `send_interval` to that pace.
 
 ## What to expect
 - Each direction's interval is the longer of the sender's `send_interval` and the receiver's
@@ -172,8 +172,9 @@ at gaps that grow from its own `send_interval` to that pace.
 - Forcing out a new key can make the peer drop the old one. If both owners had stated the new key, a
   packet that's already in flight may confirm it there. The link then stays down until an owner states
   a key that the other holds.
-- If both owners remove a leaked key without disabling, two ends that are up on forged packets can stay
-  so, without hearing each other, until a forged deadline comes or either owner disables and enables.
+- If both owners remove a leaked key without disabling, two ends that are up on forged packets can
+  stay so, without hearing each other, until a forged deadline comes or either owner disables and
+  enables.
 - The demo reports its own stall as the peer's silence, since it ticks before it reads what waited.
 - Stet marks its SHA-256 and HMAC as experimental, since no cryptographer has read them, and none has
   read the signed layout either. A key that's dropped or removed isn't wiped from memory.
@@ -235,8 +236,8 @@ proved_forgery.stet):
 - A removal is refused, with the reason, just if the end is unsigned, the key isn't held or is the
   only one, or the link is connecting or up and has noted the key as in use. That changes nothing.
   Noting the right keys is another matter: see "Where the proofs stop".
-- A removal puts the last accepted packet in doubt just if the end doesn't then hold the key that signed
-  it as the peer's newest, until it accepts another. That this mends the link is only tested.
+- A removal puts the last accepted packet in doubt just if the end doesn't then hold the key that
+  signed it as the peer's newest, until it accepts another. That this mends the link is only tested.
 - Its status lists the fingerprints of the keys that it holds, oldest first.
 
 For two ends with different ids that don't restart (proved.stet and proved_keys.stet). Both are

@@ -175,6 +175,9 @@ news, at gaps that grow from its own `send_interval` to that pace.
 - If both owners remove a leaked key without disabling, two ends that are up on forged packets can
   stay so, without hearing each other, until a forged deadline comes or either owner disables and
   enables.
+- An end can't allow for a restart or a forced removal of the peer's that it has yet to hear of. Nor
+  can a new run that's only connecting, on a late packet that was meant for the old one. Removals just
+  then can leave the two with no key in common.
 - The demo reports its own stall as the peer's silence, since it ticks before it reads what waited.
 - Stet marks its SHA-256 and HMAC as experimental, since no cryptographer has read them, and none has
   read the signed layout either. A key that's dropped or removed isn't wiped from memory.

@@ -3,9 +3,7 @@
 import heartbeats { Interval, Link }
 import ./helpers { at, carry, deliver, rates_of, send, up_ends }
 import ./network { Network, Weather }
-
-const a = 0
-const b = 1
+import ./sides { a, b }
 
 // A is at 100ms, each packet takes 1ms, and the link has been up for nearly 2s.
 fn two_seconds_with(interval: Interval) -> Network {

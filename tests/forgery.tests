@@ -4,11 +4,11 @@
 import heartbeats { Link }
 import sha256
 import ./helpers { fingerprint, key, rates_of }
-import ./network { Network, Weather, names }
+import ./network { Network, Weather }
+import ./settings { FewKeys }
+import ./sides { Side, names }
 
-type Side = Int where 0 <= it <= 1
-type KeyValue = u8 where 1 <= it <= 4
-type History = List<(Side, KeyValue, u8)> where it.size <= 8
+type History = List<(Side, FewKeys, u8)> where it.size <= 8
 
 // A signature's position, where the newest key's is first.
 type Place = Int where 0 <= it <= 3
@@ -18,7 +18,7 @@ type Tampering =
   | swap(Place, Place)
   | remove(Place)
   | repeat(Place)
-  | sign(Place, KeyValue)
+  | sign(Place, FewKeys)
 
 type Tamperings = List<Tampering> where 1 <= it.size <= 4
 

@@ -4,9 +4,7 @@ import heartbeats { Interval }
 import sha256
 import ./helpers { at, fingerprints, key, rates_of, with_bit_flipped }
 import ./network { Network, Weather }
-
-const a = 0
-const b = 1
+import ./sides { a, b }
 
 // A is at 100ms, and both ends are up with key 1.
 pub fn up_until(time: Duration, latency: Duration = 1ms, b_interval: Interval = 100ms) -> Network {

@@ -4,7 +4,7 @@
 import heartbeats { Link, Rates }
 import random
 import ./helpers { at, key }
-import ./network { names }
+import ./sides { Side, names }
 
 // No history is long enough for an end to time out.
 const patient = Rates { send_interval: 1s, receive_interval: 1s, misses: 255 }
@@ -12,7 +12,7 @@ const patient = Rates { send_interval: 1s, receive_interval: 1s, misses: 255 }
 // Only a tick moves an end's clock. Every other call counts as being at that tick's time.
 const now = at(0s)
 
-data Side {
+data End {
   link: Link,
 
   // What all of its runs have sent, and how many of those the peer has got past.
@@ -28,7 +28,7 @@ type Act = send | receive | state_key | remove_key | force_out | disable | enabl
 // Each history draws from its own few keys, and from its own selection of these.
 const acts: List<Act> = [:send, :receive, :state_key, :remove_key, :send, :receive]
 
-fn new_link(side: Int, key_count: Int, edit rng: random.Rng) -> Link {
+fn new_link(side: Side, key_count: Int, edit rng: random.Rng) -> Link {
   value = u8(rng.below(key_count))
   Link.new_signed(rng.next(), patient, now, key(value), names[side], names[1 - side])
 }
@@ -37,27 +37,27 @@ fn is_live(link: Link) -> Bool { link.state() is :connecting | :up }
 
 fn next_packet(edit link: Link) -> List<u8> { link.tick(link.next_tick(), 0).packet else never }
 
-fn perform(edit sides: List<Side>, side: Int, act: Act, key_count: Int, edit rng: random.Rng) {
+fn perform(edit ends: List<End>, side: Side, act: Act, key_count: Int, edit rng: random.Rng) {
   if act == :receive {
     // It's usually the next packet, but may be a late copy or come after some that were lost.
-    edit peer = sides[1 - side]
+    edit peer = ends[1 - side]
     place = if rng.chance(0.3) { rng.below(peer.carried + 3) } else { peer.carried }
     packet = copy peer.packets.get(place) else return
     peer.carried = max(peer.carried, place + 1)
-    _ = sides[side].link.receive(packet, now) catch :bad_signature { [] }
+    _ = ends[side].link.receive(packet, now) catch :bad_signature { [] }
     return
   }
 
   // Whatever the peer is sent next, it may never learn that this end was down.
   if act == :force_out {
     for step in [Act.disable, :remove_key, :enable] {
-      perform(edit sides, side, step, key_count, edit rng)
+      perform(edit ends, side, step, key_count, edit rng)
     }
 
     return
   }
 
-  edit ours = sides[side]
+  edit ours = ends[side]
   match act {
     :send => ours.packets.push(next_packet(edit ours.link))
     :state_key => _ = ours.link.set_key(key(u8(rng.below(key_count))), now)
@@ -77,7 +77,7 @@ fn perform(edit sides: List<Side>, side: Int, act: Act, key_count: Int, edit rng
 }
 
 // An end can't allow for a restart or a forced removal that it has yet to hear of.
-fn is_up_to_date(take link: Link, peer: Side) -> Bool {
+fn is_up_to_date(take link: Link, peer: End) -> Bool {
   echo = copy next_packet(edit link)[22..38]
   peer.packets[peer.outdated..].any(packet => packet[6..22] == echo)
 }
@@ -94,23 +94,23 @@ fn keys_left(take link: Link) -> List<heartbeats.Fingerprint> {
 fn expect_safe_history(edit rng: random.Rng) {
   key_count = 2 + rng.below(3)
   choices = acts + [Act.force_out, :disable, :enable, :restart].first_items(rng.below(5))
-  var sides = [0, 1].map(side => Side { link: new_link(side, key_count, edit rng) })
+  var ends = [0, 1].map(side => End { link: new_link(side, key_count, edit rng) })
   var has_restarted = false
   for _ in 0..120 {
     act = copy rng.choice(choices) else never
-    perform(edit sides, rng.below(2), act, key_count, edit rng)
+    perform(edit ends, rng.below(2), act, key_count, edit rng)
     has_restarted = has_restarted or act == :restart
 
     // A new run that's only connecting may be going by a packet that was meant for the old one.
     is_healthy = [0, 1].all(side => {
-      link = sides[side].link
+      link = ends[side].link
       (if has_restarted { link.state() == :up } else { is_live(link) })
-        and is_up_to_date(link, sides[1 - side])
+        and is_up_to_date(link, ends[1 - side])
     })
 
     if is_healthy {
-      theirs = keys_left(sides[1].link)
-      expect keys_left(sides[0].link).any(named => theirs.has(named))
+      theirs = keys_left(ends[1].link)
+      expect keys_left(ends[0].link).any(named => theirs.has(named))
     }
   }
 }

@@ -3,10 +3,7 @@ import heartbeats { Pace, State }
 import sha256
 import ./helpers { fingerprint, key, rates_of }
 import ./mesh { Mesh }
-import ./network { names }
-
-const a = 0
-const b = 1
+import ./sides { Side, a, b, names }
 
 fn new_pair() -> Mesh {
   var mesh = Mesh.new(1, is_signed: true)
@@ -69,8 +66,6 @@ test "a forged serial number at each end is no obstacle once the leaked key is r
   expect_mended(edit mesh)
 }
 
-type Side = Int where 0 <= it <= 1
-
 // The first is the real peer's.
 type Sender = u64 where 0 <= it <= 2
 
@@ -81,18 +76,18 @@ table Lead | serials: u64 {
   furthest | 18_446_744_073_000_000_000
 }
 
-table Speed | interval: Duration {
-  fastest   | 2us
-  usual     | 100ms
-  hourly    | 1h
-  slowest   | 4_503_599_627_370_496us
+table ForgedPace | interval: Duration {
+  fastest        | 2us
+  usual          | 100ms
+  hourly         | 1h
+  slowest        | 4_503_599_627_370_496us
 }
 
 data Forgery {
   sender: Sender,
   lead: Lead,
   state: State,
-  speed: Speed,
+  pace: ForgedPace,
 
   // Whether it echoes the target's last packet, which can pass for a restart.
   has_fresh_echo: Bool,
@@ -103,7 +98,7 @@ data Forgery {
 
 fn forge(edit mesh: Mesh, target: Side, forgery: Forgery) {
   serial = mesh.runs[1 - target].last_packet.load_be64(14) + forgery.lead.serials
-  var heartbeat = altered(mesh, target, serial, forgery.speed.interval)
+  var heartbeat = altered(mesh, target, serial, forgery.pace.interval)
   heartbeat[1] = forgery.state.code
   if forgery.sender > 0 { heartbeat.store_be64(4, 100 + forgery.sender) }
   if forgery.has_fresh_echo {

@@ -3,7 +3,7 @@
 import heartbeats { Change, Link, Rates }
 import random
 import ./helpers { at, key }
-import ./network { names }
+import ./sides { names }
 
 // Which of the other side's runs get each packet. A run is named by its place in `Mesh.runs`.
 pub type Route = to(Int) | to_any | to_all | nowhere

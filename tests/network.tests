@@ -6,6 +6,7 @@
 import heartbeats { BadRemoval, Change, Diagnosis, Link, Rates, Status }
 import random
 import ./helpers { at, fingerprint, key, send }
+import ./sides { names }
 import ./witness { Sending, Witness }
 
 pub data Weather {
@@ -90,8 +91,6 @@ pub fn Network.new(
   for end, rates in [first, second] { network.ends.push(network.start(end, rates, 1)) }
   network
 }
-
-pub const names: List<Text> = ["a", "b"]
 
 fn Network.new_link(edit self, end: Int, rates: Rates, key_value: u8, now: MonotonicTime) -> Link {
   if not @is_signed { return Link.new(@rng.next(), rates, now) }

@@ -2,10 +2,8 @@
 import random
 import ./helpers { rates_of }
 import ./mesh { Mesh }
-import ./recovery { Brisk, agreed_interval }
-
-const a = 0
-const b = 1
+import ./settings { Brisk, agreed_interval }
+import ./sides { a, b }
 
 test "two runs that each heard the other being replaced come up once they're alone" {
   var mesh = Mesh.new(1, is_signed: each(false, true))

@@ -1,26 +1,11 @@
 // How soon a link comes back, after dead runs with any rates at all. End 0 is ours, and never
-// restarts.
-import heartbeats { Interval, Rates }
+// restarts. The runs that stay are never hourly, so waiting by a dead run's rates would show.
+import heartbeats { Rates }
 import ./helpers { at, rates_of }
 import ./network { Network, Weather }
+import ./settings { Brisk, FewKeys, Setting, agreed_interval }
+import ./sides { Side }
 
-pub table Speed | interval: Duration {
-  fast          | 20ms
-  medium        | 130ms
-  slow          | 1s
-  hourly        | 1h
-}
-
-pub type FewMisses = Int where 1 <= it <= 4
-pub data Setting { send: Speed, receive: Speed, misses: FewMisses }
-
-pub fn Setting.rates(self) -> Rates {
-  Rates { send_interval: @send.interval, receive_interval: @receive.interval, misses: @misses }
-}
-
-// The runs that stay are never hourly, so waiting by a dead run's rates would show.
-pub type Brisk = Setting where it.send != :hourly and it.receive != :hourly
-type Side = Int where 0 <= it <= 1
 type Event = restart(Setting) | straggler(Setting) | set_cut(Side, Bool) | disable_briefly(Side)
 type Past = List<(Event, u8)> where it.size <= 8
 
@@ -39,14 +24,6 @@ fn live_through(edit network: Network, past: Past) {
   }
 
   for edit end in network.ends { end.is_cut = false }
-}
-
-// The longer of the two directions' intervals.
-pub fn agreed_interval(ours: Rates, peer: Rates) -> Interval {
-  max(
-    max(ours.send_interval, peer.receive_interval),
-    max(peer.send_interval, ours.receive_interval),
-  )
 }
 
 // The new run's packet, our answer, its echo of that, and then the three steps.
@@ -140,8 +117,6 @@ test "a new run that took a straggler waits too, if its peer is still timing the
   expect network.comes_up_within(3s)
 }
 
-type HeldKey = u8 where 1 <= it <= 4
-
 test "a peer that restarts with any key that we hold comes back just when an unsigned one would" (
   seed: u64,
   ours: Brisk,
@@ -149,7 +124,7 @@ test "a peer that restarts with any key that we hold comes back just when an uns
   new_run: Brisk,
   latency_ms: u8,
   past: Past,
-  new_key: HeldKey,
+  new_key: FewKeys,
 ) {
   weather = Weather { latency: 1ms * Int(latency_ms) }
   [unsigned, signed] = [false, true].map(is_signed => {

@@ -3,9 +3,7 @@ import heartbeats { Link }
 import ./helpers { at, diagnoses, fingerprint, fingerprints, key, rates_of, send }
 import ./keys { state_key, up_until }
 import ./network { Network, Weather }
-
-const a = 0
-const b = 1
+import ./sides { a, b }
 
 fn remove_key(edit network: Network, time: Duration, end: Int, value: u8) {
   network.run_until(time)

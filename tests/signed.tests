@@ -2,9 +2,7 @@
 import heartbeats { Link }
 import ./helpers { at, deliver, fingerprints, key, rates_of, send, with_bit_flipped }
 import ./network { Network, Weather }
-
-const a = 0
-const b = 1
+import ./sides { a, b }
 
 fn signed(id: u64, name: Str, peer_name: Str, key_value: u8 = 1) -> Link {
   Link.new_signed(id, rates_of(100ms), at(0s), key(key_value), name, peer_name)

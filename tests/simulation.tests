@@ -1,20 +1,7 @@
-import heartbeats { Diagnosis, Rates }
+import heartbeats { Diagnosis }
 import ./network { Network, Weather }
-
-// The intervals are far apart, so that going by the wrong one would set off an alarm.
-table Speed | interval: Duration {
-  fast      | 20ms
-  medium    | 130ms
-  slow      | 1s
-}
-
-type Side = Int where 0 <= it <= 1
-type FewMisses = Int where 1 <= it <= 4
-data Setting { send: Speed, receive: Speed, misses: FewMisses }
-
-fn Setting.rates(self) -> Rates {
-  Rates { send_interval: @send.interval, receive_interval: @receive.interval, misses: @misses }
-}
+import ./settings { Brisk, FewKeys }
+import ./sides { Side }
 
 fn state_changes(network: Network, end: Side) -> List<Diagnosis> {
   network.ends[end].changes
@@ -22,7 +9,7 @@ fn state_changes(network: Network, end: Side) -> List<Diagnosis> {
     .map(change => change.diagnosis)
 }
 
-data RateChange { end: Side, setting: Setting, pause_ms: u8 }
+data RateChange { end: Side, setting: Brisk, pause_ms: u8 }
 type RateChanges = List<RateChange> where it.size <= 30
 
 // The network is as bad as it can be without deserving an alarm. Its latency may be many intervals.
@@ -38,8 +25,8 @@ fn just_healthy(latency_ms: u8) -> Weather {
 
 test "changing rates sets off no alarm" (
   seed: u64,
-  first: Setting,
-  second: Setting,
+  first: Brisk,
+  second: Brisk,
   latency_ms: u8,
   changes: RateChanges,
 ) {
@@ -59,9 +46,9 @@ test "changing rates sets off no alarm" (
 
 test "a broken path is found on time, and each end says which way it's broken" (
   seed: u64,
-  first: Setting,
-  second: Setting,
-  later: Setting,
+  first: Brisk,
+  second: Brisk,
+  later: Brisk,
 ) {
   var network = Network.new(seed, Weather { duplication: 0.3 }, first.rates(), second.rates())
   network.run(1s)
@@ -79,13 +66,13 @@ test "a broken path is found on time, and each end says which way it's broken" (
 }
 
 type KeyValue = u8 where 1 <= it <= 5
-type Statement = key(KeyValue) | rates(Setting)
+type Statement = key(KeyValue) | rates(Brisk)
 type Statements = List<(Side, Statement, u8)> where it.size <= 30
 
 test "changing keys sets off no alarm, whichever keys are stated and in whatever order" (
   seed: u64,
-  first: Setting,
-  second: Setting,
+  first: Brisk,
+  second: Brisk,
   latency_ms: u8,
   statements: Statements,
 ) {
@@ -148,8 +135,8 @@ fn expect_edits_are_harmless(edit network: Network, edits: KeyEdits) {
 
 test "removing keys sets off no alarm, whichever are stated and removed and in whatever order" (
   seed: u64,
-  first: Setting,
-  second: Setting,
+  first: Brisk,
+  second: Brisk,
   edits: KeyEdits,
 ) {
   weather = just_healthy(each(1, 20, 200))
@@ -160,7 +147,7 @@ test "removing keys sets off no alarm, whichever are stated and removed and in w
 
 test "a key that's mistyped on a link that's up can be removed, whatever either owner does" (
   seed: u64,
-  setting: Setting,
+  setting: Brisk,
   edits: KeyEdits,
 ) {
   typo = u8(9)
@@ -176,11 +163,11 @@ test "a key that's mistyped on a link that's up can be removed, whatever either 
 }
 
 type Trouble =
-  | set_rates(Side, Setting)
-  | restart(Side, Setting)
+  | set_rates(Side, Brisk)
+  | restart(Side, Brisk)
   | set_enabled(Side, Bool)
   | set_cut(Side, Bool)
-  | straggler(Side, Setting)
+  | straggler(Side, Brisk)
   | calm
 
 type Troubles = List<(Trouble, u8)> where it.size <= 30
@@ -200,8 +187,8 @@ fn cause(edit network: Network, trouble: Trouble) {
 // followed it went to the old run.
 test "if nothing is lost, no end gives up on a peer that's running, whatever the owners do" (
   seed: u64,
-  first: Setting,
-  second: Setting,
+  first: Brisk,
+  second: Brisk,
   latency_ms: u8,
   troubles: Troubles,
 ) {
@@ -222,8 +209,8 @@ test "if nothing is lost, no end gives up on a peer that's running, whatever the
 // was really heard.
 test "the reports stay true through any trouble, and the link recovers afterward" (
   seed: u64,
-  first: Setting,
-  second: Setting,
+  first: Brisk,
+  second: Brisk,
   troubles: Troubles,
 ) {
   storm = Weather { variation: each(10ms, 400ms), loss: 0.2, duplication: 0.3 }
@@ -243,15 +230,13 @@ test "the reports stay true through any trouble, and the link recovers afterward
   expect network.is_settled()
 }
 
-// With just four keys, none is ever refused.
-type FewKeys = u8 where 1 <= it <= 4
 type KeyTroubles = List<(Trouble, Side, FewKeys, u8)> where it.size <= 20
 
 // An end that restarts has just key 1, so the two may have none in common until the end.
 test "the reports stay true through any trouble and any keys, and a common key mends the link" (
   seed: u64,
-  first: Setting,
-  second: Setting,
+  first: Brisk,
+  second: Brisk,
   troubles: KeyTroubles,
   last_key: FewKeys,
 ) {
@@ -281,7 +266,7 @@ type Upheavals = List<(Upheaval, Side, KeyEdit, Pause)> where it.size <= 15
 // Keys are removed in every state here, so the ends may come back on any key that they share.
 test "a link that comes back from any trouble still lets no removal set off an alarm" (
   seed: u64,
-  setting: Setting,
+  setting: Brisk,
   upheavals: Upheavals,
   edits: KeyEdits,
 ) {

@@ -2,48 +2,32 @@
 // or disabled answers a request for a new pace.
 import heartbeats { Interval, Link }
 import ./helpers { at, carry, deliver, rates_of, send, up_ends }
-import ./network { Network, Weather }
+import ./pair { up_until }
 import ./sides { a, b }
 
-// A is at 100ms, each packet takes 1ms, and the link has been up for nearly 2s.
-fn two_seconds_with(interval: Interval) -> Network {
-  var network = Network.new(1, Weather { has_jitter: false }, rates_of(100ms), rates_of(interval))
-  network.run_until(2s)
-  expect network.is_settled()
-  for edit end in network.ends { end.changes.clear() }
-  network
-}
-
-// When an end has sent packets, from `start` on.
-fn sendings(network: Network, end: Int, start: Duration = 2s) -> List<Duration> {
-  network.departures
-    .filter(departure => departure.end == end and departure.at >= at(start))
-    .map(departure => departure.at - at(0s))
-}
-
 test "a peer that had asked for hourly heartbeats is back within a second of its restart" {
-  var network = two_seconds_with(1h)
+  var network = up_until(2s, b_interval: 1h, is_signed: false)
   network.restart(b, rates_of(1s))
   network.run_until(3s)
   expect network.reports(a) == [(2751ms, :peer_restarted), (2753ms, :both_ways_confirmed)]
   expect network.reports(b).last() == (2754ms, :both_ways_confirmed)
-  expect sendings(network, a) == [2001ms, 2751ms, 2753ms]
+  expect network.send_times(a, 2s) == [2001ms, 2751ms, 2753ms]
 }
 
 test "if the answer is lost, the new run's next heartbeat earns another" {
-  var network = two_seconds_with(1h)
+  var network = up_until(2s, b_interval: 1h, is_signed: false)
   network.restart(b, rates_of(1s))
   network.ends[a].is_cut = true
   network.run_until(2001ms)
   network.ends[a].is_cut = false
   network.run_until(4s)
-  expect sendings(network, a) == [2001ms, 2751ms, 3501ms, 3503ms]
+  expect network.send_times(a, 2s) == [2001ms, 2751ms, 3501ms, 3503ms]
   expect network.reports(a) == [(3501ms, :peer_restarted), (3503ms, :both_ways_confirmed)]
   expect network.reports(b).last() == (3504ms, :both_ways_confirmed)
 }
 
 test "an hourly straggler during an outage doesn't keep the link down afterward" {
-  var network = two_seconds_with(100ms)
+  var network = up_until(2s, is_signed: false)
   for edit end in network.ends { end.is_cut = true }
   network.run_until(3s)
   network.straggle(a, network.new_straggler(rates_of(1h)))
@@ -60,11 +44,11 @@ test "an hourly straggler during an outage doesn't keep the link down afterward"
 
   expect network.reports(b).first() == (2253ms, :silence)
   expect network.reports(b).last() == (4132ms, :both_ways_confirmed)
-  expect sendings(network, a, 4s).first() == 4054ms
+  expect network.send_times(a, 4s).first() == 4054ms
 }
 
 test "a burst of stragglers earns one answer in each of our own send intervals, and nothing else" {
-  var network = two_seconds_with(1h)
+  var network = up_until(2s, b_interval: 1h, is_signed: false)
   straggler = network.new_straggler(rates_of(1h))
   deadline = network.ends[a].link.deadline()
   for _ in 0..1000 {
@@ -72,15 +56,15 @@ test "a burst of stragglers earns one answer in each of our own send intervals, 
     network.run(1ms)
   }
 
-  expect sendings(network, a) == List.filled_by(10, beat => 2s + beat * 100ms)
+  expect network.send_times(a, 2s) == List.filled_by(10, beat => 2s + beat * 100ms)
   expect network.ends[a].link.next_tick() == at(2900ms + 45m)
-  expect sendings(network, b) == []
+  expect network.send_times(b, 2s) == []
   expect network.reports(a) == [] and network.reports(b) == []
   expect network.ends[a].link.deadline() == deadline
 }
 
 test "our own packets, duplicates, those of a run that's over and garbage earn no answer" {
-  var network = two_seconds_with(1h)
+  var network = up_until(2s, b_interval: 1h, is_signed: false)
   network.restart(b, rates_of(1s))
   network.run_until(3s)
   edit link = network.ends[a].link
@@ -91,7 +75,7 @@ test "our own packets, duplicates, those of a run that's over and garbage earn n
 }
 
 test "stragglers that earn answers don't put off the deadline" {
-  var network = two_seconds_with(100ms)
+  var network = up_until(2s, is_signed: false)
   network.ends[b].is_cut = true
   straggler = network.new_straggler(rates_of(1h))
   for _ in 0..30 {

@@ -1,25 +1,11 @@
 // Changing keys on a live link. A key is named by the value of its bytes.
 import codec
-import heartbeats { Interval }
+import heartbeats { Link }
 import sha256
 import ./helpers { at, fingerprints, key, rates_of, with_bit_flipped }
-import ./network { Network, Weather }
+import ./network { Network }
+import ./pair { state_key, up_until }
 import ./sides { a, b }
-
-// A is at 100ms, and both ends are up with key 1.
-pub fn up_until(time: Duration, latency: Duration = 1ms, b_interval: Interval = 100ms) -> Network {
-  weather = Weather { latency, has_jitter: false }
-  var network = Network.new(1, weather, rates_of(100ms), rates_of(b_interval), is_signed: true)
-  network.run_until(time)
-  expect network.is_settled()
-  for edit end in network.ends { end.changes.clear() }
-  network
-}
-
-pub fn state_key(edit network: Network, time: Duration, end: Int, value: u8) {
-  network.run_until(time)
-  expect network.set_key(end, value)
-}
 
 // A has stated key 2, and B has just done so too.
 fn halfway() -> Network {
@@ -150,7 +136,7 @@ test "stating the newest key is no change, and a key that's refused doesn't even
 }
 
 test "an unsigned end refuses any key" {
-  var link = heartbeats.Link.new(1, rates_of(1s), at(0s))
+  var link = Link.new(1, rates_of(1s), at(0s))
   expect link.set_key(key(1), at(0s)) fails :unsigned_link
   expect fingerprints(link) == []
 }
@@ -195,7 +181,7 @@ test "a dead run's last packet can confirm a key that the new run doesn't have" 
 
 test "no packet, status, change or failure holds any four bytes of a key" {
   secrets = ["first", "second"].map(seed => sha256.sha256(seed))
-  var link = heartbeats.Link.new_signed(1, rates_of(1s), at(0s), secrets[0], "a", "b")
+  var link = Link.new_signed(1, rates_of(1s), at(0s), secrets[0], "a", "b")
   changes = link.set_key(secrets[1], at(0s))
   packet = helpers.send(edit link, 0s)
   var shown = changes.map(change => "{change.before} {change.after} {change.diagnosis}").join(" ")

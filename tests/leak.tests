@@ -5,7 +5,7 @@ import ./helpers { fingerprint, key, rates_of }
 import ./mesh { Mesh }
 import ./sides { Side, a, b, names }
 
-fn new_pair() -> Mesh {
+fn new_mesh() -> Mesh {
   var mesh = Mesh.new(1, is_signed: true)
   for side in [a, b] { _ = mesh.start(side, rates_of(100ms)) }
   mesh
@@ -54,7 +54,7 @@ fn expect_mended(edit mesh: Mesh) {
 
 test "a forged serial number at each end is no obstacle once the leaked key is removed" {
   interval = each(100ms, 1h)
-  var mesh = new_pair()
+  var mesh = new_mesh()
   mesh.run_until(1s)
   for end in [a, b] {
     mesh.deliver(end, signed(altered(mesh, end, 1_000_000_000, interval), end, [1]))
@@ -125,7 +125,7 @@ test "whatever was forged, the link is up soon after both owners have removed th
   before: Forgeries,
   between: Forgeries,
 ) {
-  var mesh = new_pair()
+  var mesh = new_mesh()
   mesh.run_until(200ms)
   forge_all(edit mesh, before)
 
@@ -146,7 +146,7 @@ test "whatever was forged, the link is up soon after both owners have removed th
 }
 
 test "a forgery is no obstacle either if the key wasn't in use, and one owner didn't disable" {
-  var mesh = new_pair()
+  var mesh = new_mesh()
   mesh.run_until(1s)
   for end in [a, b] {
     for value in [2, u8(3 + end)] { _ = mesh.runs[end].link.set_key(key(value), mesh.now) }
@@ -170,7 +170,7 @@ test "a forgery is no obstacle either if the key wasn't in use, and one owner di
 }
 
 test "a packet that's in doubt isn't accepted twice, even if its echo shows a forgery" {
-  var mesh = new_pair()
+  var mesh = new_mesh()
   mesh.run_until(1s)
   var heartbeat = altered(mesh, a, 1_000_000_000, 100ms)
   heartbeat[1] = State.down.code

@@ -309,6 +309,14 @@ pub fn Network.reports(self, end: Int) -> List<(Duration, Diagnosis)> {
   @ends[end].changes.map(change => (change.at - at(0s), change.diagnosis))
 }
 
+pub fn Network.sent_since(self, end: Int, time: Duration) -> List<Departure> {
+  @departures.filter(departure => departure.end == end and departure.at >= at(time))
+}
+
+pub fn Network.send_times(self, end: Int, since: Duration) -> List<Duration> {
+  @sent_since(end, since).map(departure => departure.at - at(0s))
+}
+
 pub fn Network.last_packet(self, end: Int) -> List<u8> {
   @departures.last_where(departure => departure.end == end)?.bytes else never
 }

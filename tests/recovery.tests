@@ -3,6 +3,7 @@
 import heartbeats { Rates }
 import ./helpers { at, rates_of }
 import ./network { Network, Weather }
+import ./pair { new_pair }
 import ./settings { Brisk, FewKeys, Setting, agreed_interval }
 import ./sides { Side }
 
@@ -63,8 +64,7 @@ fn was_connecting_before_report(network: Network) -> Bool {
 }
 
 test "a new run that's connecting too early, and isn't answered at once, takes a third interval" {
-  var network =
-    Network.new(1, Weather { latency: 10ms, has_jitter: false }, rates_of(100ms), rates_of(1h))
+  var network = new_pair(latency: 10ms, b_interval: 1h, is_signed: false)
 
   // A packet that says `down` is on its way while we hear the old run, answer a straggler and hear
   // it again.

@@ -1,21 +1,9 @@
 // Removing one key. A key is named by the value of its bytes.
 import heartbeats { Link }
 import ./helpers { at, diagnoses, fingerprint, fingerprints, key, rates_of, send }
-import ./keys { state_key, up_until }
 import ./network { Network, Weather }
+import ./pair { new_pair, remove_key, settle, state_key, up_until }
 import ./sides { a, b }
-
-fn remove_key(edit network: Network, time: Duration, end: Int, value: u8) {
-  network.run_until(time)
-  expect network.remove_key(end, value) is none
-}
-
-// When an end sent each packet from this time on, and how many signatures it had.
-fn sent_since(network: Network, end: Int, time: Duration) -> List<(Duration, Int)> {
-  network.departures
-    .filter(packet => packet.end == end and packet.at >= at(time))
-    .map(packet => (packet.at - at(0s), (packet.bytes.size - 54) / 32))
-}
 
 test "a removal is reported and is news, and the key that's left needs no confirmation" {
   var network = up_until(2s)
@@ -24,7 +12,8 @@ test "a removal is reported and is news, and the key that's left needs no confir
   remove_key(edit network, 3s, a, 3)
   expect fingerprints(network.ends[a].link) == ["72cd6e84"]
   network.run_until(3100ms)
-  expect sent_since(network, a, 3s) == [(3s, 1), (3075ms, 1)]
+  expect network.send_times(a, 3s) == [3s, 3075ms]
+  expect network.sent_since(a, 3s).all(packet => (packet.bytes.size - 54) / 32 == 1)
 
   network.run_until(10s)
   expect network.reports(a) == [(2s, :key_proposed), (3s, :key_removed)]
@@ -134,13 +123,6 @@ fn expect_no_alarm(edit network: Network) {
   }
 }
 
-// Brings the link back up after a restart, and forgets the reports of that.
-fn recover(edit network: Network) {
-  network.run(1s)
-  expect network.is_settled()
-  for edit end in network.ends { end.changes.clear() }
-}
-
 test "the key that a live link runs on is refused, wherever it is in the list" {
   var network = up_until(2s)
   for value in [u8(2), 3, 1].first_items(each(1..=3)) { state_key(edit network, 2s, a, value) }
@@ -218,7 +200,7 @@ test "after a restart, the key in use is the one that the new run has" {
   }
 
   if each(false, true) { expect network.set_key(b, 5) }
-  recover(edit network)
+  settle(edit network)
   common = network.keys(b)[0]
   for value in [u8(1), 2, 3, 4] { _ = network.remove_key(a, value) }
   expect network.keys(a) == [common]
@@ -231,7 +213,7 @@ test "a key from before the exchange is kept until the peer's packets can't be h
   state_key(edit network, 2s, a, 2)
   network.restart(b, rates_of(100ms))
   for value in [u8(3), 4] { expect network.set_key(b, value) }
-  recover(edit network)
+  settle(edit network)
   expect network.remove_key(a, 2) == :key_in_use
   expect network.set_key(a, 5) and network.remove_key(a, 5) is none
 
@@ -252,15 +234,9 @@ test "damage to a signature can't get a key in use removed" {
   expect ours.remove_key(fingerprint(1), at(0s)) fails :key_in_use
 }
 
-// Both ends start with key 1, and each packet takes 40ms.
-fn slow_start() -> Network {
-  weather = Weather { latency: 40ms, has_jitter: false }
-  Network.new(1, weather, rates_of(100ms), rates_of(100ms), is_signed: true)
-}
-
 fn expect_runs_on_key_2(edit network: Network) {
   network.run_until(9s)
-  recover(edit network)
+  settle(edit network)
   expect network.keys(b) == [2]
   expect network.remove_key(a, 2) == :key_in_use
   expect network.remove_key(a, 1) is none
@@ -268,7 +244,7 @@ fn expect_runs_on_key_2(edit network: Network) {
 }
 
 test "the key in use is the one that's shared, after removals during the exchange" {
-  var network = slow_start()
+  var network = new_pair(latency: 40ms)
   expect network.set_key(a, 2)
   remove_key(edit network, 10ms, a, 1)
   state_key(edit network, 20ms, a, 1)
@@ -280,7 +256,7 @@ test "the key in use is the one that's shared, after removals during the exchang
 }
 
 test "the key in use is the one that's shared, after the peer's forced removal went unseen" {
-  var network = slow_start()
+  var network = new_pair(latency: 40ms)
   network.run_until(20ms)
   for value in [u8(2), 3] { expect network.set_key(a, value) }
   network.run_until(50ms)
@@ -319,7 +295,7 @@ test "a forced removal is repeated at gaps that grow, until they reach a slow pe
   network.set_enabled(a, false)
   expect network.set_key(a, 2) and network.remove_key(a, 1) is none
   network.run_until(5s)
-  expect sent_since(network, a, 2s).map(((time, _)) => (time - 2s).ms())
+  expect network.send_times(a, 2s).map(time => (time - 2s).ms())
     == [0, 75, 150, 262, 459, 803, 1406, 2156, 2906]
 }
 
@@ -327,7 +303,7 @@ test "a removal makes an end forget the peer's former run only if that could be 
   var network = up_until(2s)
   recording = copy network.departures.first_where(packet => packet.end == b)?.bytes else never
   network.restart(b, rates_of(100ms))
-  recover(edit network)
+  settle(edit network)
   for edit end in network.ends { end.is_cut = true }
   network.run_until(4s)
 

@@ -1,7 +1,7 @@
 // A signed link only takes what its peer signed for it.
 import heartbeats { Link }
 import ./helpers { at, deliver, fingerprints, key, rates_of, send, with_bit_flipped }
-import ./network { Network, Weather }
+import ./pair { new_pair, up_until }
 import ./sides { a, b }
 
 fn signed(id: u64, name: Str, peer_name: Str, key_value: u8 = 1) -> Link {
@@ -10,16 +10,10 @@ fn signed(id: u64, name: Str, peer_name: Str, key_value: u8 = 1) -> Link {
 
 fn first_packet(take link: Link) -> List<u8> { send(edit link, 0s) }
 
-fn after_two_seconds(is_signed: Bool) -> Network {
-  rates = rates_of(100ms)
-  var network = Network.new(1, Weather { has_jitter: false }, rates, rates, is_signed)
-  network.run_until(2s)
-  network
-}
-
 test "signed ends come up as soon as unsigned ones, and list their key" {
   is_signed = each(false, true)
-  network = after_two_seconds(is_signed)
+  var network = new_pair(is_signed: is_signed)
+  network.run_until(2s)
   for end in [a, b] {
     expect network.reports(end) == [(1ms, :peer_heard), (2ms, :both_ways_confirmed)]
     expect fingerprints(network.ends[end].link) == if is_signed { ["72cd6e84"] } else { [] }
@@ -27,7 +21,7 @@ test "signed ends come up as soon as unsigned ones, and list their key" {
 }
 
 test "damaged, unsigned and wrongly signed packets fail, and change nothing" {
-  network = after_two_seconds(true)
+  network = up_until(2s)
   before = network.ends[a].link
   var link = copy before
   packet = network.last_packet(b)

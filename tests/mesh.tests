@@ -3,6 +3,7 @@
 import heartbeats { Change, Link, Rates }
 import random
 import ./helpers { at, key }
+import ./schedule { next_event }
 import ./sides { names }
 
 // Which of the other side's runs get each packet. A run is named by its place in `Mesh.runs`.
@@ -53,22 +54,17 @@ pub fn Mesh.join(edit self, first: Int, second: Int) {
 
 pub fn Mesh.run_until(edit self, time: Duration) { @run(at(time) - @now) }
 
-// Ticks each run just when it asks.
 pub fn Mesh.run(edit self, duration: Duration) {
   stop = @now + duration
   loop {
     next = @runs.find_min_by(run => (not run.is_running, run.link.next_tick())) else never
-    due = max(@runs[next].link.next_tick(), @now)
-    if @flights.first() is some(first) and first.arrives <= min(due, stop) {
-      flight = @flights.pop_front() else never
-      @now = flight.arrives
-      @deliver(flight.to, flight.bytes)
-    } else if due <= stop {
-      @now = due
-      @tick(next)
-    } else {
-      @now = stop
-      return
+    match next_event(edit @now, @flights.first()?.arrives, @runs[next].link.next_tick(), stop) {
+      :arrival => {
+        flight = @flights.pop_front() else never
+        @deliver(flight.to, flight.bytes)
+      }
+      :tick => @tick(next)
+      :stop => return
     }
   }
 }

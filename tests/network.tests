@@ -6,6 +6,7 @@
 import heartbeats { BadRemoval, Change, Diagnosis, Link, Rates, Status }
 import random
 import ./helpers { at, fingerprint, key, send }
+import ./schedule { next_event }
 import ./sides { names }
 import ./witness { Sending, Witness }
 
@@ -207,20 +208,15 @@ fn Network.is_up(self) -> Bool {
 
 pub fn Network.run_until(edit self, time: Duration) { @run(at(time) - @now) }
 
-// Moves on to the next arrival or tick, and returns false if `stop` comes first. It ticks each end
-// only when it asks, so an end that asks too late shows up as a late report.
+// Moves on to the next arrival or tick, and returns false if `stop` comes first.
 fn Network.step(edit self, stop: MonotonicTime) -> Bool {
-  end = if @ends[0].link.next_tick() <= @ends[1].link.next_tick() { 0 } else { 1 }
-  due = max(@ends[end].link.next_tick(), @now)
-  if @flights.find_min_by(flight => flight.arrives) is some(first)
-      and @flights[first].arrives <= min(due, stop) {
-    @deliver(@flights.swap_remove(first))
-  } else if due <= stop {
-    @now = due
-    @tick(end)
-  } else {
-    @now = stop
-    return false
+  end = @ends.find_min_by(each => each.link.next_tick()) else never
+  first = @flights.find_min_by(flight => flight.arrives)
+  arrival = first.map(place => @flights[place].arrives)
+  match next_event(edit @now, arrival, @ends[end].link.next_tick(), stop) {
+    :arrival => @deliver(@flights.swap_remove(first else never))
+    :tick => @tick(end)
+    :stop => return false
   }
 
   true
@@ -261,7 +257,6 @@ fn Network.is_lost(edit self, end: Int) -> Bool {
 }
 
 fn Network.deliver(edit self, take flight: Flight) {
-  @now = flight.arrives
   changes = @ends[flight.to].link.receive(flight.bytes, @now) catch problem {
     expect problem == :bad_signature and not @ends[flight.to].witness.can_read(flight.sending)
     @ends[flight.to].refused += 1

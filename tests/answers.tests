@@ -2,6 +2,7 @@
 // or disabled answers a request for a new pace.
 import heartbeats { Interval, Link }
 import ./helpers { at, carry, deliver, rates_of, send, up_ends }
+import ./layout { send_interval_at }
 import ./pair { up_until }
 import ./sides { a, b }
 
@@ -192,6 +193,6 @@ test "a link that's up gives every new pace at once" {
   for seconds in 1..=3 {
     _ = ends.b.set_rates(rates_of(1s * seconds), at(1ms))
     _ = carry(edit ends.b, edit ends.a, 1ms)
-    expect send(edit ends.a, 1ms).load_be64(36) == u64(seconds * 1_000_000)
+    expect send(edit ends.a, 1ms).load_be64(send_interval_at) == u64(seconds * 1_000_000)
   }
 }

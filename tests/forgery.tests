@@ -2,11 +2,11 @@
 // target holds now. That includes keys which the target has dropped, and those that just the peer
 // holds. Whatever it makes has to fail, or do just what the packet that it was made from does.
 import heartbeats { Link }
-import sha256
-import ./helpers { fingerprint, key, rates_of }
+import ./helpers { fingerprint, rates_of }
+import ./layout { heartbeat_at, signature, signatures_at }
 import ./network { Network, Weather }
 import ./settings { FewKeys }
-import ./sides { Side, names }
+import ./sides { Side }
 
 type History = List<(Side, FewKeys, u8)> where it.size <= 8
 
@@ -22,31 +22,30 @@ type Tampering =
 
 type Tamperings = List<Tampering> where 1 <= it.size <= 4
 
-// A packet in parts: its first 54 bytes, and its signatures.
-data Draft { front: List<u8>, signatures: List<List<u8>> }
+// A packet in parts: all that comes before its signatures, and those.
+data Draft { head: List<u8>, signatures: List<List<u8>> }
 
 fn Draft.new(packet: [u8]) -> Draft {
-  Draft { front: copy packet[..54], signatures: packet[54..].chunks(32).map(each => copy each) }
+  signatures = packet[signatures_at..].chunks(layout.signature_size).map(each => copy each)
+  Draft { head: copy packet[..signatures_at], signatures }
 }
 
 fn Draft.tamper(edit self, tampering: Tampering, target: Side, held: [u8]) {
   count = @signatures.size
   match tampering {
-    :set_byte(position, value) => @front[Int(position) % 54] = value
+    :set_byte(position, value) => @head[Int(position) % @head.size] = value
     :swap(first, second) => @signatures.swap(first % count, second % count)
     :remove(place) => if count > 1 { _ = @signatures.remove(place % count) }
     :repeat(place) => @signatures.push(@signatures[place % count])
     :sign(place, value) => if not held.has(value) {
-      signed = if place % count == 0 { @front } else { @front + @signatures[0] }
-      message = concat([[1], names[1 - target], [1], names[target], signed])
-      @signatures[place % count] = copy sha256.hmac_bytes(key(value), message)[..]
+      @signatures[place % count] = copy signature(@bytes(), place % count, target, value)[..]
     }
   }
 
-  if @signatures.size != count { @front[1] = u8(@signatures.size) }
+  if @signatures.size != count { @head[layout.key_count_at] = u8(@signatures.size) }
 }
 
-fn Draft.bytes(self) -> List<u8> { @front + @signatures.flat_map(each => copy each) }
+fn Draft.bytes(self) -> List<u8> { @head + @signatures.flat_map(each => copy each) }
 
 fn can_remove(take link: Link, value: u8, now: MonotonicTime) -> Bool {
   _ = link.remove_key(fingerprint(value), now) catch _ { return false }
@@ -102,9 +101,9 @@ test "a key that we've dropped is no use to a forger, even while the peer still 
 
   // It says that the peer is disabled, in a packet far ahead of the real ones.
   var draft = Draft.new(network.last_packet(1))
-  for tampering in [Tampering.set_byte(3, 3), :set_byte(14, 1), :sign(1, 1)] {
-    draft.tamper(tampering, 0, [2])
-  }
+  draft.head[heartbeat_at + layout.state_at] = 3
+  draft.head[heartbeat_at + layout.serial_at] = 1
+  draft.tamper(:sign(1, 1), 0, [2])
 
   expect network.ends[0].link.receive(draft.bytes(), network.now) fails :bad_signature
   expect before.receive(draft.bytes(), network.now).last()?.diagnosis == :peer_disabled

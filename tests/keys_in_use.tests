@@ -4,6 +4,7 @@
 import heartbeats { Link, Rates }
 import random
 import ./helpers { at, key }
+import ./layout { echo_in, stamp_in }
 import ./sides { Side, names }
 
 // No history is long enough for an end to time out.
@@ -78,8 +79,8 @@ fn perform(edit ends: List<End>, side: Side, act: Act, key_count: Int, edit rng:
 
 // An end can't allow for a restart or a forced removal that it has yet to hear of.
 fn is_up_to_date(take link: Link, peer: End) -> Bool {
-  echo = copy next_packet(edit link)[22..38]
-  peer.packets[peer.outdated..].any(packet => packet[6..22] == echo)
+  echo = copy echo_in(next_packet(edit link))
+  peer.packets[peer.outdated..].any(packet => stamp_in(packet) == echo)
 }
 
 // What's left once an owner has removed all that it may.

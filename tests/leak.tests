@@ -1,9 +1,9 @@
 // Someone has key 1, and forges packets with it. Then the owners turn to key 2.
 import heartbeats { Pace, State }
-import sha256
 import ./helpers { fingerprint, key, rates_of }
+import ./layout { heartbeat_in, signed, stamp_in }
 import ./mesh { Mesh }
-import ./sides { Side, a, b, names }
+import ./sides { Side, a, b }
 
 fn new_mesh() -> Mesh {
   var mesh = Mesh.new(1, is_signed: true)
@@ -13,21 +13,13 @@ fn new_mesh() -> Mesh {
 
 // The last heartbeat that was sent to this end, with another serial number and intervals.
 fn altered(mesh: Mesh, target: Int, serial: u64, interval: Duration) -> List<u8> {
-  var heartbeat = copy mesh.runs[1 - target].last_packet[2..54]
-  heartbeat.store_be64(12, serial)
-  for place in [36, 44] { heartbeat.store_be64(place, u64(interval.micros())) }
-  heartbeat
-}
-
-// Signs with these keys, newest first.
-fn signed(heartbeat: [u8], target: Int, values: [u8]) -> List<u8> {
-  var bytes = concat([[2, u8(values.size)], heartbeat])
-  for value in values {
-    message = concat([[1], names[1 - target], [1], names[target], bytes.first_items(86)])
-    bytes.extend(sha256.hmac_bytes(key(value), message))
+  var heartbeat = copy heartbeat_in(mesh.runs[1 - target].last_packet)
+  heartbeat.store_be64(layout.serial_at, serial)
+  for place in [layout.send_interval_at, layout.receive_interval_at] {
+    heartbeat.store_be64(place, u64(interval.micros()))
   }
 
-  bytes
+  heartbeat
 }
 
 // README.md's steps for a key that has leaked.
@@ -97,12 +89,13 @@ data Forgery {
 }
 
 fn forge(edit mesh: Mesh, target: Side, forgery: Forgery) {
-  serial = mesh.runs[1 - target].last_packet.load_be64(14) + forgery.lead.serials
-  var heartbeat = altered(mesh, target, serial, forgery.pace.interval)
-  heartbeat[1] = forgery.state.code
-  if forgery.sender > 0 { heartbeat.store_be64(4, 100 + forgery.sender) }
+  serial = heartbeat_in(mesh.runs[1 - target].last_packet).load_be64(layout.serial_at)
+  var heartbeat = altered(mesh, target, serial + forgery.lead.serials, forgery.pace.interval)
+  heartbeat[layout.state_at] = forgery.state.code
+  if forgery.sender > 0 { heartbeat.store_be64(layout.sender_at, 100 + forgery.sender) }
   if forgery.has_fresh_echo {
-    heartbeat[20..36].copy_from(mesh.runs[target].last_packet[6..22])
+    stamp = stamp_in(mesh.runs[target].last_packet)
+    heartbeat[layout.echo_at..layout.echo_at + stamp.size].copy_from(stamp)
   }
 
   mesh.deliver(target, signed(heartbeat, target, if forgery.is_padded { [8, 1, 9] } else { [1] }))
@@ -173,8 +166,8 @@ test "a packet that's in doubt isn't accepted twice, even if its echo shows a fo
   var mesh = new_mesh()
   mesh.run_until(1s)
   var heartbeat = altered(mesh, a, 1_000_000_000, 100ms)
-  heartbeat[1] = State.down.code
-  heartbeat.store_be64(28, 1_000_000_000)
+  heartbeat[layout.state_at] = State.down.code
+  heartbeat.store_be64(layout.echoed_serial_at, 1_000_000_000)
   packet = signed(heartbeat, a, [8, 1, 2])
   mesh.deliver(a, packet)
 

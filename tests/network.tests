@@ -6,6 +6,7 @@
 import heartbeats { BadRemoval, Change, Diagnosis, Link, Rates, Status }
 import random
 import ./helpers { at, fingerprint, key, send }
+import ./layout { misses_at, send_interval_at }
 import ./schedule { next_event }
 import ./sides { names }
 import ./witness { Sending, Witness }
@@ -104,7 +105,7 @@ fn Network.first_keys(self, value: u8) -> List<u8> {
 
 // The part of a packet that's the same whether it's signed or not.
 fn Network.heartbeat_in(self, bytes: [u8]) -> List<u8> {
-  copy if @is_signed { bytes[2..54] } else { bytes }
+  copy if @is_signed { layout.heartbeat_in(bytes) } else { bytes }
 }
 
 fn Network.start(edit self, end: Int, rates: Rates, key_value: u8) -> End {
@@ -233,7 +234,7 @@ fn Network.tick(edit self, end: Int) {
   @packet_count += 1
   @departures.push(Departure { end, at: @now, bytes: packet })
   if @is_lost(end) { return }
-  @ends[end].losses_left = Int(@heartbeat_in(packet)[3]) - 1
+  @ends[end].losses_left = Int(@heartbeat_in(packet)[misses_at]) - 1
   flight = Flight {
     to: 1 - end,
     arrives: @now + @weather.latency + 1us * @rng.between(0, @weather.variation.micros()),
@@ -320,8 +321,8 @@ pub fn Network.last_packet(self, end: Int) -> List<u8> {
 pub fn Network.expected_deadline(self, end: Int) -> MonotonicTime? {
   newest = try @ends[end].newest
   heartbeat = @heartbeat_in(newest.bytes)
-  peer_sends = 1us * Int(heartbeat.load_be64(36))
-  newest.arrives + max(peer_sends, @ends[end].rates.receive_interval) * Int(heartbeat[3])
+  peer_sends = 1us * Int(heartbeat.load_be64(send_interval_at))
+  newest.arrives + max(peer_sends, @ends[end].rates.receive_interval) * Int(heartbeat[misses_at])
 }
 
 // Whether both ends are up, at the rates that they last stated.

@@ -1,6 +1,7 @@
 // Removing one key. A key is named by the value of its bytes.
 import heartbeats { Link }
 import ./helpers { at, diagnoses, fingerprint, fingerprints, key, rates_of, send }
+import ./layout { echo_in, signature_count, stamp_in }
 import ./network { Network, Weather }
 import ./pair { new_pair, remove_key, settle, state_key, up_until }
 import ./sides { a, b }
@@ -13,7 +14,7 @@ test "a removal is reported and is news, and the key that's left needs no confir
   expect fingerprints(network.ends[a].link) == ["72cd6e84"]
   network.run_until(3100ms)
   expect network.send_times(a, 3s) == [3s, 3075ms]
-  expect network.sent_since(a, 3s).all(packet => (packet.bytes.size - 54) / 32 == 1)
+  expect network.sent_since(a, 3s).all(packet => signature_count(packet.bytes) == 1)
 
   network.run_until(10s)
   expect network.reports(a) == [(2s, :key_proposed), (3s, :key_removed)]
@@ -229,8 +230,8 @@ test "damage to a signature can't get a key in use removed" {
   for value in [u8(2), 4].first_items(each(1, 2)) { _ = theirs.set_key(key(value), at(0s)) }
 
   // Key 1's signature is the first of the older ones.
-  expect helpers.deliver(edit ours, helpers.with_bit_flipped(send(edit theirs, 0s), 86 * 8), 0s)
-    == [:peer_heard]
+  damaged = helpers.with_bit_flipped(send(edit theirs, 0s), layout.older_signatures_at * 8)
+  expect helpers.deliver(edit ours, damaged, 0s) == [:peer_heard]
   expect ours.remove_key(fingerprint(1), at(0s)) fails :key_in_use
 }
 
@@ -287,7 +288,7 @@ test "a forced removal lets no duplicate in, even if the last packet could have 
     expect (link.receive(packet.bytes, at(3010ms)) catch :bad_signature { [] }) == []
   }
 
-  expect send(edit link, 4s)[22..38] == network.last_packet(b)[6..22]
+  expect echo_in(send(edit link, 4s)) == stamp_in(network.last_packet(b))
 }
 
 test "a forced removal is repeated at gaps that grow, until they reach a slow peer's own" {

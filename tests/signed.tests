@@ -1,6 +1,7 @@
 // A signed link only takes what its peer signed for it.
 import heartbeats { Link }
 import ./helpers { at, deliver, fingerprints, key, rates_of, send, with_bit_flipped }
+import ./layout { heartbeat_in }
 import ./pair { new_pair, up_until }
 import ./sides { a, b }
 
@@ -35,7 +36,7 @@ test "damaged, unsigned and wrongly signed packets fail, and change nothing" {
   expect link.receive(first_packet(signed(9, "b", "a", 2)), at(2s)) fails :bad_signature
 
   // A failure doesn't even let time pass.
-  expect link.receive(packet[2..54], at(1h)) fails :unsigned
+  expect link.receive(heartbeat_in(packet), at(1h)) fails :unsigned
   expect link.status() == before.status()
   expect link.deadline() == before.deadline() and link.next_tick() == before.next_tick()
 }

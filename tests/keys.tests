@@ -167,7 +167,7 @@ test "an end that restarts with the old key, and states the new one, is heard at
   expect network.comes_up_within(200ms)
 }
 
-// The owner has decided that this may happen (NOTES.md).
+// NOTES.md allows this, under "Keys".
 test "a dead run's last packet can confirm a key that the new run doesn't have" {
   var network = halfway()
   network.restart(b, rates_of(100ms), key_value: 1)

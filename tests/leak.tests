@@ -1,8 +1,10 @@
-// Someone has key 1, and forges packets with it. Then the owners turn to key 2.
+// A key that's removed may have leaked, so an end doubts what only that key vouched for. In most of
+// these tests someone has key 1, and forges packets with it. Then the owners turn to key 2.
 import heartbeats { Pace, State }
-import ./helpers { fingerprint, key, rates_of }
-import ./layout { heartbeat_in, signed, stamp_in }
+import ./helpers { at, diagnoses, fingerprint, key, rates_of, send }
+import ./layout { echo_in, heartbeat_in, signed, stamp_in }
 import ./mesh { Mesh }
+import ./pair { settle, state_key, up_until }
 import ./sides { Side, a, b }
 
 fn new_mesh() -> Mesh {
@@ -175,4 +177,48 @@ test "a packet that's in doubt isn't accepted twice, even if its echo shows a fo
   _ = link.set_key(key(2), mesh.now)
   _ = link.remove_key(fingerprint(1), mesh.now)
   expect link.state() == :down and link.receive(packet, mesh.now) == []
+}
+
+test "a forced removal lets no duplicate in, even if the last packet could have been forged" {
+  var network = up_until(2s)
+  state_key(edit network, 2s, b, 2)
+  network.run_until(3s)
+  if each(false, true) { expect network.set_key(b, 3) }
+  network.run_until(3010ms)
+
+  edit link = network.ends[a].link
+  _ = link.set_key(key(2), at(3010ms))
+  _ = link.disable(at(3010ms))
+  _ = link.remove_key(fingerprint(1), at(3010ms))
+  _ = link.enable(at(3010ms))
+  _ = send(edit link, 3010ms)
+  for packet in network.departures {
+    expect (link.receive(packet.bytes, at(3010ms)) catch :bad_signature { [] }) == []
+  }
+
+  expect echo_in(send(edit link, 4s)) == stamp_in(network.last_packet(b))
+}
+
+test "a forced removal is repeated at gaps that grow, until they reach a slow peer's own" {
+  var network = up_until(2s, b_interval: 1s)
+  network.set_enabled(a, false)
+  expect network.set_key(a, 2) and network.remove_key(a, 1) is none
+  network.run_until(5s)
+  expect network.send_times(a, 2s).map(time => (time - 2s).ms())
+    == [0, 75, 150, 262, 459, 803, 1406, 2156, 2906]
+}
+
+test "a removal makes an end forget the peer's former run only if that could be a forgery" {
+  var network = up_until(2s)
+  recording = copy network.departures.first_where(packet => packet.end == b)?.bytes else never
+  network.restart(b, rates_of(100ms))
+  settle(edit network)
+  for edit end in network.ends { end.is_cut = true }
+  network.run_until(4s)
+
+  removed = u8(each(1, 2))
+  expect network.set_key(a, 2) and network.remove_key(a, removed) is none
+  expect network.set_key(a, 1)
+  expect diagnoses(network.ends[a].link.receive(recording, at(4s)))
+    == if removed == 1 { [:peer_heard] } else { [] }
 }

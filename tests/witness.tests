@@ -68,7 +68,7 @@ pub type Witness {
   // The last packet of the run that this end went by before, and whether another run has since
   // shown that it heard something which was sent after that.
   left: Hearing? = none,
-  is_left_run_over: Bool = false,
+  is_left_run_outlived: Bool = false,
 
   // Whether the state, the stated rates or the keys have changed since the last packet, even
   // if changed back.
@@ -285,48 +285,77 @@ pub fn Witness.receive(
 ) {
   expect @can_read(packet)
   rest = @pass_time(now, changes)
-  if not @is_news(packet, @state) {
+  if @is_news(packet, @state) {
+    @accept(packet, packet_count, rest)
+  } else {
     expect rest == []
-    is_doubted =
-      @doubted_at is not none and packet.run == @peer_run() and packet.order != @heard?.packet.order
-    if @is_news(packet, :disabled) or is_doubted { @earn_answer() }
-    return
+    if @is_news(packet, :disabled) or @is_shut_out(packet) { @earn_answer() }
   }
+}
 
+// Whether a packet that isn't news was overtaken by one that's in doubt.
+fn Witness.is_shut_out(self, packet: Sending) -> Bool {
+  @doubted_at is not none and packet.run == @peer_run() and packet.order != @heard?.packet.order
+}
+
+fn Witness.accept(edit self, packet: Sending, packet_count: Int, changes: [Change]) {
+  @check_diagnosis(packet, changes)
   earlier_state = @state
+  for change in changes { @move_to(change.after.state) }
+
+  @track_runs(packet, packet_count)
+  if @confirms_rates(packet) { @open_rates = [@stated()] }
+  @track_keys(packet, earlier_state)
+
+  has_new_pace = @sent is some(sent) and sent.pace != @pace()
+  if has_new_pace and @state == earlier_state and not @is_live() { @earn_answer() }
+}
+
+fn Witness.confirms_rates(self, packet: Sending) -> Bool {
+  @open_rates.size > 1 and packet.heard >= @stated_since
+}
+
+fn Witness.confirms_key(self, packet: Sending) -> Bool {
+  @keys.size > 1 and packet.keys.last() == @keys.last() and packet.heard >= @key_since
+}
+
+// An accepted packet makes at most one change, and its diagnosis has to be what really happened.
+fn Witness.check_diagnosis(self, packet: Sending, changes: [Change]) {
   fault = @fault(packet)
-  is_confirmation = @open_rates.size > 1 and packet.heard >= @stated_since
-  confirms_key =
-    @keys.size > 1 and packet.keys.last() == @keys.last() and packet.heard >= @key_since
-  if fault is not none { expect rest.first()?.diagnosis == fault }
-  expect rest.size <= 1
-  for change in rest {
+  if fault is not none { expect changes.first()?.diagnosis == fault }
+  expect changes.size <= 1
+  for change in changes {
     expect match change.diagnosis {
       :peer_heard => packet.state == :down
       :both_ways_confirmed => @is_heard_by(packet)
-      :key_confirmed => confirms_key and change.after.state == @state
-      :rates_confirmed => is_confirmation and not confirms_key
-      :peer_stated_rates => not (is_confirmation or confirms_key)
+      :key_confirmed => @confirms_key(packet) and change.after.state == @state
+      :rates_confirmed => @confirms_rates(packet) and not @confirms_key(packet)
+      :peer_stated_rates => not (@confirms_rates(packet) or @confirms_key(packet))
         and (packet.rates != @heard?.packet.rates or packet.pace != @heard?.packet.pace)
       else => change.diagnosis == fault
     }
-
-    @move_to(change.after.state)
   }
+}
 
+// Turns to this packet, and notes what it shows of the run that this end went by before.
+fn Witness.track_runs(edit self, packet: Sending, packet_count: Int) {
   if packet.run != @heard?.packet.run {
     @left = @heard
-    @is_left_run_over = false
+    @is_left_run_outlived = false
   }
 
   if @left is some(left) and packet.heard >= left.packet_count {
     expect packet.run > left.packet.run
-    @is_left_run_over = true
+    @is_left_run_outlived = true
   }
 
-  @heard = Hearing { packet, at: now, packet_count }
-  if is_confirmation { @open_rates = [@stated()] }
+  @heard = Hearing { packet, at: @now, packet_count }
   @doubted_at = none
+}
+
+// Works out which keys are held, and which are in use, after an accepted packet.
+fn Witness.track_keys(edit self, packet: Sending, earlier_state: State) {
+  confirms_key = @confirms_key(packet)
   if confirms_key { @keys = copy @keys.last_items(1) }
   if confirms_key and @is_doubtful(@left) { @left = none }
   if confirms_key or earlier_state != :up or packet.state != :up or @unechoed_since is not none {
@@ -339,9 +368,6 @@ pub fn Witness.receive(
 
   is_echoed = @unechoed_since is some(count) and packet.heard >= count
   if is_echoed or (@first_key is some(first) and @keys_in_use == [first]) { @unechoed_since = none }
-
-  has_new_pace = @sent is some(sent) and sent.pace != @pace()
-  if has_new_pace and @state == earlier_state and not @is_live() { @earn_answer() }
 }
 
 fn Witness.earn_answer(edit self) {
@@ -372,7 +398,9 @@ fn Witness.is_news(self, packet: Sending, state: State) -> Bool {
   heard = @heard else return true
   if packet.run == heard.packet.run { return packet.order > heard.packet.order }
   if @left is some(left) and packet.run == left.packet.run {
-    if (@is_left_run_over and state != :down) or packet.order <= left.packet.order { return false }
+    if (@is_left_run_outlived and state != :down) or packet.order <= left.packet.order {
+      return false
+    }
   }
 
   if state is :down | :disabled { return true }

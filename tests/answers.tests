@@ -1,7 +1,7 @@
 // A link that's connecting or up answers a packet from an id that it doesn't know. One that's down
 // or disabled answers a request for a new pace.
-import heartbeats { Interval, Link }
-import ./helpers { at, carry, deliver, rates_of, send, up_ends }
+import heartbeats { Diagnosis, Interval, Link }
+import ./helpers { at, carry, deliver, key, rates_of, send, up_ends }
 import ./layout { send_interval_at }
 import ./pair { up_until }
 import ./sides { a, b }
@@ -159,6 +159,28 @@ test "recordings that each ask for a new pace don't make an end that's down or d
   }
 
   expect count <= 25
+}
+
+test "recordings that each move our state are each reported, and sent to the peer at once" {
+  var old_run = Link.new_signed(9, rates_of(100ms), at(0s), key(1), "b", "a")
+  var recordings = List<List<u8>>()
+  for _ in 0..2 {
+    recordings.push(send(edit old_run, 0s))
+    _ = old_run.disable(at(0s))
+    recordings.push(send(edit old_run, 0s))
+    _ = old_run.enable(at(0s))
+  }
+
+  var link = Link.new_signed(1, rates_of(100ms), at(0s), key(1), "a", "b")
+  while link.next_tick() < at(1s) { _ = link.tick(link.next_tick(), 0) }
+  for place, diagnosis in [Diagnosis.peer_heard, :peer_disabled, :peer_heard, :peer_disabled] {
+    now = 1s + 1ms * place
+    expect deliver(edit link, recordings[place], now) == [diagnosis]
+    expect link.next_tick() == at(now)
+    _ = send(edit link, now)
+  }
+
+  expect link.next_tick() == at(1078ms)
 }
 
 // Gives a disabled link the first packet of a run that asks for this pace.

@@ -16,6 +16,10 @@ pub fn fingerprint(value: u8) -> Fingerprint {
   Fingerprint { bytes: [hash[0], hash[1], hash[2], hash[3]] }
 }
 
+// Two keys that both have the fingerprint 93613343.
+pub const twin_keys: List<List<u8>> =
+  [u32(50_323), 54_260].map(n => concat([[u8(0); 28], n.be_bytes()]))
+
 pub fn fingerprints(link: Link) -> List<Text> { link.status().keys.map(each => "{each}") }
 
 // Takes the packet that's due at this time.
@@ -30,6 +34,10 @@ pub fn with_bit_flipped(packet: [u8], bit: Int) -> List<u8> {
 }
 
 pub fn diagnoses(changes: [Change]) -> List<Diagnosis> { changes.map(change => change.diagnosis) }
+
+pub fn timed_diagnoses(changes: [Change]) -> List<(Duration, Diagnosis)> {
+  changes.map(change => (change.at - at(0s), change.diagnosis))
+}
 
 pub fn deliver(edit link: Link, packet: [u8], time: Duration) -> List<Diagnosis> {
   diagnoses(link.receive(packet, at(time)))

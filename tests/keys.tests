@@ -2,7 +2,7 @@
 import codec
 import heartbeats { Link }
 import sha256
-import ./helpers { at, fingerprints, key, rates_of, with_bit_flipped }
+import ./helpers { at, fingerprints, key, rates_of, timed_diagnoses, twin_keys, with_bit_flipped }
 import ./network { Network }
 import ./pair { state_key, up_until }
 import ./sides { a, b }
@@ -135,6 +135,13 @@ test "stating the newest key is no change, and a key that's refused doesn't even
   expect link.state() == :up and link.next_tick() == due and fingerprints(link) == ["72cd6e84"]
 }
 
+test "stating the newest key again lets time pass, so it reports silence from the deadline on" {
+  var early = copy up_until(1s).ends[a].link, late = copy early
+  expect early.set_key(key(1), at(1278ms - 1us)) == [] and early.state() == :up
+  expect timed_diagnoses(late.set_key(key(1), at(1278ms))) == [(1278ms, :silence)]
+  for link in [early, late] { expect fingerprints(link) == ["72cd6e84"] }
+}
+
 test "an unsigned end refuses any key" {
   var link = Link.new(1, rates_of(1s), at(0s))
   expect link.set_key(key(1), at(0s)) fails :unsigned_link
@@ -142,7 +149,7 @@ test "an unsigned end refuses any key" {
 }
 
 test "keys with the same fingerprint are still two keys" {
-  [first, second] = [u32(50_323), 54_260].map(n => concat([[u8(0); 28], n.be_bytes()])) else never
+  [first, second] = twin_keys else never
   var ours = copy up_until(2s).ends[a].link, theirs = copy up_until(2s).ends[b].link
   _ = theirs.set_key(first, at(2s))
   for stated in [second, first, second] {

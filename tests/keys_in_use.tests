@@ -2,9 +2,11 @@
 import heartbeats { Link, Rates }
 import random
 import ./helpers {
-  at, carry, deliver, diagnoses, fingerprint, key, rates_of, send, with_bit_flipped,
+  at, carry, deliver, diagnoses, fingerprint, fingerprints, key, rates_of, send, twin_keys,
+  with_bit_flipped,
 }
 import ./layout { echo_in, stamp_in }
+import ./mesh { new_mesh }
 import ./network { Network }
 import ./pair { new_pair, remove_key, settle, state_key, up_until }
 import ./sides { Side, a, b, names }
@@ -206,6 +208,51 @@ test "after a forced removal, every key is in use until the peer has heard of it
   if is_clear {
     expect diagnoses(ours.remove_key(fingerprint(2), at(0s))) == [:key_removed]
   }
+}
+
+test "if the newer of two keys with one fingerprint is in use, the older isn't removed instead" {
+  [x, y] = twin_keys else never
+  var mesh = new_mesh()
+  for side, edit run in mesh.runs {
+    run.link =
+      Link.new_signed(u64(side + 1), rates_of(100ms), at(0s), y, names[side], names[1 - side])
+  }
+
+  mesh.run_until(1s)
+  for stated in [x, y] { _ = mesh.runs[a].link.set_key(stated, mesh.now) }
+  _ = mesh.runs[b].link.set_key(key(2), mesh.now)
+  mesh.run_until(2s)
+
+  edit link = mesh.runs[a].link
+  expect link.remove_key(link.status().keys[0], at(2s)) fails :key_in_use
+  expect fingerprints(link) == ["93613343", "93613343"]
+  mesh.run_until(10s)
+  for end in [a, b] {
+    expect mesh.reports(end) == [(1ms, :peer_heard), (2ms, :both_ways_confirmed)]
+  }
+}
+
+// README.md lists this as a limit.
+test "forcing out a key that the peer is about to confirm leaves none in common" {
+  var network = up_until(1s, latency: 40ms)
+  state_key(edit network, 1s, a, 2)
+  state_key(edit network, 2s, b, 2)
+  network.run_until(2010ms)
+  expect network.remove_key(b, 2) == :key_in_use
+  network.set_enabled(b, false)
+  expect network.remove_key(b, 2) is none
+  network.set_enabled(b, true)
+
+  network.run_until(5s)
+  expect network.reports(a) == [(1s, :key_proposed), (2040ms, :key_confirmed), (2340ms, :silence)]
+  expect network.ends.all(end => end.link.state() == :down)
+  expect network.keys(a) == [2] and network.keys(b) == [1]
+
+  state_key(edit network, 5s, b, 2)
+  network.run_until(6s)
+  expect network.reports(a).last() == (5045ms, :both_ways_confirmed)
+  expect network.reports(b).last() == (5080ms, :both_ways_confirmed)
+  expect network.keys(a) == [2] and network.keys(b) == [2]
 }
 
 // The rest of this file asks whether the keys that two ends refuse to remove are enough to keep

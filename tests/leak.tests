@@ -3,15 +3,9 @@
 import heartbeats { Pace, State }
 import ./helpers { at, diagnoses, fingerprint, key, rates_of, send }
 import ./layout { echo_in, heartbeat_in, signed, stamp_in }
-import ./mesh { Mesh }
+import ./mesh { Mesh, new_mesh }
 import ./pair { settle, state_key, up_until }
 import ./sides { Side, a, b }
-
-fn new_mesh() -> Mesh {
-  var mesh = Mesh.new(1, is_signed: true)
-  for side in [a, b] { _ = mesh.start(side, rates_of(100ms)) }
-  mesh
-}
 
 // The last heartbeat that was sent to this end, with another serial number and intervals.
 fn altered(mesh: Mesh, target: Int, serial: u64, interval: Duration) -> List<u8> {
@@ -36,14 +30,19 @@ fn replace_leaked_key(edit mesh: Mesh, end: Int, pause: Duration = 100ms) {
   mesh.run(pause)
 }
 
-fn expect_mended(edit mesh: Mesh) {
+// Both ends are up at 100ms each way, and stay so.
+fn expect_usual_pace(edit mesh: Mesh) {
   pace = Pace { interval: 100ms, misses: 3 }
   for run in mesh.runs {
     expect run.link.status().outgoing == pace and run.link.status().incoming == pace
-    expect run.link.status().keys == [fingerprint(2)]
   }
 
   mesh.expect_stays_up([a, b], 2s)
+}
+
+fn expect_mended(edit mesh: Mesh) {
+  for run in mesh.runs { expect run.link.status().keys == [fingerprint(2)] }
+  expect_usual_pace(edit mesh)
 }
 
 test "a forged serial number at each end is no obstacle once the leaked key is removed" {
@@ -140,7 +139,9 @@ test "whatever was forged, the link is up soon after both owners have removed th
   expect_mended(edit mesh)
 }
 
-test "a forgery is no obstacle either if the key wasn't in use, and one owner didn't disable" {
+// At 2s both ends take an hourly forgery, which is signed with these keys. They hold key 2, which
+// isn't in use.
+fn forged_with_spare_key(values: [u8]) -> Mesh {
   var mesh = new_mesh()
   mesh.run_until(1s)
   for end in [a, b] {
@@ -149,9 +150,14 @@ test "a forgery is no obstacle either if the key wasn't in use, and one owner di
 
   mesh.run_until(2s)
   for end in [a, b] {
-    mesh.deliver(end, signed(altered(mesh, end, 1_000_000_000, 1h), end, [8, 2, 9]))
+    mesh.deliver(end, signed(altered(mesh, end, 1_000_000_000, 1h), end, values))
   }
 
+  mesh
+}
+
+test "a forgery is no obstacle either if the key wasn't in use, and one owner didn't disable" {
+  var mesh = forged_with_spare_key([8, 2, 9])
   for end in each([a, b], [b, a]) {
     mesh.run(1s)
     if end == b { _ = mesh.runs[end].link.disable(mesh.now) }
@@ -162,6 +168,38 @@ test "a forgery is no obstacle either if the key wasn't in use, and one owner di
   mesh.run(500ms)
   for run in mesh.runs { expect run.link.status().outgoing.interval == 100ms }
   mesh.expect_stays_up([a, b], 2s)
+}
+
+// Both owners remove the leaked key at 3s, and neither disables.
+fn up_on_forgeries() -> Mesh {
+  var mesh = forged_with_spare_key([6, 7, 2])
+  mesh.run_until(3s)
+  for edit run in mesh.runs {
+    _ = run.link.remove_key(fingerprint(2), at(3s))
+    expect run.link.state() == :up
+    run.changes.clear()
+  }
+
+  mesh
+}
+
+// README.md lists this as a limit.
+test "ends that are up on forgeries stay so until the forged deadline, if neither disables" {
+  var mesh = up_on_forgeries()
+  mesh.run_until(10_803s)
+  for end in [a, b] {
+    expect mesh.reports(end).first() == (10_802s, :silence)
+    expect mesh.reports(end).last() == (10_802s + 2ms, :both_ways_confirmed)
+  }
+}
+
+test "ends that are up on forgeries find each other as soon as one disables and enables" {
+  var mesh = up_on_forgeries()
+  mesh.run_until(10s)
+  _ = mesh.runs[a].link.disable(mesh.now)
+  _ = mesh.runs[a].link.enable(mesh.now)
+  mesh.run_until(10_006ms)
+  expect_usual_pace(edit mesh)
 }
 
 test "a packet that's in doubt isn't accepted twice, even if its echo shows a forgery" {

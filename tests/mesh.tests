@@ -1,10 +1,10 @@
 // A path between two sides, each of which may have several runs alive at once. Unlike a Network, it
 // checks no reports, so it can also carry what a Witness couldn't account for.
-import heartbeats { Change, Link, Rates }
+import heartbeats { Change, Diagnosis, Link, Rates }
 import random
-import ./helpers { at, key }
+import ./helpers { at, key, rates_of, timed_diagnoses }
 import ./schedule { next_event }
-import ./sides { names }
+import ./sides { a, b, names }
 
 // Which of the other side's runs get each packet. A run is named by its place in `Mesh.runs`.
 pub type Route = to(Int) | to_any | to_all | nowhere
@@ -45,6 +45,13 @@ pub fn Mesh.start(edit self, side: Int, rates: Rates) -> Int {
 
   @runs.push(Run { side, link })
   @runs.size - 1
+}
+
+// One signed run at each side, in places `a` and `b`, with intervals of 100ms.
+pub fn new_mesh() -> Mesh {
+  var mesh = Mesh.new(1, is_signed: true)
+  for side in [a, b] { _ = mesh.start(side, rates_of(100ms)) }
+  mesh
 }
 
 pub fn Mesh.join(edit self, first: Int, second: Int) {
@@ -99,6 +106,10 @@ fn Mesh.receivers(edit self, sender: Int) -> List<Int> {
     :to_all => others
     :nowhere => []
   }
+}
+
+pub fn Mesh.reports(self, place: Int) -> List<(Duration, Diagnosis)> {
+  timed_diagnoses(@runs[place].changes)
 }
 
 // Expects these runs to be up now, and to report nothing for a while.

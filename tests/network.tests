@@ -5,7 +5,7 @@
 // A Witness at each end checks every deadline, every diagnosis and the gap before every packet.
 import heartbeats { BadRemoval, Change, Diagnosis, Link, Rates, Status }
 import random
-import ./helpers { at, fingerprint, key, send }
+import ./helpers { at, fingerprint, key, send, timed_diagnoses }
 import ./layout { misses_at, send_interval_at }
 import ./schedule { next_event }
 import ./sides { names }
@@ -302,7 +302,7 @@ fn Network.record(edit self, index: Int, changes: [Change]) {
 }
 
 pub fn Network.reports(self, end: Int) -> List<(Duration, Diagnosis)> {
-  @ends[end].changes.map(change => (change.at - at(0s), change.diagnosis))
+  timed_diagnoses(@ends[end].changes)
 }
 
 pub fn Network.sent_since(self, end: Int, time: Duration) -> List<Departure> {

@@ -1,9 +1,25 @@
 // Old and new runs are alive together for a while, as in an upgrade or a failover.
 import random
 import ./helpers { rates_of }
-import ./mesh { Mesh }
+import ./mesh { Mesh, new_mesh }
 import ./settings { Brisk, agreed_interval }
 import ./sides { a, b }
+
+test "a second run of the peer is only turned to once the first has stopped" {
+  var mesh = new_mesh()
+  mesh.run_until(1s)
+  mesh.runs[a].changes.clear()
+  new_run = mesh.start(b, rates_of(100ms))
+  mesh.run_until(2s)
+  expect mesh.reports(a) == []
+  expect mesh.reports(new_run) == [(1002ms, :peer_stated_rates)]
+  expect mesh.runs[new_run].link.state() == :down
+
+  mesh.runs[b].is_running = false
+  mesh.run_until(3s)
+  expect mesh.reports(a) == [(2051ms, :peer_restarted), (2053ms, :both_ways_confirmed)]
+  expect mesh.reports(new_run).last() == (2054ms, :both_ways_confirmed)
+}
 
 test "two runs that each heard the other being replaced come up once they're alone" {
   var mesh = Mesh.new(1, is_signed: each(false, true))

@@ -1,5 +1,7 @@
 import heartbeats { Pace, Rates }
 import ./helpers { at, carry, deliver, diagnoses, new_ends, rates_of, send, up_ends }
+import ./pair { up_until }
+import ./sides { a, b }
 
 const usual = rates_of(100ms)
 const slow_sender = Rates { ..usual, send_interval: 1s }
@@ -110,4 +112,16 @@ test "rates that were stated before the link came up are confirmed by the handsh
   _ = carry(edit ends.a, edit ends.b, 0s)
   expect carry(edit ends.b, edit ends.a, 0s) == [:both_ways_confirmed]
   expect ends.a.status().outgoing.interval == 1s and ends.a.status().unconfirmed is none
+}
+
+test "slower rates stay unconfirmed, and sending doesn't slow down, while the peer is dead" {
+  var network = up_until(1s)
+  network.ends[b].is_cut = true
+  network.run_until(2s)
+  network.set_rates(a, rates_of(1s))
+  network.run_until(10s)
+  expect network.reports(a) == [(1278ms, :silence), (2s, :rates_proposed)]
+  expect network.send_times(a, 2s) == List.filled_by(107, beat => 2s + beat * 75ms)
+  expect network.ends[a].link.next_tick() == at(10_025ms)
+  expect network.ends[a].link.status().unconfirmed == rates_of(1s)
 }

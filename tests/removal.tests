@@ -1,7 +1,7 @@
 // Removing one key. A key is named by the value of its bytes. keys_in_use.tests has the removals
 // that a live link refuses, and leak.tests has what an end doubts afterward.
 import heartbeats { Link }
-import ./helpers { at, diagnoses, fingerprint, fingerprints, key, rates_of, send }
+import ./helpers { at, diagnoses, fingerprint, fingerprints, key, rates_of, send, twin_keys }
 import ./layout { signature_count }
 import ./network { Network, Weather }
 import ./pair { remove_key, state_key, up_until }
@@ -105,7 +105,7 @@ test "a removal at the deadline reports the silence first" {
 }
 
 test "of two keys with the same fingerprint, the newer is removed" {
-  [older, newer] = [u32(50_323), 54_260].map(n => concat([[u8(0); 28], n.be_bytes()])) else never
+  [older, newer] = twin_keys else never
   var link = Link.new_signed(1, rates_of(1s), at(0s), older, "a", "b")
   _ = link.set_key(newer, at(0s))
   _ = link.set_key(key(1), at(0s))

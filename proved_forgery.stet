@@ -5,12 +5,12 @@
 must only panic explicitly
 
 import ./heartbeats { Link }
-import ./signing { Name, Signer, addressed, is_laid_out, is_signed_at }
+import ./signing { Name, Signer, message_spec, is_laid_out, is_signed_at }
 
 // A signed message names one sender, one receiver and one run of bytes. So a signature that was
 // made on another link, or for the other direction, is of another message.
 pub proof fn names_are_bound(first: (Name, Name), second: (Name, Name), signed: ([u8], [u8])) {
-  require addressed(first.0, first.1, signed.0) == addressed(second.0, second.1, signed.1)
+  require message_spec(first.0, first.1, signed.0) == message_spec(second.0, second.1, signed.1)
 
   claim first == second and signed.0 == signed.1
 }
@@ -30,7 +30,7 @@ pub fn is_harmless(link: Link, forged: [u8], genuine: [u8], now: MonotonicTime) 
   changes = tried.receive(forged, now) catch _ { return tried == link }
   true_changes = truth.receive(genuine, now) catch _ { return false }
   prove if link.signer is some(signer) and borrows_signatures(signer, forged, genuine) {
-    signer.shares_newest_key(forged) == signer.shares_newest_key(genuine)
+    signer.shares_newest_key_spec(forged) == signer.shares_newest_key_spec(genuine)
   }
 
   prove if link.signer is some(signer) and borrows_signatures(signer, forged, genuine) {
@@ -53,7 +53,9 @@ proof fn agree(signer: Signer, forged: [u8], genuine: [u8]) {
   require borrows_signatures(signer, forged, genuine) and signer.is_from_peer(forged)
 
   claim forged[..86] == genuine[..86]
-  claim if signer.covers_all(forged) or signer.covers_all(genuine) { forged == genuine }
+  claim if signer.is_undamaged_spec(forged) or signer.is_undamaged_spec(genuine) {
+    forged == genuine
+  }
 }
 
 // Each signature in `forged` that's good under a key that we hold is of something that the same key

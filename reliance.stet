@@ -18,8 +18,10 @@ pub type Reliance {
   // later, and could be the first to know that both ends have it.
   pub readonly heard: List<u8> = [],
 
-  // Whether that was our newest key too, when we last accepted or sent a packet.
-  pub readonly shares_newest_key: Bool = false,
+  // Whether that was our newest key too, when we last compared them. It saves an HMAC for each
+  // packet that we send, and is out of date from when our newest key changes until we next send or
+  // accept one.
+  pub readonly newest_keys_matched: Bool = false,
 
   // Our first packet since we started or last forced a key out, until the peer has caught up.
   pub readonly unechoed_serial: Size? = 0,
@@ -30,10 +32,10 @@ pub type Reliance {
 }
   claim @heard.size == 0 or @heard.size == older_at
 
-// Whether `shares_newest_key` is right. It needn't be until the first packet with a new key.
+// Whether `newest_keys_matched` is right. It needn't be until the first packet with a new key.
 pub spec fn Reliance.is_current(self, signer: Signer, next_serial: Int) -> Bool {
   if signer.keyring.unconfirmed_serial is some(first) and first < next_serial {
-    @shares_newest_key == signer.shares_newest_key(@heard)
+    @newest_keys_matched == signer.shares_newest_key_spec(@heard)
   }
 }
 
@@ -59,9 +61,9 @@ pub fn Reliance.reset(edit self, signer: Signer) { @keys = signer.keyring.keys }
 pub fn Reliance.hear(edit self, signer: Signer, bytes: [u8], shares_newest_key: Bool) {
   proved require signing.is_laid_out(bytes)
 
-  claim @heard == bytes[..86] and @shares_newest_key == shares_newest_key
-  claim if signer.keyring.keys.size > 1 and signer.covers_all(bytes) {
-    every key in signer.keyring.keys { @keys.has(key) == signer.is_signed_with(key, bytes) }
+  claim @heard == bytes[..86] and @newest_keys_matched == shares_newest_key
+  claim if signer.keyring.keys.size > 1 and signer.is_undamaged_spec(bytes) {
+    every key in signer.keyring.keys { @keys.has(key) == signer.is_signed_with_spec(key, bytes) }
   } else {
     @keys == old @keys
   }
@@ -72,13 +74,13 @@ pub fn Reliance.hear(edit self, signer: Signer, bytes: [u8], shares_newest_key: 
 
   @heard.clear()
   @heard.extend(bytes[..older_at])
-  @shares_newest_key = shares_newest_key
+  @newest_keys_matched = shares_newest_key
   if signer.keyring.keys.size > 1 and signer.is_undamaged(bytes) {
     @keys.clear()
     for key in signer.keyring.keys {
-      invariant every each in @keys { signer.is_signed_with(each, bytes) }
+      invariant every each in @keys { signer.is_signed_with_spec(each, bytes) }
 
-      if signer.is_peers_key(key, bytes) { @keys.push(key) }
+      if signer.is_signed_with(key, bytes) { @keys.push(key) }
     }
   }
 
@@ -92,8 +94,8 @@ pub fn Reliance.send(edit self, signer: Signer, serial: Size) {
   first = signer.keyring.unconfirmed_serial else return
   newest = signer.keyring.newest()
   if serial == first {
-    @shares_newest_key = @heard.size == older_at and signer.is_peers_newest(newest, @heard)
+    @newest_keys_matched = @heard.size == older_at and signer.is_signed_as_newest(newest, @heard)
   }
 
-  if @shares_newest_key and not @has(newest) { @keys.push(newest) }
+  if @newest_keys_matched and not @has(newest) { @keys.push(newest) }
 }

@@ -387,8 +387,8 @@ spec fn relies_on_all_if_forced(before: Link, after: Link) -> Bool {
 // don't now hold the key that signed its packet as the newest.
 spec fn doubts_unvouched(before: Link, after: Link) -> Bool {
   signer = after.signer else return false
-  is_doubted = before.heard is not none and not signer.holds_newest_of(before.reliance.heard)
-  is_kept = before.former is some(former) and signer.holds_newest_of(former.front)
+  is_doubted = before.heard is not none and not signer.vouches_for_spec(before.reliance.heard)
+  is_kept = before.former is some(former) and signer.vouches_for_spec(former.front)
   after.doubted_at == (if is_doubted { after.clock } else { none })
     and after.former == if is_kept { before.former } else { none }
 }
@@ -416,7 +416,7 @@ spec fn confirms_key_by_echo(before: Link, after: Link, bytes: [u8]) -> Bool {
   signer = before.signer else return after.signer is none
   is_confirmed = signer.keyring.unconfirmed_serial is some(serial)
     and after.heard != before.heard
-    and signer.shares_newest_key(bytes)
+    and signer.shares_newest_key_spec(bytes)
     and after.heard?.packet.echo is some(echo)
     and echo.sender == before.id
     and serial <= echo.serial < before.next_serial
@@ -438,7 +438,7 @@ spec fn relies_on_offer(before: Link, after: Link, is_sending: Bool) -> Bool {
     and if is_sending
         and before.signer is some(signer)
         and signer.keyring.keys.size > 1
-        and signer.shares_newest_key(was.heard)
+        and signer.shares_newest_key_spec(was.heard)
         and not was.keys.has(signer.keyring.newest()) {
           now.keys == was.keys + [signer.keyring.newest()]
         } else {
@@ -458,7 +458,7 @@ spec fn relies_on_shared_keys(before: Link, after: Link, bytes: [u8]) -> Bool {
     or after.keys().size < before.keys().size
 
   after.reliance.heard == bytes.slice(0, 86) and every key in after.keys() {
-    if (is_afresh or before.reliance.keys.has(key)) and signer.is_signed_with(key, bytes) {
+    if (is_afresh or before.reliance.keys.has(key)) and signer.is_signed_with_spec(key, bytes) {
       after.reliance.keys.has(key)
     }
   }

@@ -13,6 +13,10 @@
 // A key shows that it's the sender's newest by signing in that place. The older keys sign that
 // signature too. If they didn't, anyone could damage it, and so keep a key from being confirmed by
 // a packet that's still accepted.
+//
+// signing_spec.stet says all this again, as the terms that the claims here use.
+part signing_spec
+
 import ./keyring { BadSigning, Key, Keyring, max_keys }
 import ./wire { BadPacket, Packet }
 
@@ -29,69 +33,9 @@ pub type Name = List<u8> where 1 <= it.size <= 255
 
 pub data Signer { name: Name, peer_name: Name, keyring: Keyring }
 
-// A packet, and whether it shows that its sender's newest key is our newest too.
+// A packet, and whether it shows that its sender's newest key is our newest too. That's as of the
+// call that decoded it.
 pub data Arrival { packet: Packet, shares_newest_key: Bool = false }
-
-// Whether bytes follow the layout above, whatever their heartbeat and their signatures.
-pub spec fn is_laid_out(bytes: [u8]) -> Bool {
-  bytes.size >= 2 and bytes[0] == 2 and 1 <= bytes[1] <= 4 and bytes.size == 54 + 32 * bytes[1]
-}
-
-pub spec fn addressed(sender: Name, receiver: Name, signed: [u8]) -> [u8] {
-  [u8(sender.size)] + sender + [u8(receiver.size)] + receiver + signed
-}
-
-// Whether this key made the signature in this place. The newest key's is in place 0.
-pub spec fn is_signed_at(bytes: [u8], place: Int, key: Key, sender: Name, receiver: Name) -> Bool {
-  opaque
-
-  at = 54 + 32 * place
-  0 <= place
-    and at + 32 <= bytes.size
-    and bytes[at..at + 32] == key.hmac(addressed(sender, receiver, bytes[..min(at, 86)]))
-}
-
-// Whether we signed these bytes for our peer, with each key that we hold.
-pub spec fn Signer.has_signed(self, bytes: [u8]) -> Bool {
-  keys = @keyring.keys
-  is_laid_out(bytes)
-    and bytes[1] == keys.size
-    and is_signed_at(bytes, 0, @keyring.newest(), @name, @peer_name)
-    and every place in 1..keys.size {
-      is_signed_at(bytes, place, keys[place - 1], @name, @peer_name)
-    }
-}
-
-// Whether our peer signed these bytes for us, with any key that we hold.
-pub spec fn Signer.is_from_peer(self, bytes: [u8]) -> Bool {
-  is_laid_out(bytes) and any key in @keyring.keys {
-    any place in 0..Int(bytes[1]) { is_signed_at(bytes, place, key, @peer_name, @name) }
-  }
-}
-
-// The same, for one key.
-pub spec fn Signer.is_signed_with(self, key: Key, bytes: [u8]) -> Bool {
-  is_laid_out(bytes)
-    and any place in 0..Int(bytes[1]) { is_signed_at(bytes, place, key, @peer_name, @name) }
-}
-
-// Whether our newest key signed these bytes as the peer's newest.
-pub spec fn Signer.shares_newest_key(self, bytes: [u8]) -> Bool {
-  is_signed_at(bytes, 0, @keyring.newest(), @peer_name, @name)
-}
-
-// The same, for any key that we hold.
-pub spec fn Signer.holds_newest_of(self, bytes: [u8]) -> Bool {
-  any key in @keyring.keys { is_signed_at(bytes, 0, key, @peer_name, @name) }
-}
-
-// Whether only the last signature could get these bytes accepted, and it signs all before it.
-pub spec fn Signer.covers_all(self, bytes: [u8]) -> Bool {
-  is_laid_out(bytes)
-    and (bytes[1] == 1
-      or bytes[1] == 2
-        and every key in @keyring.keys { not is_signed_at(bytes, 0, key, @peer_name, @name) })
-}
 
 pub fn Signer.new(key: [u8], name: [u8], peer_name: [u8]) -> Signer fails BadSigning {
   keyring = Keyring.new(Key.new(key))
@@ -107,8 +51,9 @@ fn to_name(bytes: [u8]) -> Name fails BadSigning {
   copy bytes
 }
 
+// What a key signs, to say that these bytes are from the sender to the receiver.
 pub fn message(sender: Name, receiver: Name, signed: [u8]) -> List<u8> {
-  claim result == addressed(sender, receiver, signed)
+  claim result == message_spec(sender, receiver, signed)
 
   concat([[u8(sender.size)], sender, [u8(receiver.size)], receiver, signed])
 }
@@ -131,7 +76,7 @@ pub fn Signer.encode(self, packet: Packet) -> List<u8> {
 pub fn Signer.decode(self, bytes: [u8]) -> Arrival fails BadPacket {
   claim succeeds == (@is_from_peer(bytes) and wire.is_well_formed(bytes[2..54]))
   claim if succeeds { result.packet == wire.decode(bytes[2..54]) }
-  claim if succeeds { result.shares_newest_key == @shares_newest_key(bytes) }
+  claim if succeeds { result.shares_newest_key == @shares_newest_key_spec(bytes) }
   claim if wire.is_well_formed(bytes) { fails :unsigned }
   claim if is_laid_out(bytes) and not @is_from_peer(bytes) { fails :bad_signature }
 
@@ -141,8 +86,8 @@ pub fn Signer.decode(self, bytes: [u8]) -> Arrival fails BadPacket {
   }
 
   if not has_layout(bytes) { fail :bad_signature }
-  shares_newest_key = @is_peers_newest(@keyring.newest(), bytes)
-  is_signed = shares_newest_key or @keyring.keys.any(key => @is_peers_key(key, bytes))
+  shares_newest_key = @is_signed_as_newest(@keyring.newest(), bytes)
+  is_signed = shares_newest_key or @keyring.keys.any(key => @is_signed_with(key, bytes))
   if not is_signed { fail :bad_signature }
   Arrival { packet: wire.decode(bytes[heartbeat_at..newest_at]), shares_newest_key }
 }
@@ -152,7 +97,7 @@ pub fn Signer.decode(self, bytes: [u8]) -> Arrival fails BadPacket {
 pub fn Signer.is_undamaged(self, bytes: [u8]) -> Bool {
   proved require is_laid_out(bytes)
 
-  claim result == @covers_all(bytes)
+  claim result == @is_undamaged_spec(bytes)
 
   bytes[1] == 1 or (bytes[1] == 2 and not @vouches_for(bytes))
 }
@@ -162,23 +107,24 @@ fn has_layout(bytes: [u8]) -> Bool {
     and bytes.size == newest_at + Int(bytes[1]) * signature_size
 }
 
-pub fn Signer.is_peers_key(self, key: Key, bytes: [u8]) -> Bool {
+// Whether the peer signed a packet with this key, in any place.
+pub fn Signer.is_signed_with(self, key: Key, bytes: [u8]) -> Bool {
   proved require is_laid_out(bytes)
 
-  claim result == @is_signed_with(key, bytes)
+  claim result == @is_signed_with_spec(key, bytes)
 
-  @is_peers_newest(key, bytes) or @is_peers_older(key, bytes)
+  @is_signed_as_newest(key, bytes) or @is_signed_as_older(key, bytes)
 }
 
 // Whether we hold the key that signed a packet as the peer's newest. That's the one signature which
 // nobody can damage unnoticed, so `front` need only go that far.
 pub fn Signer.vouches_for(self, front: [u8]) -> Bool {
-  claim result == @holds_newest_of(front)
+  claim result == @vouches_for_spec(front)
 
-  front.size >= older_at and @keyring.keys.any(key => @is_peers_newest(key, front))
+  front.size >= older_at and @keyring.keys.any(key => @is_signed_as_newest(key, front))
 }
 
-pub fn Signer.is_peers_newest(self, key: Key, bytes: [u8]) -> Bool {
+pub fn Signer.is_signed_as_newest(self, key: Key, bytes: [u8]) -> Bool {
   proved require bytes.size >= older_at
 
   claim result == is_signed_at(bytes, 0, key, @peer_name, @name)
@@ -186,7 +132,7 @@ pub fn Signer.is_peers_newest(self, key: Key, bytes: [u8]) -> Bool {
   key.verifies(message(@peer_name, @name, bytes[..newest_at]), bytes[newest_at..older_at])
 }
 
-fn Signer.is_peers_older(self, key: Key, bytes: [u8]) -> Bool {
+fn Signer.is_signed_as_older(self, key: Key, bytes: [u8]) -> Bool {
   proved require has_layout(bytes)
 
   claim result

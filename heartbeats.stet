@@ -12,9 +12,10 @@ part rules
 import ./handshake { Evidence, Move, Phase, next_move }
 import ./keyring { Key, is_key_proposal, is_key_removal }
 import ./negotiation { Negotiation, is_proposal }
+import ./peer { Listener, Peer }
 import ./reliance { Reliance }
 import ./report
-import ./signing { Arrival, Signer }
+import ./signing { Arrival, Front, Signer }
 import ./timing { agree, jittered }
 import ./wire { Packet, Stamp }
 
@@ -38,21 +39,6 @@ pub const max_packet_size = signing.max_packet_size
 // What `tick` asks of its caller: act on the changes, and send the packet if there is one.
 pub data Tick { changes: List<Change>, packet: List<u8>? }
 
-// The last packet that was accepted from the peer, and how far our own numbers had got by then.
-internal data Heard { packet: Packet, at: MonotonicTime, next_serial: Size }
-
-// The peer that we heard before the present one, as we last heard it. It's over once another has
-// shown that it outlived it. Until then, the present one may be the straggler. If the two were
-// alive together, even one that's over may be the one that's left.
-internal data Former {
-  stamp: Stamp,
-  next_serial: Size,
-  is_over: Bool = false,
-
-  // On a signed link, that packet as far as its newest key's signature.
-  front: List<u8>,
-}
-
 // The last packet that was sent. Its random number is kept in place of a due time, so that the next
 // one moves if the interval changes.
 internal data Sent { packet: Packet, at: MonotonicTime, random: u64 }
@@ -71,29 +57,27 @@ pub type Link {
   // The latest time that any call has passed in.
   internal readonly clock: MonotonicTime,
   internal readonly next_serial: Size = 0,
-  internal readonly heard: Heard? = none,
-  internal readonly former: Former? = none,
+  internal readonly peer: Peer = Peer.new(),
   internal readonly sent: Sent? = none,
   internal readonly answer: Answer? = none,
 
   // The first packet since a key was last removed.
   internal readonly removal_serial: Size? = none,
-
-  // When a removal left us unable to tell `heard` from a forgery, until we accept another packet.
-  // It's probably genuine, so we still ignore what it overtook, but we no longer count on it.
-  internal readonly doubted_at: MonotonicTime? = none,
 }
-  claim if @phase.state == :connecting { @heard is not none }
+  claim if @phase.state == :connecting { @peer.heard is not none }
   claim if @phase.timed_out { @phase.state == :down }
   claim @phase.attempt_serial <= @next_serial
   claim if @rates.unconfirmed_serial is some(serial) { serial <= @next_serial }
-  claim if @heard is some(heard) { heard.next_serial <= @next_serial }
+  claim if @peer.heard is some(heard) { heard.next_serial <= @next_serial }
+  claim @peer.heard?.packet.stamp.sender != @id
   claim if @sent is some(sent) { sent.packet.stamp.serial == @next_serial - 1 }
   claim if @answer is some(answer) { answer.serial <= @next_serial }
   claim if @signer?.keyring.unconfirmed_serial is some(serial) { serial <= @next_serial }
   claim if @removal_serial is some(serial) { serial <= @next_serial }
-  claim if @doubted_at is not none { @signer is not none }
-  claim if @signer is some(signer) { @reliance.is_current(signer, @next_serial) }
+  claim if @peer.doubted_at is not none { @signer is not none }
+  claim if @signer is some(signer) {
+    @reliance.is_current(signer, @next_serial, @peer.heard?.front)
+  }
 
   // Unless new rates are still to be sent, the last packet promised no more than we go by.
   claim if @sent is some(sent) and @rates.unconfirmed_serial != @next_serial {
@@ -107,7 +91,7 @@ pub type Link {
 
   // The link is only up while the peer's last packet shows that it hears us.
   claim if @phase.state == :up {
-    @heard is some(heard)
+    @peer.heard is some(heard)
       and heard.packet.state is :connecting | :up
       and heard.packet.echo is some(echo)
       and echo.sender == @id
@@ -115,11 +99,8 @@ pub type Link {
   }
 
   claim every pub method { slows_only_by_consent(old self, self) }
-  claim every pub method except [receive] { @heard == old @heard }
-  claim every pub method except [receive, remove_key] {
-    @former == old @former and @doubted_at == old @doubted_at
-  }
-
+  claim every pub method except [receive] { @peer.heard == old @peer.heard }
+  claim every pub method except [receive, remove_key] { @peer == old @peer }
   claim every pub method except [receive] { @answer == old @answer }
   claim every pub method except [tick] { @sent == old @sent }
   claim every pub method except [receive, set_rates] { @rates == old @rates }
@@ -180,12 +161,12 @@ pub fn Link.state(self) -> State { @phase.state }
 pub fn Link.status(self) -> Status {
   claim if @deadline() is some(deadline) {
     result.incoming is some(pace)
-      and @heard is some(heard)
+      and @peer.heard is some(heard)
       and deadline == heard.at + pace.detection_time()
   }
 
   claim result.outgoing.interval
-    == if @heard is some(heard) {
+    == if @peer.heard is some(heard) {
       max(@rates.in_force.send_interval, heard.packet.rates.receive_interval)
     } else {
       @rates.in_force.send_interval
@@ -210,14 +191,14 @@ pub fn Link.deadline(self) -> MonotonicTime? {
 
   // A time can't go past the distant future, which is some 18,000 years away.
   claim if result is some(deadline) and deadline < MonotonicTime.distant_future() {
-    @heard is some(heard)
+    @peer.heard is some(heard)
       and (deadline - heard.at).micros()
         == max(heard.packet.rates.send_interval, @rates.in_force.receive_interval).micros()
           * heard.packet.rates.misses
   }
 
   if not @phase.is_live() { return none }
-  (try @heard).at + (try @incoming()).detection_time()
+  (try @peer.heard).at + (try @incoming()).detection_time()
 }
 
 // When to call `tick` next. Any call that edits the link can move it, and it may be in the past.
@@ -261,15 +242,16 @@ pub fn Link.tick(edit self, now: MonotonicTime, random: u64) -> Tick {
   if @clock < @next_send() { return Tick { changes, packet: none } }
 
   packet = @next_packet()
-  if @signer is some(signer) { @reliance.send(signer, @next_serial) }
+  if @signer is some(signer) { @reliance.send(signer, @next_serial, @peer.heard?.front) }
   @next_serial += 1
   @sent = Sent { packet, at: @clock, random }
   Tick { changes, packet: @encode(packet) }
 }
 
-// Takes in a packet that arrived at `now`. The peer's duplicates and overtaken packets, and our own
-// that came back, are all ignored. One from an unknown id can make a tick due at once, even if it
-// changes nothing. On a signed link, any that the peer didn't sign for us fails.
+// Takes in a packet that arrived at `now`. On a signed link, any that the peer didn't sign for us
+// fails. Duplicates, and our own packets that came back, are ignored. So are overtaken ones, unless
+// a removal has put what overtook them in doubt. Those, and a packet from an unknown id, can make a
+// tick due at once, even if they change nothing. peer.stet decides whom we listen to.
 pub fn Link.receive(edit self, bytes: [u8], now: MonotonicTime) -> List<Change> fails BadPacket {
   spec heartbeat = (old self).heartbeat_in(bytes)
 
@@ -280,14 +262,15 @@ pub fn Link.receive(edit self, bytes: [u8], now: MonotonicTime) -> List<Change> 
     takes_only_news(old self, self, wire.decode(heartbeat), result)
   }
 
+  claim if succeeds { keeps_front(old self, self, bytes) }
   claim if succeeds { limits_answers(old self, self, wire.decode(heartbeat)) }
 
   claim if succeeds { names_cause(old self, self, wire.decode(heartbeat), result) }
   claim if succeeds { confirms_by_echo(old self, self) }
   claim if succeeds { confirms_key_by_echo(old self, self, bytes) }
   claim if succeeds { relies_on_shared_keys(old self, self, bytes) }
-  claim @doubted_at == if @heard == old @heard { old @doubted_at } else { none }
-  claim if succeeds and @heard == old @heard and (old self).is_timing(@clock) {
+  claim @peer.doubted_at == if @peer.heard == old @peer.heard { old @peer.doubted_at } else { none }
+  claim if succeeds and @peer.heard == old @peer.heard and (old self).is_timing(@clock) {
     @status() == (old self).status() and @deadline() == (old self).deadline() and result.is_empty()
   }
 
@@ -296,25 +279,26 @@ pub fn Link.receive(edit self, bytes: [u8], now: MonotonicTime) -> List<Change> 
   arrival = @decode(bytes)
   packet = arrival.packet
   var changes = @advance(now)
-  if not @is_news(packet) {
-    if @may_be_new_peer(packet.stamp) or @may_be_shut_out(packet.stamp) { @earn_answer() }
-    return changes
-  }
+  us = @listener()
+  verdict = @peer.judge(packet, us)
+  if verdict == :answer { @earn_answer() }
+  if verdict != :accept { return changes }
 
   before = @status()
-  diagnosis = @accept(packet, arrival.shares_newest_key)
+  front = if @signer is none { none } else { signing.front_of(bytes) }
+  diagnosis = @accept(packet, front, arrival.shares_newest_key)
   if @signer is some(signer) {
     // Until both ends are up, we can't know which key the peer was made with, or what it has
     // removed. It may have been down and come back, though we stayed up.
     is_steady = before.state == :up and packet.state == :up and @reliance.unechoed_serial is none
     has_confirmed = signer.keyring.keys.size < before.keys.size
     if has_confirmed or not is_steady { @reliance.reset(signer) }
-    if @reliance.unechoed_serial is some(serial) and @is_echoed(packet, serial) {
+    if @reliance.unechoed_serial is some(serial) and us.is_echoed(packet, serial) {
       @reliance.catch_up()
     }
 
     @reliance.hear(signer, bytes, arrival.shares_newest_key)
-    if has_confirmed { @forget_doubtful_former() }
+    if has_confirmed { @peer.forget_unvouched_former(signer) }
   }
 
   // An end that stays down or disabled listens to anyone, so a new pace can't count as news.
@@ -385,13 +369,14 @@ pub fn Link.remove_key(edit self, fingerprint: Fingerprint, now: MonotonicTime) 
 
   var changes = @advance(now)
   before = @status()
-  if edit @signer is some(signer) { signer.keyring.remove(place, @next_serial) }
+  if edit @signer is some(signer) {
+    signer.keyring.remove(place, @next_serial)
+    @peer.doubt_unvouched(signer, @clock)
+  }
+
   @removal_serial = @next_serial
   if not is_live { @reliance.force(@next_serial) }
 
-  // The key may have leaked.
-  @doubted_at = if @heard is none or @vouches_for(@reliance.heard) { none } else { @clock }
-  @forget_doubtful_former()
   @report(edit changes, before, :key_removed)
   changes
 }
@@ -433,25 +418,20 @@ fn Link.decode(self, bytes: [u8]) -> Arrival fails BadPacket {
   }
 }
 
-fn Link.vouches_for(self, front: [u8]) -> Bool {
-  @signer is some(signer) and signer.vouches_for(front)
-}
-
-// For when a key has gone. A forger who had it could have given the real peer's id any number.
-fn Link.forget_doubtful_former(edit self) {
-  if @former is some(former) and not @vouches_for(former.front) { @former = none }
+fn Link.listener(self) -> Listener {
+  Listener { id: @id, state: @state(), next_serial: @next_serial }
 }
 
 fn Link.unconfirmed_key_serial(self) -> Size? { @signer?.keyring.unconfirmed_serial }
 
 fn Link.outgoing(self) -> Pace {
   ours = @rates.in_force
-  heard = @heard else return Pace { interval: ours.send_interval, misses: ours.misses }
+  heard = @peer.heard else return Pace { interval: ours.send_interval, misses: ours.misses }
   agree(ours, heard.packet.rates)
 }
 
 fn Link.incoming(self) -> Pace? {
-  @heard.map(heard => agree(heard.packet.rates, @rates.in_force))
+  @peer.heard.map(heard => agree(heard.packet.rates, @rates.in_force))
 }
 
 // News and answers go out at once, without waiting for the next heartbeat.
@@ -479,14 +459,14 @@ fn Link.interval_after(self, sent: Sent) -> Interval {
 
   // A forger may have slowed both ends down, and our news of the removal may be lost. So we repeat
   // it, at gaps that grow so as not to flood a peer which really is that slow.
-  since = @doubted_at else return interval
+  since = @peer.doubted_at else return interval
   min(interval, max(@rates.in_force.send_interval, sent.at - since))
 }
 
 fn Link.next_packet(self) -> Packet {
   Packet {
     stamp: Stamp { sender: @id, serial: u64(@next_serial) },
-    echo: @heard?.packet.stamp,
+    echo: @peer.heard?.packet.stamp,
     state: @state(),
     timed_out: @phase.timed_out,
     rates: @promise(),
@@ -517,51 +497,6 @@ fn Link.advance(edit self, now: MonotonicTime) -> List<Change> {
   [Change { at: deadline, before, after: @status(), diagnosis: :silence }]
 }
 
-// Whether a packet echoes the one that we numbered `serial`, or a later one of ours.
-fn Link.is_echoed(self, packet: Packet, serial: Size) -> Bool {
-  packet.echo is some(echo) and echo.sender == @id and serial <= echo.serial < @next_serial
-}
-
-// Whether a packet should replace the last one that was heard.
-fn Link.is_news(self, packet: Packet) -> Bool {
-  if packet.stamp.sender == @id { return false }
-  heard = @heard else return true
-  if follows(packet.stamp, heard.packet.stamp) { return true }
-
-  // Whoever has heard a packet that we sent after the peer's last one has outlived that peer. A
-  // straggler from one of the peer's earlier runs can't show this, so it can't upset a live link.
-  if @is_echoed(packet, heard.next_serial) { return true }
-
-  // With no link to protect, we listen to anyone else. If not, two ends that each remembered a dead
-  // peer would ignore each other forever.
-  not @phase.is_live() and (@may_be_new_peer(packet.stamp) or @shows_forgery(packet))
-}
-
-// Whether a packet is from the present peer, and may only look overtaken because of a forgery.
-fn Link.may_be_shut_out(self, stamp: Stamp) -> Bool {
-  @doubted_at is not none and @heard is some(heard) and follows(heard.packet.stamp, stamp)
-}
-
-// Whether such a packet echoes one that we never sent. Then the peer is going by a forgery, and
-// won't echo a real packet of ours until we've taken one of its own.
-fn Link.shows_forgery(self, packet: Packet) -> Bool {
-  @may_be_shut_out(packet.stamp)
-    and packet.echo is some(echo)
-    and echo.sender == @id
-    and echo.serial >= @next_serial
-}
-
-// Whether a packet is from neither us nor the present peer, and isn't known to be old. While we're
-// down, that can be from a run that we took to be over, since its successor may have stopped first.
-fn Link.may_be_new_peer(self, stamp: Stamp) -> Bool {
-  if stamp.sender == @id or stamp.sender == @heard?.packet.stamp.sender { return false }
-  if @former is some(former) and stamp.sender == former.stamp.sender {
-    return (not former.is_over or @state() == :down) and follows(stamp, former.stamp)
-  }
-
-  true
-}
-
 // Makes a packet due, unless that's too soon after the last answer. A new run, or a peer that a
 // forgery has shut out, needs a packet of ours to echo. Our next heartbeat may be far off, since a
 // dead run or the forger set its pace. So the limit on answers goes by our own interval alone.
@@ -570,16 +505,14 @@ fn Link.earn_answer(edit self) {
   @answer = Answer { earned_at: @clock, serial: @next_serial }
 }
 
-fn follows(later: Stamp, earlier: Stamp) -> Bool {
-  later.sender == earlier.sender and later.serial > earlier.serial
-}
-
 fn Link.evidence(self, packet: Packet) -> Evidence {
-  if @phase.is_live() and @heard is some(heard) and not follows(packet.stamp, heard.packet.stamp) {
+  if @phase.is_live()
+      and @peer.heard is some(heard)
+      and not packet.stamp.follows(heard.packet.stamp) {
     return :restarted
   }
 
-  hears_us = @is_echoed(packet, @phase.attempt_serial)
+  hears_us = @listener().is_echoed(packet, @phase.attempt_serial)
   match packet.state {
     :down => if packet.timed_out { :timed_out } else { :starting }
     :connecting => if hears_us { :answering } else { :unproven }
@@ -589,36 +522,23 @@ fn Link.evidence(self, packet: Packet) -> Evidence {
 }
 
 // Acts on a packet, and returns the diagnosis for whatever that changed.
-fn Link.accept(edit self, packet: Packet, shares_newest_key: Bool) -> Diagnosis {
+fn Link.accept(edit self, packet: Packet, front: Front?, shares_newest_key: Bool) -> Diagnosis {
+  us = @listener()
   move = next_move(@state(), @evidence(packet))
-  @remember_former(packet)
-  @heard = Heard { packet, at: @clock, next_serial: @next_serial }
-  @doubted_at = none
+  @peer.hear(packet, front, @clock, us)
   if move is some(step) { @phase = @phase.after(step, @next_serial) }
 
-  confirms_rates = @rates.unconfirmed_serial is some(serial) and @is_echoed(packet, serial)
+  confirms_rates = @rates.unconfirmed_serial is some(serial) and us.is_echoed(packet, serial)
   if confirms_rates { @rates.confirm() }
 
   confirms_key =
-    shares_newest_key and @unconfirmed_key_serial() is some(serial) and @is_echoed(packet, serial)
+    shares_newest_key and @unconfirmed_key_serial() is some(serial) and us.is_echoed(packet, serial)
 
   if confirms_key and edit @signer is some(signer) { signer.keyring.confirm() }
 
   if move is some(step) { return step.diagnosis }
   if confirms_key { return :key_confirmed }
   if confirms_rates { :rates_confirmed } else { :peer_stated_rates }
-}
-
-// Notes what a packet that we're accepting shows of the peer before its sender.
-fn Link.remember_former(edit self, packet: Packet) {
-  heard = @heard else return
-  stamp = heard.packet.stamp
-  if packet.stamp.sender != stamp.sender {
-    @former = Former { stamp, next_serial: heard.next_serial, front: @reliance.heard }
-  }
-
-  is_outlived = @former?.next_serial is some(serial) and @is_echoed(packet, serial)
-  if is_outlived and edit @former is some(former) { former.is_over = true }
 }
 
 fn Link.make_move(edit self, edit changes: List<Change>, move: Move) {

@@ -115,7 +115,7 @@ spec fn is_new(link: Link, peer: Link, now: MonotonicTime) -> Bool {
     and link.clock == now
     and now < MonotonicTime.distant_future()
     and link.phase.attempt_serial == 0
-    and if link.heard is some(heard) {
+    and if link.peer.heard is some(heard) {
       heard.at == now
         and heard.packet.stamp.sender == peer.id
         and heard.packet.stamp.serial < peer.next_serial
@@ -141,7 +141,7 @@ spec fn waits_as_agreed(sender: End, receiver: End) -> Bool {
 // If an end is up, its peer really has accepted a packet that it sent since it last went down.
 spec fn is_heard_if_up(end: End, peer: End) -> Bool {
   if end.link.state() != :up { return true }
-  heard = peer.link.heard else return false
+  heard = peer.link.peer.heard else return false
   end.link.phase.attempt_serial <= heard.packet.stamp.serial < end.packets.size
     and heard.packet == end.packets[Int(heard.packet.stamp.serial)]
 }
@@ -191,12 +191,12 @@ fn deliver(edit end: End, peer: End, now: MonotonicTime, serial: Size) {
 
   // A duplicate, or a packet that was overtaken, is ignored. Any other is accepted.
   claim if serial <= last_heard(old end) {
-    end.link.heard == old end.link.heard
+    end.link.peer.heard == old end.link.peer.heard
   } else {
     last_heard(end) == serial
   }
 
-  is_old = end.link.heard is some(heard) and serial <= heard.packet.stamp.serial
+  is_old = end.link.peer.heard is some(heard) and serial <= heard.packet.stamp.serial
   _ = end.link.receive(peer.datagrams[serial], now) catch problem {
     if end.link.signer is none or not is_old { fail problem }
   }
@@ -210,7 +210,7 @@ fn deliver(edit end: End, peer: End, now: MonotonicTime, serial: Size) {
 }
 
 spec fn last_heard(end: End) -> Int {
-  if end.link.heard is some(heard) { Int(heard.packet.stamp.serial) } else { -1 }
+  if end.link.peer.heard is some(heard) { Int(heard.packet.stamp.serial) } else { -1 }
 }
 
 // The invariant, for the packets that go in one direction.
@@ -221,7 +221,7 @@ spec fn is_in_step(sender: End, receiver: End) -> Bool {
     and sender.packets.size == link.next_serial
     and sender.stated.size == link.next_serial
     and last_heard(receiver) < link.next_serial
-    and (if receiver.link.heard is some(heard) {
+    and (if receiver.link.peer.heard is some(heard) {
       heard.packet == sender.packets[last_heard(receiver)]
     })
     and every serial, packet in sender.packets {
@@ -247,7 +247,7 @@ spec fn is_backed(sender: End, receiver: End, serial: Int, packet: Packet) -> Bo
 spec fn echoes_truly(sender: End, receiver: End, serial: Int, packet: Packet) -> Bool {
   echo = packet.echo else return true
   echo.serial <= last_heard(sender)
-    and if receiver.link.heard is some(heard) and serial <= last_heard(receiver) {
+    and if receiver.link.peer.heard is some(heard) and serial <= last_heard(receiver) {
       echo.serial < heard.next_serial
     }
 }

@@ -18,11 +18,11 @@ pub fn comes_back(before: Link, start: Start, random: u64) -> Bool {
 
   claim succeeds and result
 
-  var link = copy before, peer = Link.new(start.id, start.rates, start.now)
-  greet(edit link, edit peer, start.now, random)
-  heartbeat = max(start.now, peer.next_tick())
-  show_restart(edit link, edit peer, heartbeat, random)
-  shakes_hands(edit link, edit peer, heartbeat, random)
+  var link = copy before, new_run = Link.new(start.id, start.rates, start.now)
+  greet(edit link, edit new_run, start.now, random)
+  heartbeat = max(start.now, new_run.next_tick())
+  show_restart(edit link, edit new_run, heartbeat, random)
+  shakes_hands(edit link, edit new_run, heartbeat, random)
     and heartbeat - start.now < agreed_interval(before, start)
 }
 
@@ -31,7 +31,9 @@ fn agreed_interval(link: Link, start: Start) -> Duration {
 }
 
 fn is_unknown(link: Link, id: u64) -> Bool {
-  id != link.id and id != link.heard?.packet.stamp.sender and id != link.former?.stamp.sender
+  id != link.id
+    and id != link.peer.heard?.packet.stamp.sender
+    and id != link.peer.former?.stamp.sender
 }
 
 fn is_free_to_answer(link: Link, now: MonotonicTime) -> Bool {
@@ -39,83 +41,87 @@ fn is_free_to_answer(link: Link, now: MonotonicTime) -> Bool {
   now - last.earned_at >= link.rates.in_force.send_interval
 }
 
-spec fn can_talk(link: Link, peer: Link) -> Bool { link.signer is none and peer.signer is none }
+spec fn can_talk(link: Link, new_run: Link) -> Bool {
+  link.signer is none and new_run.signer is none
+}
 
 // The new run's first packet, and the answer to it.
-fn greet(edit link: Link, edit peer: Link, now: MonotonicTime, random: u64) {
-  proved require is_unknown(link, peer.id) and link.clock <= now and is_free_to_answer(link, now)
+fn greet(edit link: Link, edit new_run: Link, now: MonotonicTime, random: u64) {
+  proved require is_unknown(link, new_run.id) and link.clock <= now and is_free_to_answer(link, now)
   proved require link.deadline() is some(deadline) and now < deadline
-  proved require can_talk(link, peer)
-  proved require peer.heard is none
-    and peer.sent is none
-    and peer.state() == :down
-    and peer.clock == now
+  proved require can_talk(link, new_run)
+  proved require new_run.peer.heard is none
+    and new_run.sent is none
+    and new_run.state() == :down
+    and new_run.clock == now
 
   claim succeeds
   claim link.deadline() == (old link).deadline()
     and link.rates == old link.rates
     and link.clock == now
-  claim peer.rates.stated == old peer.rates.stated and peer.clock == now and peer.sent?.at == now
-  claim peer.heard?.packet.rates.receive_interval == link.rates.stated.receive_interval
-  claim can_show_restart(link, peer)
+  claim new_run.rates.stated == old new_run.rates.stated
+    and new_run.clock == now
+    and new_run.sent?.at == now
+  claim new_run.peer.heard?.packet.rates.receive_interval == link.rates.stated.receive_interval
+  claim can_show_restart(link, new_run)
 
-  pass(edit peer, edit link, now, random)
-  pass(edit link, edit peer, now, random)
+  pass(edit new_run, edit link, now, random)
+  pass(edit link, edit new_run, now, random)
 }
 
-// The peer is down, and has heard a packet that we sent after last hearing the old run.
-spec fn can_show_restart(link: Link, peer: Link) -> Bool {
-  is_unknown(link, peer.id)
-    and can_talk(link, peer)
-    and peer.state() == :down
-    and link.heard is some(last)
-    and peer.heard is some(heard)
+// The new run is down, and has heard a packet that we sent after last hearing the old run.
+spec fn can_show_restart(link: Link, new_run: Link) -> Bool {
+  is_unknown(link, new_run.id)
+    and can_talk(link, new_run)
+    and new_run.state() == :down
+    and link.peer.heard is some(last)
+    and new_run.peer.heard is some(heard)
     and heard.packet.stamp.sender == link.id
     and last.next_serial <= heard.packet.stamp.serial < link.next_serial
 }
 
-fn show_restart(edit link: Link, edit peer: Link, now: MonotonicTime, random: u64) {
-  proved require can_show_restart(link, peer)
+fn show_restart(edit link: Link, edit new_run: Link, now: MonotonicTime, random: u64) {
+  proved require can_show_restart(link, new_run)
     and link.clock <= now
-    and peer.clock <= now
-    and peer.next_tick() <= now
+    and new_run.clock <= now
+    and new_run.next_tick() <= now
   proved require link.deadline() is some(deadline) and now < deadline
 
   claim succeeds
-  claim is_ready(link, peer, now)
+  claim is_ready(link, new_run, now)
 
-  pass(edit peer, edit link, now, random)
+  pass(edit new_run, edit link, now, random)
 }
 
 // Both ends are down and go by each other, and we have yet to send the first of the three steps.
-spec fn is_ready(link: Link, peer: Link, now: MonotonicTime) -> Bool {
-  link.id != peer.id
-    and can_talk(link, peer)
+spec fn is_ready(link: Link, new_run: Link, now: MonotonicTime) -> Bool {
+  link.id != new_run.id
+    and can_talk(link, new_run)
     and link.clock == now
     and now < MonotonicTime.distant_future()
-    and peer.clock == now
+    and new_run.clock == now
     and link.state() == :down
-    and peer.state() == :down
+    and new_run.state() == :down
     and link.phase.attempt_serial == link.next_serial
-    and link.heard is some(last)
-    and last.packet.stamp.sender == peer.id
-    and last.packet.stamp.serial < peer.next_serial
-    and peer.heard is some(heard)
+    and link.peer.heard is some(last)
+    and last.packet.stamp.sender == new_run.id
+    and last.packet.stamp.serial < new_run.next_serial
+    and new_run.peer.heard is some(heard)
     and heard.packet.stamp.sender == link.id
     and heard.packet.stamp.serial < link.next_serial
 }
 
-fn shakes_hands(edit link: Link, edit peer: Link, now: MonotonicTime, random: u64) -> Bool {
-  proved require is_ready(link, peer, now)
+fn shakes_hands(edit link: Link, edit new_run: Link, now: MonotonicTime, random: u64) -> Bool {
+  proved require is_ready(link, new_run, now)
 
   claim succeeds and result
 
-  pass(edit link, edit peer, now, random)
-  prove peer.state() == :connecting  // The first step.
-  pass(edit peer, edit link, now, random)
+  pass(edit link, edit new_run, now, random)
+  prove new_run.state() == :connecting  // The first step.
+  pass(edit new_run, edit link, now, random)
   prove link.state() == :up  // The second.
-  pass(edit link, edit peer, now, random)
-  link.state() == :up and peer.state() == :up
+  pass(edit link, edit new_run, now, random)
+  link.state() == :up and new_run.state() == :up
 }
 
 // Carries a packet with no delay, if one is due.
@@ -182,7 +188,7 @@ fn is_early(link: Link, last: Sent) -> Bool {
   // neither excuses a packet that's early by our own interval.
   if link.state() is :down | :disabled {
     interval = min(interval, last.packet.rates.send_interval)
-    if link.doubted_at is some(since) { interval = min(interval, last.at - since) }
+    if link.peer.doubted_at is some(since) { interval = min(interval, last.at - since) }
     interval = max(interval, link.rates.in_force.send_interval)
   }
 

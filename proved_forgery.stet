@@ -34,7 +34,7 @@ pub fn is_harmless(link: Link, forged: [u8], genuine: [u8], now: MonotonicTime) 
   }
 
   prove if link.signer is some(signer) and borrows_signatures(signer, forged, genuine) {
-    tried.signer == truth.signer and tried.heard == truth.heard
+    tried.signer == truth.signer and tried.peer.heard == truth.peer.heard
   }
 
   prove if link.signer is some(signer) and borrows_signatures(signer, forged, genuine) {

@@ -82,7 +82,7 @@ spec fn is_recorded(sender: End, serial: Int, packet: Packet) -> Bool {
 // The end holds this key, would refuse to remove it, and has signed each later packet with it.
 spec fn keeps(end: End, serial: Int, key: Key) -> Bool {
   end.link.keys().has(key)
-    and (end.link.heard is none or end.link.reliance.keys.has(key))
+    and (end.link.peer.heard is none or end.link.reliance.keys.has(key))
     and every later, signer in end.signers {
       if later > serial and signer is some(then) { then.keyring.keys.has(key) }
     }
@@ -115,6 +115,7 @@ spec fn offers_newest(sender: End, serial: Int, signer: Signer) -> Bool {
 spec fn remembers_newest(sender: End, receiver: End) -> Bool {
   signer = sender.signers.get(last_heard(receiver)) else return true
   if signer is some(then) {
-    is_signed_at(receiver.link.reliance.heard, 0, then.keyring.newest(), then.name, then.peer_name)
+    receiver.link.peer.heard?.front is some(front)
+      and is_signed_at(front, 0, then.keyring.newest(), then.name, then.peer_name)
   }
 }

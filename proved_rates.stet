@@ -38,14 +38,14 @@ pub fn run(id: u64, rates: Rates, start: MonotonicTime, calls: [(MonotonicTime, 
 // It never sends faster than the peer can receive, or than the fastest that its owner has offered.
 spec fn sends_as_stated(owner: Owner) -> Bool {
   interval = owner.link.status().outgoing.interval
-  peer = owner.link.heard?.packet.rates.receive_interval else 0s
+  peer = owner.link.peer.heard?.packet.rates.receive_interval else 0s
   (any rates in owner.open_rates { interval == max(rates.send_interval, peer) })
     and every rates in owner.open_rates { interval <= max(rates.send_interval, peer) }
 }
 
 // It waits for the slowest heartbeats that its owner has asked for, and no longer.
 spec fn waits_as_stated(owner: Owner) -> Bool {
-  heard = owner.link.heard else return true
+  heard = owner.link.peer.heard else return true
   pace = owner.link.status().incoming else return false
   peer = heard.packet.rates
   pace.misses == peer.misses

@@ -124,7 +124,7 @@ fn deliver(edit end: End, peer: End, now: MonotonicTime, position: Size) -> List
 
   // In any state, a straggler from a run that it knows is neither accepted nor answered.
   claim if is_known_straggler(old end, peer, now, position) {
-    end.link.heard == old end.link.heard and end.link.answer == old end.link.answer
+    end.link.peer.heard == old end.link.peer.heard and end.link.answer == old end.link.answer
   }
 
   // But an end that's down or disabled never shuts out the peer's current run.
@@ -132,14 +132,14 @@ fn deliver(edit end: End, peer: End, now: MonotonicTime, position: Size) -> List
     end.heard == position
   }
 
-  before = end.link.heard
+  before = end.link.peer.heard
   changes = end.link.receive(wire.encode(peer.history[position].packet), now)
-  if end.link.heard?.packet.stamp.sender != before?.packet.stamp.sender {
+  if end.link.peer.heard?.packet.stamp.sender != before?.packet.stamp.sender {
     end.left = end.heard
     end.saw_restart = changes.any(change => change.diagnosis == :peer_restarted)
   }
 
-  if end.link.heard != before { end.heard = position }
+  if end.link.peer.heard != before { end.heard = position }
   changes
 }
 
@@ -169,7 +169,7 @@ spec fn is_in_step(sender: End, receiver: End) -> Bool {
   history = sender.history
   history.size == sender.run_start + sender.link.next_serial
     and sender.link.signer is none
-    and receiver.link.heard?.packet == packet_at(sender, receiver.heard)
+    and receiver.link.peer.heard?.packet == packet_at(sender, receiver.heard)
     and (if receiver.heard is some(last) { last < history.size })
     and remembers_former(sender, receiver)
     and every position, sending in history {
@@ -177,21 +177,21 @@ spec fn is_in_step(sender: End, receiver: End) -> Bool {
     }
 }
 
-// A run is only taken to be over if it is. No packet of it that's known to be old has an echo that
-// could pass for a restart.
+// A run that we note as outlived really is over. No packet of it that's known to be old has an echo
+// that could pass for a restart.
 spec fn remembers_former(sender: End, receiver: End) -> Bool {
-  former = receiver.link.former else return receiver.left is none
+  former = receiver.link.peer.former else return receiver.left is none
   left = receiver.left else return false
-  heard = receiver.link.heard else return false
+  heard = receiver.link.peer.heard else return false
   former.stamp == packet_at(sender, left)?.stamp
     and former.stamp.sender != heard.packet.stamp.sender
     and former.next_serial <= heard.next_serial
-    and (if receiver.saw_restart { former.is_over })
-    and (if former.is_over { left < sender.run_start })
+    and (if receiver.saw_restart { former.was_outlived })
+    and (if former.was_outlived { left < sender.run_start })
     and every position, sending in sender.history {
       if sending.heard is some(echoed) {
         (if position <= left { echoed < receiver.run_start + former.next_serial })
-          and if former.is_over and sending.packet.stamp.sender == former.stamp.sender {
+          and if former.was_outlived and sending.packet.stamp.sender == former.stamp.sender {
             echoed < receiver.run_start + heard.next_serial
           }
       }
@@ -220,7 +220,7 @@ spec fn echoes_truly(receiver: End, position: Int, sending: Sending) -> Bool {
     and sending.packet.echo == receiver.history[echoed].packet.stamp
     and if receiver.heard is some(last)
         and position <= last
-        and receiver.link.heard is some(heard) {
+        and receiver.link.peer.heard is some(heard) {
           echoed < receiver.run_start + heard.next_serial
         }
 }

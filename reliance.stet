@@ -9,18 +9,14 @@
 // that either may yet go by. An end that has just started, or has removed a key while its link
 // wasn't live, can't count on that. So it keeps every key until the peer has caught up.
 import ./keyring { Key }
-import ./signing { Signer, older_at }
+import ./signing { Front, Signer }
 
 pub type Reliance {
   pub readonly keys: List<Key> = [],
 
-  // The peer's last accepted packet, as far as its newest key's signature. We may state that key
-  // later, and could be the first to know that both ends have it.
-  pub readonly heard: List<u8> = [],
-
-  // Whether that was our newest key too, when we last compared them. It saves an HMAC for each
-  // packet that we send, and is out of date from when our newest key changes until we next send or
-  // accept one.
+  // Whether the newest key in the peer's last accepted packet was ours too, when we last compared
+  // them. It saves an HMAC for each packet that we send, and is out of date from when our newest
+  // key changes until we next send or accept one.
   pub readonly newest_keys_matched: Bool = false,
 
   // Our first packet since we started or last forced a key out, until the peer has caught up.
@@ -30,12 +26,11 @@ pub type Reliance {
   // even with no echo.
   first_key: Key? = none,
 }
-  claim @heard.size == 0 or @heard.size == older_at
 
 // Whether `newest_keys_matched` is right. It needn't be until the first packet with a new key.
-pub spec fn Reliance.is_current(self, signer: Signer, next_serial: Int) -> Bool {
+pub spec fn Reliance.is_current(self, signer: Signer, next_serial: Int, heard: Front?) -> Bool {
   if signer.keyring.unconfirmed_serial is some(first) and first < next_serial {
-    @newest_keys_matched == signer.shares_newest_key_spec(@heard)
+    @newest_keys_matched == (heard is some(front) and signer.shares_newest_key_spec(front))
   }
 }
 
@@ -61,7 +56,7 @@ pub fn Reliance.reset(edit self, signer: Signer) { @keys = signer.keyring.keys }
 pub fn Reliance.hear(edit self, signer: Signer, bytes: [u8], shares_newest_key: Bool) {
   proved require signing.is_laid_out(bytes)
 
-  claim @heard == bytes[..86] and @newest_keys_matched == shares_newest_key
+  claim @newest_keys_matched == shares_newest_key
   claim if signer.keyring.keys.size > 1 and signer.is_undamaged_spec(bytes) {
     every key in signer.keyring.keys { @keys.has(key) == signer.is_signed_with_spec(key, bytes) }
   } else {
@@ -72,8 +67,6 @@ pub fn Reliance.hear(edit self, signer: Signer, bytes: [u8], shares_newest_key: 
   claim @unechoed_serial
     == if @first_key is some(first) and @keys == [first] { none } else { old @unechoed_serial }
 
-  @heard.clear()
-  @heard.extend(bytes[..older_at])
   @newest_keys_matched = shares_newest_key
   if signer.keyring.keys.size > 1 and signer.is_undamaged(bytes) {
     @keys.clear()
@@ -90,11 +83,11 @@ pub fn Reliance.hear(edit self, signer: Signer, bytes: [u8], shares_newest_key: 
 
 // Takes note of a packet that we send. If it has the same newest key as the one that it echoes, the
 // peer may confirm that key and drop the rest, before we hear of it.
-pub fn Reliance.send(edit self, signer: Signer, serial: Size) {
+pub fn Reliance.send(edit self, signer: Signer, serial: Size, heard: Front?) {
   first = signer.keyring.unconfirmed_serial else return
   newest = signer.keyring.newest()
   if serial == first {
-    @newest_keys_matched = @heard.size == older_at and signer.is_signed_as_newest(newest, @heard)
+    @newest_keys_matched = heard is some(front) and signer.is_signed_as_newest(newest, front)
   }
 
   if @newest_keys_matched and not @has(newest) { @keys.push(newest) }

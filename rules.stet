@@ -37,13 +37,13 @@ spec fn slows_only_by_consent(before: Link, after: Link) -> Bool {
   interval = after.status().outgoing.interval
   if interval <= before.status().outgoing.interval { return true }
 
-  heard = after.heard else return false
+  heard = after.peer.heard else return false
   is_confirmed = before.rates.unconfirmed_serial is some(serial)
     and heard.packet.echo is some(echo)
     and echo.sender == before.id
     and serial <= echo.serial < before.next_serial
 
-  after.heard != before.heard
+  after.peer.heard != before.peer.heard
     and (interval == heard.packet.rates.receive_interval
       or (is_confirmed and interval == before.rates.stated.send_interval))
 }
@@ -123,7 +123,7 @@ internal spec fn Link.heartbeat_micros(self, last: Sent) -> Int {
   if @state() is :connecting | :up { return agreed }
 
   promised = min(agreed, last.packet.rates.send_interval.micros())
-  since = @doubted_at else return promised
+  since = @peer.doubted_at else return promised
   min(promised, max((last.at - since).micros(), @rates.in_force.send_interval.micros()))
 }
 
@@ -131,7 +131,7 @@ internal spec fn Link.heartbeat_micros(self, last: Sent) -> Int {
 spec fn tells_truth(link: Link, packet: Packet) -> Bool {
   packet.stamp.sender == link.id
     and packet.stamp.serial == link.next_serial - 1
-    and packet.echo == link.heard?.packet.stamp
+    and packet.echo == link.peer.heard?.packet.stamp
     and packet.state == link.state()
     and packet.timed_out == link.phase.timed_out
     and gives_rates(link, packet)
@@ -146,7 +146,7 @@ spec fn gives_rates(link: Link, packet: Packet) -> Bool {
 }
 
 spec fn pace_of(link: Link) -> Duration {
-  max(link.rates.stated.send_interval, link.heard?.packet.rates.receive_interval else 0s)
+  max(link.rates.stated.send_interval, link.peer.heard?.packet.rates.receive_interval else 0s)
 }
 
 // Whether our state, or a live link's pace, differs from what we last told the peer, or we've gone
@@ -193,22 +193,32 @@ spec fn limits_answers(before: Link, after: Link, packet: Packet) -> Bool {
 // A packet is either accepted, or does nothing but let time pass and perhaps earn an answer.
 spec fn takes_only_news(before: Link, after: Link, packet: Packet, changes: [Change]) -> Bool {
   if deserves_hearing(before, before.state_at(after.clock), packet) {
-    after.heard == Heard { packet, at: after.clock, next_serial: before.next_serial }
+    after.peer.heard is some(heard)
+      and heard.packet == packet
+      and heard.at == after.clock
+      and heard.next_serial == before.next_serial
   } else {
-    after.heard == before.heard
+    after.peer.heard == before.peer.heard
       and after.rates == before.rates
       and changes.all(change => change.diagnosis == :silence)
   }
 }
 
+// We keep the front of an accepted packet just if the link is signed.
+spec fn keeps_front(before: Link, after: Link, bytes: [u8]) -> Bool {
+  if after.peer.heard == before.peer.heard { return true }
+  front = after.peer.heard?.front else return after.signer is none
+  after.signer is not none and front[..] == bytes.slice(0, 86)
+}
+
 // The peer's later packets are accepted. So is any that echoes one which we sent after last hearing
 // the peer, since that shows a restart. Without that echo, another id only gets a hearing while
 // we're timing nobody, and not if we know that the packet is old. Unless we're down, that includes
-// any from a run that's over. And while we're timing nobody, a packet that we doubt doesn't shut
-// out one whose echo shows a forgery.
+// any from a run that was outlived. And while we're timing nobody, a packet that we doubt doesn't
+// shut out one whose echo shows a forgery.
 spec fn deserves_hearing(link: Link, state: State, packet: Packet) -> Bool {
   if packet.stamp.sender == link.id { return false }
-  last = link.heard else return true
+  last = link.peer.heard else return true
   shows_restart = packet.echo is some(echo)
     and echo.sender == link.id
     and last.next_serial <= echo.serial < link.next_serial
@@ -223,17 +233,17 @@ spec fn deserves_hearing(link: Link, state: State, packet: Packet) -> Bool {
       or packet.stamp.serial > last.packet.stamp.serial
       or (state is :down | :disabled and shows_forgery)
   } else {
-    is_old = link.former is some(former)
+    is_old = link.peer.former is some(former)
       and packet.stamp.sender == former.stamp.sender
-      and ((former.is_over and state != :down) or packet.stamp.serial <= former.stamp.serial)
+      and ((former.was_outlived and state != :down) or packet.stamp.serial <= former.stamp.serial)
 
     shows_restart or (state is :down | :disabled and not is_old)
   }
 }
 
 spec fn is_doubtfully_old(link: Link, packet: Packet) -> Bool {
-  link.doubted_at is not none
-    and link.heard is some(last)
+  link.peer.doubted_at is not none
+    and link.peer.heard is some(last)
     and packet.stamp.sender == last.packet.stamp.sender
     and packet.stamp.serial < last.packet.stamp.serial
 }
@@ -265,7 +275,8 @@ spec fn names_cause(before: Link, after: Link, packet: Packet, changes: [Change]
 
   changes.all(change => match change.diagnosis {
     :silence | :rates_confirmed => true
-    :peer_stated_rates => packet.rates != before.heard?.packet.rates and after.rates == before.rates
+    :peer_stated_rates =>
+      packet.rates != before.peer.heard?.packet.rates and after.rates == before.rates
     else => false
   })
 }
@@ -285,7 +296,7 @@ spec fn cause_shown(link: Link, now: MonotonicTime, packet: Packet) -> Diagnosis
     return if is_answer { :both_ways_confirmed } else { none }
   }
 
-  is_same_run = link.heard is some(last)
+  is_same_run = link.peer.heard is some(last)
     and packet.stamp.sender == last.packet.stamp.sender
     and packet.stamp.serial > last.packet.stamp.serial
 
@@ -307,8 +318,8 @@ spec fn cause_shown(link: Link, now: MonotonicTime, packet: Packet) -> Diagnosis
 // never otherwise.
 spec fn confirms_by_echo(before: Link, after: Link) -> Bool {
   is_confirmed = before.rates.unconfirmed_serial is some(serial)
-    and after.heard != before.heard
-    and after.heard?.packet.echo is some(echo)
+    and after.peer.heard != before.peer.heard
+    and after.peer.heard?.packet.echo is some(echo)
     and echo.sender == before.id
     and serial <= echo.serial < before.next_serial
 
@@ -378,7 +389,6 @@ internal spec fn Link.relies_on(self, key: Key) -> Bool {
 // A removal on a live link leaves the same keys in use.
 spec fn relies_on_all_if_forced(before: Link, after: Link) -> Bool {
   after.reliance.keys == before.reliance.keys
-    and after.reliance.heard == before.reliance.heard
     and after.reliance.unechoed_serial
       == if after.phase.is_live() { before.reliance.unechoed_serial } else { before.next_serial }
 }
@@ -387,10 +397,11 @@ spec fn relies_on_all_if_forced(before: Link, after: Link) -> Bool {
 // don't now hold the key that signed its packet as the newest.
 spec fn doubts_unvouched(before: Link, after: Link) -> Bool {
   signer = after.signer else return false
-  is_doubted = before.heard is not none and not signer.vouches_for_spec(before.reliance.heard)
-  is_kept = before.former is some(former) and signer.vouches_for_spec(former.front)
-  after.doubted_at == (if is_doubted { after.clock } else { none })
-    and after.former == if is_kept { before.former } else { none }
+  is_vouched_for = before.peer.heard?.front is some(front) and signer.vouches_for_spec(front)
+  is_doubted = before.peer.heard is not none and not is_vouched_for
+  is_kept = before.peer.former?.front is some(front) and signer.vouches_for_spec(front)
+  after.peer.doubted_at == (if is_doubted { after.clock } else { none })
+    and after.peer.former == if is_kept { before.peer.former } else { none }
 }
 
 // A removal takes just the key that was named, is reported, and is news.
@@ -415,9 +426,9 @@ spec fn removes_key(
 spec fn confirms_key_by_echo(before: Link, after: Link, bytes: [u8]) -> Bool {
   signer = before.signer else return after.signer is none
   is_confirmed = signer.keyring.unconfirmed_serial is some(serial)
-    and after.heard != before.heard
+    and after.peer.heard != before.peer.heard
     and signer.shares_newest_key_spec(bytes)
-    and after.heard?.packet.echo is some(echo)
+    and after.peer.heard?.packet.echo is some(echo)
     and echo.sender == before.id
     and serial <= echo.serial < before.next_serial
 
@@ -433,12 +444,12 @@ spec fn confirms_key_by_echo(before: Link, after: Link, bytes: [u8]) -> Bool {
 spec fn relies_on_offer(before: Link, after: Link, is_sending: Bool) -> Bool {
   was = before.reliance
   now = after.reliance
-  now.heard == was.heard
-    and now.unechoed_serial == was.unechoed_serial
+  now.unechoed_serial == was.unechoed_serial
     and if is_sending
         and before.signer is some(signer)
         and signer.keyring.keys.size > 1
-        and signer.shares_newest_key_spec(was.heard)
+        and before.peer.heard?.front is some(front)
+        and signer.shares_newest_key_spec(front)
         and not was.keys.has(signer.keyring.newest()) {
           now.keys == was.keys + [signer.keyring.newest()]
         } else {
@@ -450,14 +461,14 @@ spec fn relies_on_offer(before: Link, after: Link, is_sending: Bool) -> Bool {
 // either end wasn't up, if the peer had yet to catch up with our keys, or if the packet confirms
 // it.
 spec fn relies_on_shared_keys(before: Link, after: Link, bytes: [u8]) -> Bool {
-  if after.heard == before.heard { return after.reliance == before.reliance }
+  if after.peer.heard == before.peer.heard { return after.reliance == before.reliance }
   signer = after.signer else return true
   is_afresh = before.state() != :up
-    or after.heard?.packet.state != :up
+    or after.peer.heard?.packet.state != :up
     or before.reliance.unechoed_serial is not none
     or after.keys().size < before.keys().size
 
-  after.reliance.heard == bytes.slice(0, 86) and every key in after.keys() {
+  every key in after.keys() {
     if (is_afresh or before.reliance.keys.has(key)) and signer.is_signed_with_spec(key, bytes) {
       after.reliance.keys.has(key)
     }

@@ -24,12 +24,16 @@ const version: u8 = 2
 const heartbeat_at = 2
 const newest_at = heartbeat_at + wire.packet_size
 const signature_size = 32
-pub const older_at = newest_at + signature_size
+const older_at = newest_at + signature_size
 
 pub const max_packet_size = newest_at + max_keys * signature_size
 
 // What's signed has one byte for the size.
 pub type Name = List<u8> where 1 <= it.size <= 255
+
+// A signed packet as far as its newest key's signature. That's the one signature which nobody can
+// damage unnoticed, so it's all that is worth keeping to check again.
+pub type Front = [u8; older_at]
 
 pub data Signer { name: Name, peer_name: Name, keyring: Keyring }
 
@@ -92,6 +96,16 @@ pub fn Signer.decode(self, bytes: [u8]) -> Arrival fails BadPacket {
   Arrival { packet: wire.decode(bytes[heartbeat_at..newest_at]), shares_newest_key }
 }
 
+pub fn front_of(bytes: [u8]) -> Front {
+  proved require is_laid_out(bytes)
+
+  claim result[..] == bytes[..86]
+
+  var front = [u8(0); older_at]
+  front.copy_from(bytes[..older_at])
+  front
+}
+
 // Whether a packet that passed did so by a signature that covers all of its others. If not, anyone
 // may have damaged one of them, so we can't conclude that the peer lacks a key.
 pub fn Signer.is_undamaged(self, bytes: [u8]) -> Bool {
@@ -116,12 +130,13 @@ pub fn Signer.is_signed_with(self, key: Key, bytes: [u8]) -> Bool {
   @is_signed_as_newest(key, bytes) or @is_signed_as_older(key, bytes)
 }
 
-// Whether we hold the key that signed a packet as the peer's newest. That's the one signature which
-// nobody can damage unnoticed, so `front` need only go that far.
-pub fn Signer.vouches_for(self, front: [u8]) -> Bool {
-  claim result == @vouches_for_spec(front)
+// Whether we hold the key that signed a packet as the peer's newest. Its front is enough.
+pub fn Signer.vouches_for(self, bytes: [u8]) -> Bool {
+  proved require bytes.size >= older_at
 
-  front.size >= older_at and @keyring.keys.any(key => @is_signed_as_newest(key, front))
+  claim result == @vouches_for_spec(bytes)
+
+  @keyring.keys.any(key => @is_signed_as_newest(key, bytes))
 }
 
 pub fn Signer.is_signed_as_newest(self, key: Key, bytes: [u8]) -> Bool {

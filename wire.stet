@@ -23,6 +23,11 @@ pub table State | code: u8 {
 // Names one packet. Each end numbers its packets from 0.
 pub data Stamp { sender: u64, serial: u64 }
 
+// Whether this names a later packet of the same run.
+pub fn Stamp.follows(self, earlier: Stamp) -> Bool {
+  @sender == earlier.sender and @serial > earlier.serial
+}
+
 pub data Packet {
   stamp: Stamp,
 

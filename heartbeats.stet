@@ -15,7 +15,7 @@ import ./negotiation { Negotiation, is_proposal }
 import ./peer { Listener, Peer }
 import ./reliance { Reliance }
 import ./report
-import ./signing { Arrival, Front, Signer }
+import ./signing { Arrival, Signer }
 import ./timing { agree, jittered }
 import ./wire { Packet, Stamp }
 
@@ -277,34 +277,13 @@ pub fn Link.receive(edit self, bytes: [u8], now: MonotonicTime) -> List<Change> 
   claim @id == old @id and @next_serial == old @next_serial
 
   arrival = @decode(bytes)
-  packet = arrival.packet
   var changes = @advance(now)
-  us = @listener()
-  verdict = @peer.judge(packet, us)
-  if verdict == :answer { @earn_answer() }
-  if verdict != :accept { return changes }
-
-  before = @status()
-  front = if @signer is none { none } else { signing.front_of(bytes) }
-  diagnosis = @accept(packet, front, arrival.shares_newest_key)
-  if @signer is some(signer) {
-    // Until both ends are up, we can't know which key the peer was made with, or what it has
-    // removed. It may have been down and come back, though we stayed up.
-    is_steady = before.state == :up and packet.state == :up and @reliance.unechoed_serial is none
-    has_confirmed = signer.keyring.keys.size < before.keys.size
-    if has_confirmed or not is_steady { @reliance.reset(signer) }
-    if @reliance.unechoed_serial is some(serial) and us.is_echoed(packet, serial) {
-      @reliance.catch_up()
-    }
-
-    @reliance.hear(signer, bytes, arrival.shares_newest_key)
-    if has_confirmed { @peer.forget_unvouched_former(signer) }
+  match @peer.judge(arrival.packet, @listener()) {
+    :accept => @accept(edit changes, arrival, bytes)
+    :answer => @earn_answer()
+    :ignore => {}
   }
 
-  // An end that stays down or disabled listens to anyone, so a new pace can't count as news.
-  if not @phase.is_live() and @state() == before.state and @has_new_pace() { @earn_answer() }
-
-  @report(edit changes, before, diagnosis)
   changes
 }
 
@@ -350,6 +329,7 @@ pub fn Link.set_key(edit self, key: [u8], now: MonotonicTime) -> List<Change> fa
 
 // Removes the key that has this fingerprint, or the newer if two do, and tells the peer at once.
 // While the link is connecting or up, a key that the peer may be counting on is refused.
+// reliance.stet says which those are.
 pub fn Link.remove_key(edit self, fingerprint: Fingerprint, now: MonotonicTime) -> List<Change>
     fails BadRemoval {
   claim succeeds == ((old self).objection(fingerprint, now) is none)
@@ -364,7 +344,9 @@ pub fn Link.remove_key(edit self, fingerprint: Fingerprint, now: MonotonicTime) 
   place = held.find(fingerprint) else fail :key_not_held
   if held.keys.size == 1 { fail :only_key }
 
-  is_live = @deadline() is some(deadline) and max(@clock, now) < deadline
+  // A refusal changes nothing, not even the clock. So we ask what `advance` would find, and only
+  // call it once the removal is sure to succeed.
+  is_live = @phase.is_live() and @missed_deadline(now) is none
   if is_live and @reliance.is_in_use(held.keys[place]) { fail :key_in_use }
 
   var changes = @advance(now)
@@ -375,8 +357,7 @@ pub fn Link.remove_key(edit self, fingerprint: Fingerprint, now: MonotonicTime) 
   }
 
   @removal_serial = @next_serial
-  if not is_live { @reliance.force(@next_serial) }
-
+  if not is_live { @reliance.force_out(@next_serial) }
   @report(edit changes, before, :key_removed)
   changes
 }
@@ -483,15 +464,19 @@ fn Link.has_new_pace(self) -> Bool {
   @sent is some(sent) and sent.packet.rates.send_interval != @promise().send_interval
 }
 
+// The deadline, if it has come by this time.
+fn Link.missed_deadline(self, now: MonotonicTime) -> MonotonicTime? {
+  deadline = try @deadline()
+  if max(@clock, now) < deadline { none } else { deadline }
+}
+
 // Every call that edits the link starts here, so a late call can't hide a deadline that has passed.
 //
 // A packet may have been stamped just before the caller's last tick, so a time that's out of order
 // isn't a mistake. It counts as the latest one so far.
 fn Link.advance(edit self, now: MonotonicTime) -> List<Change> {
   @clock = max(@clock, now)
-  deadline = @deadline() else return []
-  if @clock < deadline { return [] }
-
+  deadline = @missed_deadline(now) else return []
   before = @status()
   @phase = @phase.after(Move { to: :down, diagnosis: :silence }, @next_serial)
   [Change { at: deadline, before, after: @status(), diagnosis: :silence }]
@@ -521,21 +506,43 @@ fn Link.evidence(self, packet: Packet) -> Evidence {
   }
 }
 
-// Acts on a packet, and returns the diagnosis for whatever that changed.
-fn Link.accept(edit self, packet: Packet, front: Front?, shares_newest_key: Bool) -> Diagnosis {
+// Acts on a packet, and reports whatever that changed.
+fn Link.accept(edit self, edit changes: List<Change>, arrival: Arrival, bytes: [u8]) {
+  proved require arrival.packet.stamp.sender != @id
+  proved require if @signer is some(signer) {
+    signing.is_laid_out(bytes) and arrival.shares_newest_key == signer.shares_newest_key_spec(bytes)
+  }
+
+  before = @status()
   us = @listener()
-  move = next_move(@state(), @evidence(packet))
+  packet = arrival.packet
+  move = next_move(us.state, @evidence(packet))
+  confirms_rates = @rates.unconfirmed_serial is some(serial) and us.is_echoed(packet, serial)
+  confirms_key = arrival.shares_newest_key
+    and @unconfirmed_key_serial() is some(serial)
+    and us.is_echoed(packet, serial)
+
+  front = if @signer is none { none } else { signing.front_of(bytes) }
   @peer.hear(packet, front, @clock, us)
   if move is some(step) { @phase = @phase.after(step, @next_serial) }
-
-  confirms_rates = @rates.unconfirmed_serial is some(serial) and us.is_echoed(packet, serial)
   if confirms_rates { @rates.confirm() }
+  if edit @signer is some(signer) {
+    if confirms_key {
+      signer.keyring.confirm()
+      @peer.forget_unvouched_former(signer)
+    }
 
-  confirms_key =
-    shares_newest_key and @unconfirmed_key_serial() is some(serial) and us.is_echoed(packet, serial)
+    @reliance.hear(signer, arrival, bytes, us, confirms_key)
+  }
 
-  if confirms_key and edit @signer is some(signer) { signer.keyring.confirm() }
+  // An end that stays down or disabled listens to anyone, so a new pace can't count as news.
+  if not @phase.is_live() and @state() == us.state and @has_new_pace() { @earn_answer() }
 
+  @report(edit changes, before, diagnose(move, confirms_key, confirms_rates))
+}
+
+// The diagnosis for the state outranks the key's, which outranks the rates'.
+fn diagnose(move: Move?, confirms_key: Bool, confirms_rates: Bool) -> Diagnosis {
   if move is some(step) { return step.diagnosis }
   if confirms_key { return :key_confirmed }
   if confirms_rates { :rates_confirmed } else { :peer_stated_rates }

@@ -346,7 +346,7 @@ pub fn Link.remove_key(edit self, fingerprint: Fingerprint, now: MonotonicTime) 
 
   // A refusal changes nothing, not even the clock. So we ask what `advance` would find, and only
   // call it once the removal is sure to succeed.
-  is_live = @phase.is_live() and @missed_deadline(now) is none
+  is_live = @is_live_at(now)
   if is_live and @reliance.is_in_use(held.keys[place]) { fail :key_in_use }
 
   var changes = @advance(now)
@@ -401,6 +401,11 @@ fn Link.decode(self, bytes: [u8]) -> Arrival fails BadPacket {
 
 fn Link.listener(self) -> Listener {
   Listener { id: @id, state: @state(), next_serial: @next_serial }
+}
+
+// Whether the link would still be connecting or up after `advance(now)`.
+fn Link.is_live_at(self, now: MonotonicTime) -> Bool {
+  @deadline() is some(deadline) and max(@clock, now) < deadline
 }
 
 fn Link.unconfirmed_key_serial(self) -> Size? { @signer?.keyring.unconfirmed_serial }
@@ -464,19 +469,15 @@ fn Link.has_new_pace(self) -> Bool {
   @sent is some(sent) and sent.packet.rates.send_interval != @promise().send_interval
 }
 
-// The deadline, if it has come by this time.
-fn Link.missed_deadline(self, now: MonotonicTime) -> MonotonicTime? {
-  deadline = try @deadline()
-  if max(@clock, now) < deadline { none } else { deadline }
-}
-
 // Every call that edits the link starts here, so a late call can't hide a deadline that has passed.
 //
 // A packet may have been stamped just before the caller's last tick, so a time that's out of order
 // isn't a mistake. It counts as the latest one so far.
 fn Link.advance(edit self, now: MonotonicTime) -> List<Change> {
   @clock = max(@clock, now)
-  deadline = @missed_deadline(now) else return []
+  deadline = @deadline() else return []
+  if @clock < deadline { return [] }
+
   before = @status()
   @phase = @phase.after(Move { to: :down, diagnosis: :silence }, @next_serial)
   [Change { at: deadline, before, after: @status(), diagnosis: :silence }]
@@ -507,7 +508,7 @@ fn Link.evidence(self, packet: Packet) -> Evidence {
 }
 
 // Acts on a packet, and reports whatever that changed.
-fn Link.accept(edit self, edit changes: List<Change>, arrival: Arrival, bytes: [u8]) {
+inline fn Link.accept(edit self, edit changes: List<Change>, arrival: Arrival, bytes: [u8]) {
   proved require arrival.packet.stamp.sender != @id
   proved require if @signer is some(signer) {
     signing.is_laid_out(bytes) and arrival.shares_newest_key == signer.shares_newest_key_spec(bytes)
@@ -517,16 +518,19 @@ fn Link.accept(edit self, edit changes: List<Change>, arrival: Arrival, bytes: [
   us = @listener()
   packet = arrival.packet
   move = next_move(us.state, @evidence(packet))
-  confirms_rates = @rates.unconfirmed_serial is some(serial) and us.is_echoed(packet, serial)
-  confirms_key = arrival.shares_newest_key
-    and @unconfirmed_key_serial() is some(serial)
-    and us.is_echoed(packet, serial)
-
-  front = if @signer is none { none } else { signing.front_of(bytes) }
-  @peer.hear(packet, front, @clock, us)
+  @peer.hear(packet, @clock, us)
   if move is some(step) { @phase = @phase.after(step, @next_serial) }
+
+  confirms_rates = @rates.unconfirmed_serial is some(serial) and us.is_echoed(packet, serial)
   if confirms_rates { @rates.confirm() }
+
+  var confirms_key = false
   if edit @signer is some(signer) {
+    @peer.keep_front(signing.front_of(bytes))
+    confirms_key = arrival.shares_newest_key
+      and signer.keyring.unconfirmed_serial is some(serial)
+      and us.is_echoed(packet, serial)
+
     if confirms_key {
       signer.keyring.confirm()
       @peer.forget_unvouched_former(signer)

@@ -7,7 +7,7 @@ import ./wire { Packet, Stamp, State }
 
 // The last packet that we accepted, and how far our own numbers had got by then. On a signed link,
 // its front lets us check it again when our keys have changed.
-pub data Heard { packet: Packet, at: MonotonicTime, next_serial: Size, front: Front? }
+pub data Heard { packet: Packet, at: MonotonicTime, next_serial: Size, front: Front? = none }
 
 // The same, for the run that we heard before the present one.
 pub data Former {
@@ -39,7 +39,10 @@ pub type Verdict = accept | answer | ignore
 
 // Whether a packet echoes the one that we numbered `serial`, or a later one of ours.
 pub fn Listener.is_echoed(self, packet: Packet, serial: Size) -> Bool {
-  packet.echo is some(echo) and echo.sender == @id and serial <= echo.serial < @next_serial
+  // The comparison is quicker if all three numbers have one type.
+  packet.echo is some(echo)
+    and echo.sender == @id
+    and u64(serial) <= echo.serial < u64(@next_serial)
 }
 
 // Whether a packet echoes one that we never sent.
@@ -84,7 +87,7 @@ fn Peer.is_left_behind(self, stamp: Stamp, state: State) -> Bool {
 }
 
 // Turns to a packet that `judge` has accepted.
-pub fn Peer.hear(edit self, packet: Packet, front: Front?, at: MonotonicTime, us: Listener) {
+pub fn Peer.hear(edit self, packet: Packet, at: MonotonicTime, us: Listener) {
   if @heard is some(last) and packet.stamp.sender != last.packet.stamp.sender {
     @former = Former { stamp: last.packet.stamp, next_serial: last.next_serial, front: last.front }
   }
@@ -93,8 +96,14 @@ pub fn Peer.hear(edit self, packet: Packet, front: Front?, at: MonotonicTime, us
     former.was_outlived = true
   }
 
-  @heard = Heard { packet, at, next_serial: us.next_serial, front }
+  @heard = Heard { packet, at, next_serial: us.next_serial }
   @doubted_at = none
+}
+
+// Keeps the front of the packet that we've just heard, on a signed link. It isn't an argument of
+// `hear`, since copying even an absent one slowed unsigned links by a tenth.
+pub fn Peer.keep_front(edit self, front: Front) {
+  if edit @heard is some(heard) { heard.front = front }
 }
 
 // For when a key has been removed. It may have leaked, so we stop counting on any packet that the

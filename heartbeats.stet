@@ -7,7 +7,8 @@ pub module
 
 must only panic explicitly
 
-part rules
+// The terms that Link's claims use. Each that takes two Links compares one before and after a call.
+part rules/time, rules/pace, rules/packets, rules/keys
 
 import ./handshake { Evidence, Move, Phase, next_move }
 import ./keyring { Key, is_key_proposal, is_key_removal }

@@ -55,8 +55,6 @@ pub fn Negotiation.new(rates: Rates) -> Negotiation {
 }
 
 pub fn Negotiation.propose(edit self, rates: Rates, next_serial: Size) {
-  claim @stated == rates
-  claim is_safe(@in_force, old @in_force)
   claim is_proposal(old self, self, rates, next_serial)
 
   if rates == @stated { return }

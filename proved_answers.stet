@@ -3,8 +3,7 @@
 must only panic explicitly
 
 import ./heartbeats { Change, Link, Sent, Status }
-import ./proved { Start }
-import ./proved_rates { Call }
+import ./proved_calls { Call, Start }
 
 // A link doesn't wait by a dead run's rates. Whatever it has been through, if it's still timing
 // that run and packets get through with no delay, it's up with a new run as of that run's first
@@ -139,7 +138,11 @@ pub data Watch { link: Link, has_changed: Bool = true, extras: Int = 0 }
 
 // Starting from any state, and whatever arrives, a link sends no more than one extra packet for
 // each of its own send intervals. `interval` is the shortest that it goes by during these calls.
-pub fn count_extras(link: Link, interval: Duration, calls: [(MonotonicTime, Call)]) -> Watch {
+pub fn count_extras(
+  link: Link,
+  interval: Duration,
+  calls: [(MonotonicTime, Call<List<u8>>)],
+) -> Watch {
   require 0s < interval <= link.rates.in_force.send_interval
   require calls.all(((_, call)) => is_no_faster(call, interval))
 
@@ -155,11 +158,11 @@ pub fn count_extras(link: Link, interval: Duration, calls: [(MonotonicTime, Call
   watch
 }
 
-fn is_no_faster(call: Call, interval: Duration) -> Bool {
+fn is_no_faster(call: Call<List<u8>>, interval: Duration) -> Bool {
   if call is :set_rates(rates) { rates.send_interval >= interval } else { true }
 }
 
-fn make_call(edit watch: Watch, now: MonotonicTime, call: Call) {
+fn make_call(edit watch: Watch, now: MonotonicTime, call: Call<List<u8>>) {
   match call {
     :tick(random) => watch.tick(now, random)
     :receive(bytes) => watch.note(watch.link.receive(bytes, now) catch _ { [] })

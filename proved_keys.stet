@@ -1,6 +1,6 @@
 // Why no keys that are stated or removed, by either owner and in any order, make an end refuse a
 // packet that it would have accepted.
-part of proved
+part of proved_two_ends
 
 // What a signed end is made with.
 pub data Terms { key: [u8; 32], name: Name, peer_name: Name } where name != peer_name

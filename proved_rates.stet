@@ -5,22 +5,19 @@
 // rates that it stated, and goes by that and not by the link's own record.
 must only panic explicitly
 
-import ./heartbeats { Fingerprint, Link, Rates }
+import ./heartbeats { Link, Rates }
 import ./negotiation { is_safe }
-
-pub type Call =
-  | tick(u64)
-  | receive(List<u8>)
-  | set_rates(Rates)
-  | set_key(List<u8>)
-  | remove_key(Fingerprint)
-  | disable
-  | enable
+import ./proved_calls { Call }
 
 // `open_rates` has the last confirmed rates, and all that were stated since.
 pub data Owner { link: Link, open_rates: List<Rates> }
 
-pub fn run(id: u64, rates: Rates, start: MonotonicTime, calls: [(MonotonicTime, Call)]) -> Owner {
+pub fn run(
+  id: u64,
+  rates: Rates,
+  start: MonotonicTime,
+  calls: [(MonotonicTime, Call<List<u8>>)],
+) -> Owner {
   claim sends_as_stated(result)
   claim waits_as_stated(result)
 
@@ -55,7 +52,7 @@ spec fn waits_as_stated(owner: Owner) -> Bool {
     and every rates in owner.open_rates { pace.interval >= rates.receive_interval }
 }
 
-fn make_call(edit owner: Owner, now: MonotonicTime, call: Call) {
+fn make_call(edit owner: Owner, now: MonotonicTime, call: Call<List<u8>>) {
   proved require goes_by_open_rates(owner)
 
   claim goes_by_open_rates(owner)

@@ -1,22 +1,14 @@
-// The rules that hold when ends restart. This file is only here for its proofs.
+// The rules that hold when unsigned ends restart. This file is only here for its proofs.
 //
-// As in proved.stet, the network may deliver any packet that was ever sent, at any time. Here that
-// includes the packets of an end's earlier runs, each of which had an id of its own.
+// As in proved_two_ends.stet, the network may deliver any packet that was ever sent, at any time.
+// Here that includes the packets of an end's earlier runs, each of which had an id of its own.
 must only panic explicitly
 
 import ./heartbeats { Change, Link, Rates }
-import ./proved { Start }
+import ./proved_calls { Call, Start, Step }
 import ./wire { Packet }
 
-pub type Action =
-  | tick(u64)
-  | receive(Size)
-  | set_rates(Rates)
-  | disable
-  | enable
-  | restart(u64, Rates)
-
-pub data Step { is_first_end: Bool, now: MonotonicTime, action: Action }
+pub type Action = call(Call<Size>) | restart(u64, Rates)
 
 // A packet, and the position in the peer's history of the last one that its sender had accepted.
 pub data Sending { packet: Packet, heard: Size? }
@@ -37,7 +29,7 @@ pub data End {
   saw_restart: Bool = false,
 }
 
-pub fn run(first: Start, second: Start, steps: [Step]) -> (End, End) {
+pub fn run(first: Start, second: Start, steps: [Step<Action>]) -> (End, End) {
   claim succeeds
   claim if succeeds {
     is_heard_if_up(result.0, result.1) and is_heard_if_up(result.1, result.0)
@@ -64,7 +56,7 @@ spec fn is_heard_if_up(end: End, peer: End) -> Bool {
     and end.run_start + end.link.phase.attempt_serial <= position < end.history.size
 }
 
-fn act(edit end: End, peer: End, step: Step) {
+fn act(edit end: End, peer: End, step: Step<Action>) {
   proved require is_in_step(end, peer) and is_in_step(peer, end)
 
   claim succeeds
@@ -72,13 +64,15 @@ fn act(edit end: End, peer: End, step: Step) {
   claim is_in_step(peer, end)
 
   match step.action {
-    :tick(random) => send(edit end, peer, step.now, random)
-    :receive(position) => if position < peer.history.size {
+    :call(:tick(random)) => send(edit end, peer, step.now, random)
+    :call(:receive(position)) => if position < peer.history.size {
       _ = deliver(edit end, peer, step.now, position)
     }
-    :set_rates(rates) => _ = end.link.set_rates(rates, step.now)
-    :disable => _ = end.link.disable(step.now)
-    :enable => _ = end.link.enable(step.now)
+    :call(:set_rates(rates)) => _ = end.link.set_rates(rates, step.now)
+    :call(:set_key(key)) => _ = end.link.set_key(key, step.now) catch _ {}
+    :call(:remove_key(fingerprint)) => _ = end.link.remove_key(fingerprint, step.now) catch _ {}
+    :call(:disable) => _ = end.link.disable(step.now)
+    :call(:enable) => _ = end.link.enable(step.now)
     :restart(id, rates) => if end.history.all(sending => sending.packet.stamp.sender != id) {
       end.link = Link.new(id, rates, step.now)
       end.run_start = end.history.size

@@ -6,6 +6,9 @@
 // One end: it gives few early packets, whatever arrives.
 import ./proved_answers
 
+// Two unsigned ends: how soon they're back when one restarts.
+import ./proved_comeback
+
 // One end: a forger without a key gains nothing.
 import ./proved_forgery
 

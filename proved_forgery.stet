@@ -18,32 +18,36 @@ pub proof fn names_are_bound(first: (Name, Name), second: (Name, Name), signed: 
 // Bytes whose good signatures all come from one of the peer's packets either fail and change
 // nothing, or do exactly what that packet does.
 pub fn is_harmless(link: Link, forged: [u8], genuine: [u8], now: MonotonicTime) -> Bool {
-  claim if link.signer is some(signer) and borrows_signatures(signer, forged, genuine) { result }
+  spec is_borrowed = link.signer is some(signer) and borrows_signatures(signer, forged, genuine)
 
-  proof if link.signer is some(signer)
-      and borrows_signatures(signer, forged, genuine)
-      and signer.is_from_peer(forged) {
+  claim if is_borrowed { result }
+
+  // If the forgery passes, it has the true packet's front, and any signatures that show a key's
+  // use.
+  proof if is_borrowed and link.signer is some(signer) and signer.is_from_peer(forged) {
     agree(signer, forged, genuine)
   }
 
   var tried = copy link, truth = copy link
   changes = tried.receive(forged, now) catch _ { return tried == link }
   true_changes = truth.receive(genuine, now) catch _ { return false }
-  prove if link.signer is some(signer) and borrows_signatures(signer, forged, genuine) {
+
+  // The prover can't compare two whole runs of `receive` at once. So these steps follow the bytes
+  // through it, and each uses those before it. The same front confirms the same key,
+  prove if is_borrowed and link.signer is some(signer) {
     signer.shares_newest_key_spec(forged) == signer.shares_newest_key_spec(genuine)
   }
 
-  prove if link.signer is some(signer) and borrows_signatures(signer, forged, genuine) {
+  // so both links hold the same keys, and go by the same packet.
+  prove if is_borrowed {
     tried.signer == truth.signer and tried.peer.heard == truth.peer.heard
   }
 
-  prove if link.signer is some(signer) and borrows_signatures(signer, forged, genuine) {
-    tried.reliance.keys == truth.reliance.keys
-  }
+  // The other signatures only rule keys out if none can be damaged, and then they're the same too.
+  prove if is_borrowed { tried.reliance.keys == truth.reliance.keys }
 
-  prove if link.signer is some(signer) and borrows_signatures(signer, forged, genuine) {
-    tried.reliance == truth.reliance
-  }
+  // Whether the peer has caught up depends on just those keys and the packet.
+  prove if is_borrowed { tried.reliance == truth.reliance }
 
   changes == true_changes and tried == truth
 }

@@ -33,6 +33,12 @@ fn set_key(edit end: End, peer: End, now: MonotonicTime, key: [u8]) {
   claim is_in_step(peer, end)
 
   _ = end.link.set_key(key, now) catch _ {}
+
+  // Stating a key loses none, so the one that both ends kept is still kept.
+  prove every held in (old end).link.keys() { end.link.keys().has(held) }
+  prove every held in (old end).link.keys() {
+    if keeps(old end, last_heard(peer), held) { keeps(end, last_heard(peer), held) }
+  }
 }
 
 // An end that's down or disabled may remove any key, even the last that the peer has too. So here

@@ -134,6 +134,12 @@ fn deliver(edit end: End, peer: End, now: MonotonicTime, position: Size) -> List
   }
 
   if end.link.peer.heard != before { end.heard = position }
+
+  // The hard part of the invariant goes differently if the end has turned to another run.
+  prove remembers_former(peer, end) by {
+    cases end.link.peer.heard?.packet.stamp.sender == before?.packet.stamp.sender
+  }
+
   changes
 }
 

@@ -508,7 +508,8 @@ fn Link.evidence(self, packet: Packet) -> Evidence {
   }
 }
 
-// Acts on a packet, and reports whatever that changed.
+// Acts on a packet, and reports whatever that changed. It's inline since every heartbeat comes
+// here.
 inline fn Link.accept(edit self, edit changes: List<Change>, arrival: Arrival, bytes: [u8]) {
   proved require arrival.packet.stamp.sender != @id
   proved require if @signer is some(signer) {

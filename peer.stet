@@ -52,6 +52,7 @@ fn Listener.is_impersonated(self, packet: Packet) -> Bool {
 
 pub fn Peer.new() -> Peer { Peer {} }
 
+// Decides what to do with a packet whose signature, if it needs one, has passed.
 pub fn Peer.judge(self, packet: Packet, us: Listener) -> Verdict {
   if packet.stamp.sender == us.id { return :ignore }
   heard = @heard else return :accept

@@ -2,6 +2,7 @@
 //
 // What a single call promises is claimed on that call, in heartbeats.stet, and in the terms that
 // rules/ defines. proved_calls.stet lists the calls that these proofs make.
+must only panic explicitly
 
 // One end: it gives few early packets, whatever arrives.
 import ./proved_answers

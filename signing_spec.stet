@@ -4,7 +4,8 @@
 // so, however alike a pair looks, or one slip would change both.
 part of signing
 
-// Whether bytes follow the signed layout, whatever their heartbeat and their signatures.
+// Whether bytes follow the signed layout, whatever their heartbeat and their signatures. `decode`
+// tests this in two steps: the version, and then `has_layout`.
 pub spec fn is_laid_out(bytes: [u8]) -> Bool {
   bytes.size >= 2 and bytes[0] == 2 and 1 <= bytes[1] <= 4 and bytes.size == 54 + 32 * bytes[1]
 }

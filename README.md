@@ -1,27 +1,31 @@
 # heartbeats
 
-Lets two peers agree on heartbeat rates, confirm that traffic flows both ways, and change those
-rates on a live link without false alarms. It works like BFD, but has its own packets. A link can
-sign them, and change its keys while it's up.
+This package tells a program whether its peer is alive, and whether traffic flows both ways. The two
+agree on how often to send each other small packets, called heartbeats, and each reports the link
+down when those stop. They can change that rate on a live link without a false alarm. They can also
+sign their packets, and change keys while the link is up. It works like BFD (RFC 5880), but has its
+own packets, so it can't talk to a BFD router.
 
-A `Link` is one end. It does no input or output: you pass in packets, times and random numbers, and
-it returns packets to send and the changes that happened.
+A `Link` is one of the two ends. It does no input or output itself. You pass in packets, times and
+random numbers, and it returns the packets to send and the changes that happened.
 
-## Using it
+## A first program
+Make a project, and add this package to it:
 
+    stet new watcher tool empty
+    cd watcher
     stet add PATH/TO/THIS/FOLDER local/heartbeats
 
-This joins two ends in memory, and then lets one fall silent.
+Put this in src/main.stet. It joins two ends in memory, and then lets one fall silent.
 
 ```stet
 import local/heartbeats { Link, Rates }
 
 fn random_number() -> u64 { Random.bytes(8).load_be64(0) }
 
+// Carries the packet that's due from one end to the other, as a network would.
 fn pass(edit from: Link, edit to: Link, name: Str, now: MonotonicTime) {
-  tick = from.tick(now, random_number())
-  for change in tick.changes { Console.print("the peer of {name}: {change.diagnosis}") }
-  packet = tick.packet else return
+  packet = from.tick(now, random_number()).packet else return
   for change in to.receive(packet, now) {
     Console.print("{name} is {change.after.state}: {change.diagnosis}")
   }
@@ -32,18 +36,30 @@ fn main() {
   rates = Rates { send_interval: 100ms, receive_interval: 100ms, misses: 3 }
   var a = Link.new(random_number(), rates, now), b = Link.new(random_number(), rates, now)
 
-  pass(edit a, edit b, "b", now)  // b is connecting
-  pass(edit b, edit a, "a", now)  // a is up
-  pass(edit a, edit b, "b", now)  // b is up
+  // Three packets bring both ends up.
+  pass(edit a, edit b, "b", now)
+  pass(edit b, edit a, "a", now)
+  pass(edit a, edit b, "b", now)
 
+  // A second later, a has heard nothing more. A tick reports changes too.
   for change in a.tick(now + 1s, random_number()).changes {
-    Console.print("a is {change.after.state} after {change.at - now}")  // a is down after 300ms
+    Console.print("a is {change.after.state} after {change.at - now}: {change.diagnosis.name}")
   }
 }
 ```
 
-A real program loops: call `tick`, send its packet, and wait for a datagram until `next_tick()`.
-demo/main.stet does that over UDP. Build it, and start two, in two terminals:
+Then `stet run src/main.stet` prints:
+
+```text
+b is connecting: we hear the peer, but it hasn't shown that it hears us
+a is up: traffic flows both ways
+b is up: traffic flows both ways
+a is down after 300ms: silence
+```
+
+A real program loops. It calls `tick`, acts on the changes and sends the packet. Then it waits for a
+datagram until `next_tick()`, and passes any that comes to `receive`. demo/main.stet does that over
+UDP. Build it in this folder, and start two, in two terminals:
 
     stet build demo/main.stet -o tmp/demo
     tmp/demo --port 4001 --peer 4002 --for 20s
@@ -52,23 +68,44 @@ demo/main.stet does that over UDP. Build it, and start two, in two terminals:
 To have them sign, make a key with `head -c 32 /dev/urandom > tmp/key`, and give both
 `--key tmp/key`. Each end's name is its port.
 
+## Words that this page uses
+- An end's **owner** is the program that calls it, or whoever runs that. The owner **states** its
+  rates and keys.
+- A **run** is one life of an end, from when it's made until its program stops. Each run has its own
+  random id, so a peer that restarts is a new run.
+- An end **accepts** a packet when it takes it as its peer's latest word. Each packet **echoes** the
+  last one that its sender accepted, which is how an end learns that it's heard. An echo of a packet
+  that carried new rates or a new key can **confirm** them.
+- A packet is **overtaken** if a later one from the same run was accepted first.
+- A **straggler** is a packet from an old run that arrives late, or that someone recorded and
+  replays.
+- A **pace** is the interval and the number of allowed misses for one direction of the link.
+- **News** is a change in an end's own state, rates or keys, or in its pace while it's connecting or
+  up. It's sent at once, without waiting for the next heartbeat.
+- An **answer** is an early heartbeat that an end sends because of a packet that arrived, such as
+  the first from a peer that has restarted.
+- After a key is removed, the last accepted packet is **in doubt** if the keys that are left can't
+  show that it was genuine. It may have been forged with the removed key.
+
+## The calls
 | Call | What it does |
 |-|-|
 | `Link.new(id, rates, now)` | Makes an end that's down. Use a fresh random id each time. |
-| `Link.new_signed(id, rates, now, key, name, peer_name)` | The same, for an end that signs. Fails with `BadSigning` on a bad key or names. |
+| `Link.new_signed(id, rates, now, key, name, peer_name)` | Makes an end that signs. It fails with `BadSigning` on a bad key or names. |
 | `tick(now, random)` | Returns any changes, and a packet if one is due. That's 52 bytes, or if it's signed, up to `max_packet_size`, which is 182. |
 | `next_tick()` | Says when to tick. Ask again after every call that edits the link. |
-| `receive(bytes, now)` | Takes a packet, and returns any changes. Fails with `BadPacket` on garbage, and on a signed link, on any packet that the peer didn't sign for us. |
+| `receive(bytes, now)` | Takes a packet, and returns any changes. It fails with `BadPacket` on garbage, and on a signed link, on any packet that the peer didn't sign for us. |
 | `set_rates(rates, now)` | States new rates, and returns any changes. |
-| `set_key(key, now)` | States a key, and returns any changes. Fails with `BadSigning` on a fifth key, a key of the wrong size or an unsigned link. |
-| `remove_key(fingerprint, now)` | Removes a key, and returns any changes. Fails with `BadRemoval`: `key_not_held`, `only_key`, `unsigned_link`, or `key_in_use` if a live link may depend on it. |
+| `set_key(key, now)` | States a key, and returns any changes. It fails with `BadSigning` on a fifth key, a key of the wrong size or an unsigned link. |
+| `remove_key(fingerprint, now)` | Removes a key, and returns any changes. It fails with `BadRemoval`: `key_not_held`, `only_key`, `unsigned_link`, or `key_in_use` if a live link may depend on it. |
 | `disable(now)`, `enable(now)` | Takes the link down on purpose and tells the peer, or undoes that. |
-| `state()` | `:down`, `:connecting`, `:up` or `:disabled`. |
-| `status()` | The state, the `outgoing` and `incoming` pace, any unconfirmed rates, and the fingerprints of the `keys` held, oldest first. Each pace has a `detection_time()`. A status prints as one line. |
-| `deadline()` | When the link goes down if nothing more is heard. |
+| `state()` | Returns `:down`, `:connecting`, `:up` or `:disabled`. |
+| `status()` | Returns the state, the `outgoing` and `incoming` pace, any unconfirmed rates, and the fingerprints of the `keys` held, oldest first. Each pace has a `detection_time()`. A status prints as one line. |
+| `deadline()` | Says when the link goes down if nothing more is heard. |
 
-A `Change` has a time, the status before and after, and a diagnosis. One packet makes at most one
-change. The diagnosis for the state outranks the key's, which outranks the rates'.
+A `Change` has a time, the status before and after, and a diagnosis that says why. One packet makes
+at most one change. If there are several reasons, the diagnosis is for the state, or else for the
+key, or else for the rates.
 
 | New state | Diagnoses |
 |-|-|
@@ -78,6 +115,35 @@ change. The diagnosis for the state outranks the key's, which outranks the rates
 | disabled | `disabled` |
 | the same | `rates_proposed`, `rates_confirmed`, `peer_stated_rates`, `key_proposed`, `key_confirmed`, `key_removed` |
 
+## What to expect
+- Each direction's agreed interval is the longer of the sender's `send_interval` and the receiver's
+  `receive_interval`. Its detection time is that interval times the sender's `misses`. A packet that
+  arrives exactly at the deadline is too late.
+- Heartbeats leave after 75% to 90% of the interval, as the random number decides. They're never
+  later, since that would bring down a healthy link that allows one miss.
+- News goes out at once. If an end stays down or disabled and is asked for a new pace, it gives that
+  as an answer. It sends at most one answer in each of its own `send_interval`s, and other changes
+  of pace wait for the next heartbeat.
+- A link that's connecting or up answers a packet from an unknown id, so a peer that restarts
+  doesn't wait by its old run's rates. If nothing is lost or straggles in, the link is back within
+  our own `send_interval`, plus two of the new run's agreed intervals (three in one rare case, which
+  NOTES.md describes), plus the packets' trips. On a signed link, the peer may restart with any key
+  that we hold.
+- Old and new runs may overlap, at either end or both, though the link can go up and down while they
+  do. Once one run is left at each end, and nothing is lost or replayed, they come up by themselves.
+  That takes at most the longest detection time of a run that stopped, plus two of their own agreed
+  intervals, plus six trips. With everything at 100ms and three misses, that's half a second and the
+  trips.
+- An interval is from 2us to about 142 years, and misses are from 1 to 255. `Rates` panics on any
+  other, so check settings with `Interval.of` and `Misses.of`.
+- Times are monotonic. One that's earlier than a time already passed in counts as that later time.
+  If your program can stall, pass in the packets that waited, with the times at which they arrived,
+  before you tick. Otherwise the stall looks like silence.
+- The transport may lose, repeat, delay and reorder packets. Unsigned ones have no checksum, so
+  there it has to keep out damaged and forged ones, and those from anyone but the peer. wire.stet
+  has their layout. On a signed link, a late copy fails as `bad_signature` if we've since dropped
+  its keys.
+
 ## Signing
 An end is signed or unsigned for life. A key is exactly 32 bytes, which should be random. The two
 names are 1 to 255 bytes each, and differ, and the peer gives them the other way round. A signature
@@ -86,10 +152,11 @@ no two have the same pair of names.
 
 An end holds one to four keys, and signs each packet with all of them, by HMAC-SHA-256. It takes a
 packet that the peer signed with any of them. Any other changes nothing, and fails as `unsigned`, as
-`bad_signature` or as garbage. An unsigned end refuses signed packets as garbage. signing.stet has the
-exact layout. Packets aren't encrypted.
+`bad_signature` or as garbage. An unsigned end refuses signed packets as garbage. signing.stet has
+the exact layout. Packets aren't encrypted.
 
-A fingerprint is the first four bytes of a key's SHA-256, and prints as hex, such as `72cd6e84`.
+A key is named by its fingerprint, which is the first four bytes of its SHA-256. That prints as hex,
+such as `72cd6e84`.
 
 ### Replacing a key
 1. Make a new key, and get it to both owners.
@@ -120,194 +187,128 @@ any that the peer may have just confirmed. If the link came up while both ends h
 can be any of ours from then, even a mistyped one. After a start or a forced removal, it can be any
 key at all, until the peer shows that it has heard us. NOTES.md has the exact terms.
 
-An end that's down or disabled may remove any key but its last. So to force a removal, `disable`,
-remove it and `enable`. The link then stays down until the two ends hold a key in common.
+An end that's down or disabled may remove any key but its last. So to force a removal, call
+`disable`, remove the key and call `enable`. The link then stays down until the two ends hold a key
+in common.
 
 ### If a key leaks
 Each owner states a new key, calls `disable`, removes the leaked one if it's still held, and calls
 `enable`. Disable even if the key isn't in use, since a link that's up may be going by a forgery.
 
 Once both have done so, the link comes up, whatever was forged with the old key. If packets were
-lost meanwhile, that may take as long again as has passed since the first removal. An end can't tell
-whether the pace that it was last asked for was forged, so until it hears the peer it repeats its
-news, at gaps that grow from its own `send_interval` to that pace.
-
-## What to expect
-- Each direction's interval is the longer of the sender's `send_interval` and the receiver's
-  `receive_interval`. Its detection time is that interval times the sender's `misses`. A packet that
-  arrives exactly at the deadline is too late.
-- Heartbeats leave after 75% to 90% of the interval. A new state, new rates, or a stated or removed
-  key go out at once. So does a new pace that the peer asked for, but while the end stays down or
-  disabled, at most one does in each of its own `send_interval`s. Others wait for the next heartbeat.
-- A link that's connecting or up answers a packet from an unknown id with an early heartbeat, at most
-  once in its own `send_interval`. So a peer that restarts doesn't wait by its old run's rates. If
-  nothing is lost or straggles in, the link is back within that interval, plus two of the new run's
-  agreed intervals (three in one rare case, which NOTES.md describes), plus the packets' trips. On a
-  signed link, the peer may restart with any key that we hold.
-- Old and new runs may overlap, at either end or both, though the link can flap while they do. Once
-  one run is left at each end, and nothing is lost or replayed, they come up by themselves. That takes
-  at most the longest detection time of a run that stopped, plus two of their own agreed intervals,
-  plus six trips. With everything at 100ms and three misses, that's half a second and the trips.
-- An interval is from 2us to about 142 years, and misses from 1 to 255. `Rates` panics on any other,
-  so check settings with `Interval.of` and `Misses.of`.
-- Times are monotonic. One that's earlier than a time already passed in counts as that later time.
-  If your program can stall, pass in the packets that waited, with the times at which they arrived,
-  before you tick. Otherwise the stall looks like silence.
-- The transport may lose, repeat, delay and reorder packets. Unsigned ones have no checksum, so there
-  it has to keep out damaged and forged ones, and those from anyone but the peer. wire.stet has their
-  layout. On a signed link, a late copy fails as `bad_signature` if we've since dropped its keys.
+lost meanwhile, that may take as long again as has passed since the first removal. That's because an
+end whose last packet is in doubt can't tell whether the pace that it was asked for was forged. So
+until it hears the peer, it repeats the news of the removal, at gaps that grow from its own
+`send_interval` to that pace. A peer that really is slow gets a few extra packets.
 
 ## Limits
 - An end that's down or disabled can take a straggler for its peer, if it's from a run that the end
   never heard, has forgotten or doesn't yet know to be over. One that's down can also take a later
   packet of a run that's over. Once the stragglers stop, it turns back soon after it hears the real
-  peer, unless the peer is timing a dead run too, as when both take stragglers at once. Then they wait
-  until one gives up on its dead run: three hours, if both were hourly with three misses.
-- Signing doesn't stop that. A recording of a real packet is still a straggler, so an end that's down
-  or disabled may take it while it holds a key that signed it. It acts on it as on any other packet,
-  and so may even confirm a key that the peer's present run doesn't have.
-- Recordings that are repeated can keep a link from coming up for as long as they last, at any rates.
-  Whoever replays them needs no key, and needn't block anything. Each change of state that they cause
-  is reported, and sent to the peer at once.
+  peer, unless the peer is waiting on a dead run too. That happens if both take stragglers at once,
+  or if a new run takes one while its peer is still waiting on the old run. Then they wait until one
+  gives up on its dead run, which is three hours if both were hourly with three misses.
+- Signing doesn't stop that. A recording of a real packet is still a straggler, so an end that's
+  down or disabled may take it while it holds a key that signed it. It acts on it as on any other
+  packet, and so may even confirm a key that the peer's present run doesn't have.
+- Recordings that are repeated can keep a link from coming up for as long as they last, at any
+  rates. Whoever replays them needs no key, and needn't block anything. Each change of state that
+  they cause is reported, and sent to the peer at once.
 - Forcing out a new key can make the peer drop the old one. If both owners had stated the new key, a
-  packet that's already in flight may confirm it there. The link then stays down until an owner states
-  a key that the other holds.
+  packet that's already in flight may confirm it there. The link then stays down until an owner
+  states a key that the other holds.
 - If both owners remove a leaked key without disabling, two ends that are up on forged packets can
   stay so, without hearing each other, until a forged deadline comes or either owner disables and
   enables.
 - An end can't allow for a restart or a forced removal of the peer's that it has yet to hear of. Nor
-  can a new run that's only connecting, on a late packet that was meant for the old one. Removals just
-  then can leave the two with no key in common.
+  can a new run that's only connecting, on a late packet that was meant for the old one. Removals
+  just then can leave the two with no key in common.
 - The demo reports its own stall as the peer's silence, since it ticks before it reads what waited.
-- Stet marks its SHA-256 and HMAC as experimental, since no cryptographer has read them, and none has
-  read the signed layout either. A key that's dropped or removed isn't wiped from memory.
-- Don't use a fixed id. If both ends restart with their old ids while packets are in flight, they can
-  ignore each other until one has sent as many packets as its old run did.
+- Stet marks its SHA-256 and HMAC as experimental, since no cryptographer has read them, and none
+  has read the signed layout either. A key that's dropped or removed isn't wiped from memory.
+- Don't use a fixed id. If both ends restart with their old ids while packets are in flight, they
+  can ignore each other until one has sent as many packets as its old run did.
 - A new run may report silence once, if it's timing by a late copy of an old packet.
 
 ## What's proved
-For one end, signed or not, whatever packets it's given (heartbeats.stet, rules.stet,
-proved_rates.stet and proved_answers.stet):
-- It's up only while the peer's last accepted packet echoes one that it sent since it last went down.
-- Its sending slows down only to an interval that the peer has just confirmed, or just asked for.
-- New rates are confirmed by the first accepted packet that echoes one which carried them.
-- Of the rates that its owner has stated, from the last confirmed ones on, it goes by exactly the
-  shortest send interval and the longest receive interval. Each direction's agreed interval is the
-  longer of that and what the last accepted packet said.
-- Its deadline is exactly the agreed interval times the misses after the last accepted packet. The
-  first call that succeeds at or after the deadline reports silence, as of the deadline, and no other
-  call does.
-- A tick sends news and answers at once. Otherwise it sends nothing in the first 75% of an interval,
-  and always sends after 90%, each rounded down to a microsecond. That's the agreed interval, unless
-  the end is down or disabled and its last packet gave a shorter one, or it's repeating the news of a
-  removal. A tick sends or reports something just when the time from `next_tick` has come.
-- The changes that a call returns lead from the old status to the new one with no gaps. Each
-  diagnosis fits the states that it's between, and names what the call or the packet showed.
-- Each packet that it sends has its real state and stated rates, with the send interval raised to
-  what the peer can receive, and says whether it has timed out. The next is due within that interval.
-- It accepts the peer's later packets, and any whose echo shows a restart. It accepts another id
-  without that echo only while it's down or disabled, and doesn't know the packet to be old. In those
-  states, if a removal has put the last packet in doubt, it also accepts an earlier one that echoes a
-  packet which it never sent. No other packet changes its status or its deadline.
-- A packet that it doesn't accept earns an answer if it would have when disabled, or if the packet was
-  overtaken by one that's in doubt. One that it accepts earns an answer if the end stays down or
-  disabled, with a pace that it has yet to give. No other does, and none within its own send interval
-  of another.
-- Apart from news of its own state, rates or keys, or a new pace while it's connecting or up, it sends
-  at most one early packet, plus one for each of its own send intervals that passes. If that interval
-  changes, the shortest counts. A packet in the first 75% of that interval always counts as early.
-- Every packet reads back as it was written. `receive` fails for just those bytes that have a wrong
-  size, version, state or flag, or rates out of range, or on a signed link no good signature, and then
-  changes nothing.
+`stet prove` checks what follows for every input. proved.stet says where to find each proof.
 
-For one signed end (the same files, keyring.stet, signing.stet, reliance.stet and
-proved_forgery.stet):
-- It's made, and takes a stated key, just when the key and the names are within the limits above. A
-  key that's refused changes nothing. It stays signed, under the same names.
-- Each packet that it sends is signed for its peer with every key that it holds. A signature is good
-  just if it's the HMAC that the layout gives, from the peer to this end, under a key that it holds.
-  No two pairs of names give the same message to sign.
-- Bytes whose good signatures all come from one of the peer's packets either fail, or do exactly what
-  that packet does.
-- A stated key becomes the newest, is reported and is news, unless it was the newest already.
-- A packet makes it drop its other keys just when it's accepted, is signed with its newest key in the
-  newest's place, and echoes one that it sent since that key last became the newest. That's reported
-  as `key_confirmed`, unless the state moves too.
-- A removal takes just the newest key that has the fingerprint, leaves the others in order, is
-  reported and is news. No call but `set_key` brings a key back, so until then the removed key signs
-  none of its packets and gets none accepted.
-- A removal is refused, with the reason, just if the end is unsigned, the key isn't held or is the
-  only one, or the link is connecting or up and has noted the key as in use. That changes nothing.
-  Noting the right keys is another matter: see "Where the proofs stop".
-- A removal puts the last accepted packet in doubt just if the end doesn't then hold the key that
-  signed it as the peer's newest, until it accepts another. That this mends the link is only tested.
-- Its status lists the fingerprints of the keys that it holds, oldest first.
+These hold for any one end, whatever packets arrive:
+- It's up only while the last packet that it accepted echoes one that it sent since it last went
+  down.
+- Its heartbeats slow down only when the peer has confirmed that, or asked for it.
+- Silence brings it down at exactly the agreed interval times the allowed misses, and at no other
+  time.
+- Every change of status is reported, with a diagnosis that fits what the call or the packet showed.
+- If it's ticked when it asks, it sends news and answers at once, and each other heartbeat by 90% of
+  the interval. Its packets give its real state and rates.
+- Apart from news, it sends at most one early packet, plus one for each of its own send intervals
+  that passes. If that interval changes, the shortest counts.
+- Garbage fails and changes nothing. A packet that isn't accepted never puts off the deadline, and
+  never changes the status, though the call may find that the deadline has come.
 
-For two ends with different ids that don't restart (proved.stet and proved_keys.stet). Both are
-unsigned, or both were made with the same key and each other's names. The owners may state any rates
-and keys at any time, but only try to remove a key while their own end is connecting or up. The
-network may lose, repeat, delay and reorder packets in any way:
-- Neither ever goes by a longer sending interval than the other expects.
-- The interval that each expects comes from the two owners' stated rates, and nothing else.
+These hold for a signed end:
+- It signs each packet with every key that it holds, and takes only what was signed from its peer's
+  name to its own, with one of those keys.
+- An altered packet either fails or does just what the true one does, so long as its only good
+  signatures are those of the true one.
+- It drops its older keys only when an accepted packet confirms the newest.
+- A removal takes just the key that was named. That key then signs nothing and gets nothing
+  accepted, unless it's stated again. A key or a removal that's refused changes nothing.
+
+These hold for two ends that don't restart, on a network that may lose, repeat, delay and reorder
+packets. Both are unsigned, or both were made with the same key and each other's names. Their owners
+may state any rates and keys, and may try to remove any key while their own end is connecting or up.
+- However the rates change, neither goes by a longer interval than the other expects.
 - If one is up, the other really has accepted a packet that it sent since it last went down.
-- A duplicate or an overtaken packet is never accepted, and every other packet is. So no change of
-  keys costs a packet, and signed ends always have a key in common.
-- Two new ends are both up after three packets, if they take turns and nothing is lost or delayed.
+- Duplicates and overtaken packets are never accepted, and every other packet that arrives is.
+- Signed ends always have a key in common.
+- Two new ends are up after three packets, if they take turns and nothing is lost or delayed.
 
-On that network, for two unsigned ends that may restart, with a new id each time
-(proved_restarts.stet):
-- If one is up, a run of the other really has accepted a packet that it sent since it last went down.
+These hold for two unsigned ends that may restart, on the same network:
+- If one is up, a run of the other really has accepted a packet that it sent since it last went
+  down.
 - A link that's connecting or up is neither changed nor kept alive by a packet that was sent before
   the last one it accepted, whichever of the peer's runs sent it.
-- In any state, an end ignores the duplicates and overtaken packets of the last two runs that it has
-  heard. If it reported a restart between the two, it ignores every packet of the older one, unless
-  it's down.
-- An end that's down or disabled always accepts a later packet of the peer's current run.
-- `peer_restarted` is only reported for a later packet, from another of the peer's runs.
+- `peer_restarted` is only reported for a later packet from another of the peer's runs, and an end
+  that's down or disabled always accepts a later packet of the current run.
+- If the peer restarts while we're connecting or up, both ends are up within one of the new run's
+  agreed intervals. This assumes that our deadline is at least that far off, that packets get
+  through with no delay, and that no packet has earned an answer within our own send interval.
 
-For an unsigned end that's connecting or up, when its peer restarts with a new id
-(proved_answers.stet):
-- Whatever the old run's rates, both ends are up within one of the new run's agreed intervals, if the
-  old run's deadline is at least that far off, packets get through with no delay, and no packet has
-  earned an answer within the end's own send interval.
-
-Where the proofs stop:
-- Those for two ends assume that no packet is forged or damaged, and that no id is used again.
-- They allow an end that's down or disabled to take a straggler for its peer (see Limits).
+The proofs have limits of their own:
+- Those for two ends assume that no packet is forged or damaged, that no id is used again, and that
+  each end has one run at a time. They allow an end that's down or disabled to take a straggler.
 - They don't cover a signed link once an end has restarted, or has removed a key while down or
   disabled. Either can leave no key in common.
-- They have one run of each end at a time.
-- They don't make the caller tick on time or send the packets.
+- They don't make your program tick on time or send the packets.
 - Times stop at `MonotonicTime.distant_future()`, and the exact timing stops with them.
-- Two things are assumed of HMAC-SHA-256: that nobody can make a key's signature without the key, and
-  that the two ends' newest keys, if they differ, never give one packet the same signature.
+- They assume two things of HMAC-SHA-256: that nobody can make a key's signature without the key,
+  and that the two ends' newest keys, if they differ, never give one packet the same signature.
 
 ## What's only tested
-- That a signed end starts with the rates that it was made with.
-- That a link comes up despite delay and loss, settles on new rates, and recovers from trouble and
-  from restarts.
-- How soon it's back after any other restart, and after just one end took a straggler for its peer.
-- That the link comes up after runs have overlapped, and how soon.
-- That the link comes up once both owners have removed a leaked key, whatever was forged with it.
-- That signed ends recover from restarts, and just as soon as unsigned ones, with any key that's held.
-- That no more keys are noted as in use than NOTES.md says, so that a key which is mistyped on a link
-  that's up can be removed.
-- That removals are still safe once a link is back from restarts, or from removals while it was down,
-  and between ends that were made with different keys.
-- That no packet, status, change or failure holds a key, and that another package can print a status
-  (test/outside.sh).
-- That changing rates, or stating or removing keys, sets off no alarm in real time, while delays vary
-  by under a tenth of the interval and fewer packets in a row are lost than the allowed misses.
-- That no end gives up on a running peer after a restart, while no packet is lost or repeated.
-- That what one end's packet says and what the other concludes add up to the real cause, for the
-  diagnoses other than `peer_restarted`.
-- One end's restart with the same id again, where each field is in a heartbeat, how `random` sets the
-  jitter, and the demo.
+- A link comes up despite delay and loss, settles on new rates, and recovers from trouble.
+- Changing rates or keys sets off no alarm in real time, while delays vary by under a tenth of the
+  interval and fewer packets in a row are lost than the allowed misses.
+- The link is back as soon as this page says after any other restart, after runs have overlapped,
+  and after just one end took a straggler. Signed ends are back as soon as unsigned ones, with any
+  key that's held.
+- No end gives up on a running peer after a restart, while no packet is lost or repeated.
+- The link comes up once both owners have removed a leaked key, whatever was forged with it.
+- No more keys are refused as in use than NOTES.md says, so one that's mistyped on a link that's up
+  can be removed.
+- Removals are still safe once a link is back from restarts or forced removals, and between ends
+  that were made with different keys.
+- A diagnosis names what really happened at the other end. That's only proved for `peer_restarted`.
+- No packet, status, change or failure holds a key.
+- A signed end starts with the rates that it was made with, and one end can restart with its old id.
+- Each field is where the layout says, `random` sets the jitter, and another package can print a
+  status. The demo works, and the first program above prints what's shown.
 
-These run as plain examples, or on a simulated network with generated faults (tests/). There, every
-deadline, every gap between packets and every diagnosis is compared with what the owners really
-stated and did, through restarts too. The tests of overlapping runs and leaked keys only check how
+`stet test --scripts` runs these, as plain examples or on a simulated network with generated faults.
+There, every deadline, every gap between packets and every diagnosis is compared with what the
+owners really stated and did. The generated tests of overlapping runs and leaked keys only check how
 the link ends up.
 
-Two things are checked at run time, and panic: a `Rates` with a number out of range, and an end's
-count of packets passing 2^56.
+Two things are checked as the program runs, and panic if they fail: that the numbers in a `Rates`
+are in range, and that an end's count of packets doesn't pass 2^56.

@@ -1,5 +1,5 @@
 #!/bin/sh
-# Builds a program that adds this package as a user would, and checks what it prints. A test inside
+# Builds programs that add this package as a user would, and checks what they print. A test inside
 # the package can print things that such a program can't.
 set -eu
 
@@ -43,3 +43,9 @@ Status { state: connecting, outgoing: $pace, incoming: some($pace), unconfirmed:
 Status { $new, keys: [72cd6e84] }
 Status { $new, keys: [72cd6e84, 75877bb4] }
 LINES
+
+# README.md's first program prints what the page says that it does.
+block() { sed -n "/^\`\`\`$1\$/,/^\`\`\`\$/p" "$package/README.md" | sed '1d;$d'; }
+block stet > src/main.stet
+stet run src/main.stet > printed 2> logged || { cat logged; exit 1; }
+block text | diff - printed
